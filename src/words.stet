@@ -1,0 +1,125 @@
+// Reduces lines of text to a stream of words that doesn't depend on where the lines were broken.
+//
+// A line break is treated exactly as a space is, so turning one into the other changes nothing.
+// Lines are also broken where there was no space, and two more rules undo that:
+// - Space beside a dash or a slash is dropped, as is space after a soft hyphen.
+// - A hyphen between two letters is dropped, since a typesetter may have put it there.
+import unicode
+
+// A range of line numbers, which count from 1 and include both ends.
+pub data Lines { first: Int, last: Int }
+
+// `text` is UTF-8 in NFC, and has no spaces. A number is any word that has a figure in it.
+pub data Word { text: [u8], lines: Lines, is_number: Bool }
+
+type Kind = space | invisible | soft_hyphen | hyphen | dash | letter | accent | figure | other
+
+fn kind_of(c: Char) -> Kind {
+  if c.is_space() { return :space }
+  match c {
+    '\u{200b}' => :space  // A zero-width space is a place where a line may break.
+    '\u{2060}' | '\u{feff}' => :invisible
+    '\u{ad}' => :soft_hyphen
+    '-' | '\u{2010}' | '\u{2011}' => :hyphen
+    '/' | '\u{2212}' => :dash
+    '%' | '‰' | '§' => :figure
+    else => kind_of_category(unicode.category(c))
+  }
+}
+
+fn kind_of_category(category: unicode.Category) -> Kind {
+  match category {
+    :uppercase_letter | :lowercase_letter | :titlecase_letter => :letter
+    :modifier_letter | :other_letter => :letter
+    :nonspacing_mark | :spacing_mark | :enclosing_mark => :accent
+    :decimal_number | :letter_number | :other_number | :currency_symbol => :figure
+    :dash_punctuation => :dash
+    else => :other
+  }
+}
+
+// How the word so far ends, which decides whether a hyphen is dropped.
+type Ending = letter | letter_and_hyphen | other
+
+// What the next character does to the word so far. A word is `held` open across any space.
+type Gap = no_space | space | held
+
+// A word is only passed on once the next one starts, since a dash could still continue it.
+pub type Splitter {
+  text: List<u8> = [],
+  lines: Lines = Lines { first: 0, last: 0 },
+  is_number: Bool = false,
+  ending: Ending = :other,
+  gap: Gap = :no_space,
+}
+
+pub fn Splitter.new() -> Splitter { Splitter {} }
+
+pub fn Splitter.add_line(edit self, text: Str, line: Int, emit: fn(Word)) {
+  for c in text.chars { @add_char(c, line, emit) }
+  @add_space()
+}
+
+// Passes on the word so far, if there is one. Call it after the last line.
+pub fn Splitter.end_word(edit self, emit: fn(Word)) {
+  if @text.is_empty() { return }
+  if @text.is_ascii() {
+    emit(Word { text: @text, lines: @lines, is_number: @is_number })
+  } else {
+    text = normalize(@text.utf8() else panic("a word is made of whole characters"))
+    emit(Word { text: text.bytes, lines: @lines, is_number: @is_number })
+  }
+
+  @text.clear()
+  @is_number = false
+  @ending = :other
+}
+
+fn Splitter.add_space(edit self) {
+  if @gap is :no_space { @gap = :space }
+}
+
+fn Splitter.add_char(edit self, c: Char, line: Int, emit: fn(Word)) {
+  kind = kind_of(c)
+  match kind {
+    :space => @add_space()
+    :invisible => {}
+    :soft_hyphen => if @gap is :no_space { @gap = :held }
+    :hyphen => {
+      @append("-", line)
+      @ending = if @ending is :letter { :letter_and_hyphen } else { :other }
+      @gap = :held
+    }
+    :dash => {
+      @append("{c}", line)
+      @ending = :other
+      @gap = :held
+    }
+    :letter | :accent | :figure | :other => {
+      if @gap is :space { @end_word(emit) }
+      if kind is :letter and @ending is :letter_and_hyphen { @text.truncate(@text.size - 1) }
+      @append("{c}", line)
+      if kind is :figure { @is_number = true }
+      is_letter = kind is :letter or (kind is :accent and @ending is :letter)
+      @ending = if is_letter { :letter } else { :other }
+      @gap = :no_space
+    }
+  }
+}
+
+fn Splitter.append(edit self, bytes: [u8], line: Int) {
+  if @text.is_empty() { @lines.first = line }
+  @lines.last = line
+  @text.extend(bytes)
+}
+
+// Gives each accented letter one spelling, and undoes ligatures such as "ﬁ", which hyphenation can
+// split. NFKC isn't used for the rest, because it would turn 10² into 102.
+fn normalize(word: Str) -> Text {
+  var plain = ""
+  for c in word.chars {
+    if c is '\u{fb00}'..='\u{fb06}' { plain.add(unicode.nfkc("{c}")) } else { plain.push_char(c) }
+  }
+
+  unicode.nfc(plain)
+}

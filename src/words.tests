@@ -1,0 +1,55 @@
+fn each_word(text: Str, visit: fn(Word)) {
+  var splitter = Splitter.new()
+  for index, line in text.lines() { splitter.add_line(line, index + 1, visit) }
+  splitter.end_word(visit)
+}
+
+// Returns the words with a space between them, and each number in brackets.
+fn reduce(text: Str) -> Text {
+  var shown = List<Text>()
+  each_word(text, word => {
+    spelling = word.text.utf8_lossy()
+    shown.push(if word.is_number { "[{spelling}]" } else { spelling })
+  })
+
+  shown.join(" ")
+}
+
+test "space of any kind only separates words" {
+  expect reduce("  The\tappeal \n\n is\u{a0}dismissed.\u{200b}So ") == "The appeal is dismissed. So"
+  expect reduce("") == "" and reduce(" \n\u{ad}\u{feff}\n") == ""
+}
+
+test "hyphenation is undone" {
+  expect reduce("juris-\ndiction") == "jurisdiction"
+  expect reduce("juris\u{2010}  \n\n   diction") == "jurisdiction"
+  expect reduce("juris\u{ad}\ndic\u{ad}tion") == "jurisdiction"
+  expect reduce("well-known") == reduce("well-\nknown")
+  expect reduce("pre- and post-trial") == reduce("pre-\nand post-\ntrial")
+  expect reduce("de\u{301}-\ncision") == "décision"
+  expect reduce("oﬃce") == reduce("of-\nﬁce")
+}
+
+test "a line may break beside a dash or a slash" {
+  expect reduce("court—\nwhich court\n—which") == "court—which court—which"
+  expect reduce("court--\nwhich court\n--which") == "court--which court--which"
+  expect reduce("and/\nor") == "and/or"
+}
+
+test "numbers keep their punctuation" {
+  expect reduce("$1,250.00 -5 and .5 % of § 12(b)(6)")
+    == "[$1,250.00-5] and [.5] [%] of [§] [12(b)(6)]"
+  expect reduce("2019-\n2020 12-\nmonth A-\n7 3/\n4") == "[2019-2020] [12-month] [A-7] [3/4]"
+  expect reduce("12\n34 1,\n000") == "[12] [34] [1,] [000]"
+  expect reduce("10² ½ ٣ Ⅳ") == "[10²] [½] [٣] [Ⅳ]"
+}
+
+test "accents and case are kept, however an accent is encoded" {
+  expect reduce("Peña pena côté co\u{302}te\u{301}") == "Peña pena côté côté"
+}
+
+test "a word knows the lines that it's on" {
+  var lines = List<(Int, Int)>()
+  each_word("a juris-\n\ndiction\nb\n", word => lines.push((word.lines.first, word.lines.last)))
+  expect lines == [(1, 1), (1, 3), (4, 4)]
+}
