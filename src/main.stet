@@ -1,26 +1,33 @@
 // The command line of rulingsum.
 import cli
 import io
+import printf
 import ./ruling
 
-// Prints the words of a ruling.
-data Options { file: cli.FileOrDash }
+// Checks a ruling's wording, whatever its layout.
+type Command =
+  | passages(ruling: cli.FileOrDash)  // list each passage's lines, codes and words
 
-Options is cli.Cli { file as "FILE" }
+Command is cli.Cli
 
-fn run(options: Options) {
-  var output = List<u8>()
-  ruling.each_word(io.reader_or_stdin(options.file.path()), word => {
-    output.extend(word.text)
-    output.push('\n')
+fn list_passages(file: cli.FileOrDash) {
+  var number = 0
+  ruling.each_passage(io.reader_or_stdin(file.path()), (passage, text) => {
+    number += 1
+    Console.print("passage {number}, {passage.lines.text()}: {passage.sums.text()}")
+    Console.print("  {printf.replace_control_chars(text.utf8_lossy())}")
   })
+}
 
-  io.write_stdout(output)
+fn run(command: Command) {
+  match command {
+    :passages(file) => list_passages(file)
+  }
 }
 
 fn main() -> u8 {
-  options = cli.read<Options>("rulingsum") catch e { return cli.report(e) }
-  run(options) catch e {
+  command = cli.read<Command>("rulingsum") catch e { return cli.report(e) }
+  run(command) catch e {
     return match e {
       ruling.NotUtf8(bad) => io.report(2, "rulingsum: line {bad.line} isn't UTF-8")
       io.Error(reason) => io.report(2, "rulingsum: {reason}")

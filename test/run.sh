@@ -2,5 +2,5 @@
 # Runs the built program, $PROGRAM, in an empty folder.
 set -eu
 
-printf 'No juris-\ndiction.\n' | "$PROGRAM" - > out
-printf 'No\njurisdiction.\n' | diff - out
+printf 'No juris-\ndiction.\n' | "$PROGRAM" passages - > out
+grep -qx '  No jurisdiction.' out
