@@ -13,6 +13,24 @@ test "passages are listed with their lines, codes and words" with scenarios {
 test "another encoding is refused, since its accents would be lost" with scenarios {
   with_tool(() => {
     expect run_command("passages -", input: ['a', '\n', 0xe9])
-      == CommandResult { exit_code: 2, stderr: "rulingsum: line 2 isn't UTF-8\n" }
+      == CommandResult { exit_code: 2, stderr: "rulingsum: -: line 2 isn't UTF-8\n" }
+  })
+}
+
+test "two layouts have the same sheet, and two wordings don't" with scenarios {
+  with_tool(() => {
+    first = run_command("sheet -", input: "The appellant shall pay $1,250.\n")
+    expect first.exit_code == 0 and first.stdout.starts_with("rulingsum sheet 1\n")
+    expect run_command("sheet -", input: "  The appel-\nlant shall\npay  $1,250.") == first
+    expect run_command("sheet -", input: "The appellant shall pay $1.250.\n").stdout != first.stdout
+  })
+}
+
+test "there's no sheet for a file that's missing or has no words" with scenarios {
+  with_tool(() => {
+    expect run_command("sheet x")
+      == CommandResult { exit_code: 2, stderr: "rulingsum: x: no such file or folder\n" }
+    expect run_command("sheet -", input: " \n")
+      == CommandResult { exit_code: 2, stderr: "rulingsum: -: there's no wording in it\n" }
   })
 }

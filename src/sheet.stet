@@ -1,0 +1,88 @@
+// A sheet is the list of a ruling's sums, as text:
+//
+//   rulingsum sheet 1
+//   5e1c07aa/21                 a passage's wording sum, and how many words it has
+//   b3d94f10/14 0c4471aa/2      the same, and then its number sum and how many numbers it has
+//   code 7f3a-91c2-77b0-e3d4    a sum of all the above
+//
+// It has no line numbers or headers, so every layout of a ruling has the very same sheet.
+must not panic
+
+import crc
+import ./passages
+import ./sums { NumberSum, Sums }
+
+const title = "rulingsum sheet 1"
+
+pub type Damaged = no_title | bad_line(Size) | cut_short | wrong_code
+
+pub Damaged is Shown {
+  fn text(self) -> Text {
+    match self {
+      :no_title => "it doesn't begin with \"{title}\""
+      :bad_line(line) => "its line {line} can't be read"
+      :cut_short => "its last line, which has the code, is missing"
+      :wrong_code => "its sums don't add up to its code, so it has been damaged"
+    }
+  }
+}
+
+// Returns one code for a whole ruling, short enough to read aloud.
+pub fn code_of(entries: [Sums]) -> Text {
+  var sum: u64 = 0, record = [u8(0); 24]
+  for entry in entries {
+    record.store_le32(0, entry.wording)
+    record.store_le32(4, entry.numbers.sum)
+    record.store_le64(8, u64(entry.word_count))
+    record.store_le64(16, u64(entry.numbers.count))
+    sum = crc.crc64(sum, record)
+  }
+
+  [sum >> 48, sum >> 32, sum >> 16, sum].map(part => (part & 0xffff).hex(4)).join("-")
+}
+
+pub fn write(entries: [Sums]) -> Text {
+  var sheet = "{title}\n"
+  for entry in entries { sheet.add("{entry.text()}\n") }
+  sheet.add("code {code_of(entries)}\n")
+  sheet
+}
+
+// Sheets get mailed and pasted, so blank lines, indentation and CR LF are allowed.
+pub fn parse(sheet: [u8]) -> List<Sums> fails Damaged {
+  var entries = List<Sums>(), has_title = false, has_code = false
+  for index, padded in (sheet.strip_prefix("\u{feff}") else sheet).lines() {
+    line = padded.trim()
+    if line.is_empty() { continue }
+    if not has_title {
+      if line != title.bytes { fail :no_title }
+      has_title = true
+    } else if has_code {
+      fail :bad_line(index + 1)
+    } else if line.strip_prefix("code ") is some(code) {
+      if not code.equals_no_case_ascii(code_of(entries)) { fail :wrong_code }
+      has_code = true
+    } else {
+      entries.push(parse_entry(line) else fail :bad_line(index + 1))
+    }
+  }
+
+  if not has_title { fail :no_title }
+  if not has_code { fail :cut_short }
+  entries
+}
+
+fn parse_entry(line: [u8]) -> Sums? {
+  (first, second) = line.cut(' ')
+  (wording, word_count) = try parse_sum(first, passages.max_words)
+  (sum, count) = if second is some(field) { try parse_sum(field, word_count) } else { (0, 0) }
+  Sums { wording, word_count, numbers: NumberSum { sum, count } }
+}
+
+// Reads a field such as 5e1c07aa/21.
+fn parse_sum(field: [u8], max_count: Size) -> (u32, Size)? {
+  (hex, some(digits)) = field.cut('/') else return none
+  count = try digits.parse_digits(10)
+  if hex.size != 8 or not (1 <= count <= max_count) { return none }
+  (try u32.of(try hex.parse_digits(16)), count)
+}
