@@ -1,0 +1,83 @@
+// The patterns that declare page headers, such as "Page # of #".
+//
+// A pattern has to match a whole line. `#` stands for a whole run of digits, `*` for any text, and
+// a space for any run of spaces. A backslash makes the next character stand for itself.
+import unicode
+
+const spaces = ascii_set(" \t\u{b}")
+const digits = ascii_set("0123456789")
+
+type Piece = byte(u8) | spaces | digits | anything
+
+pub type Pattern { pieces: List<Piece> }
+
+// Returns none if the pattern is blank, or ends with a backslash that has nothing to escape.
+pub fn Pattern.parse(text: Str) -> Pattern? {
+  var pieces = List<Piece>(), is_escaped = false
+  for byte in normalize(text).trim().bytes {
+    if byte == '\\' and not is_escaped {
+      is_escaped = true
+      continue
+    }
+
+    piece: Piece = match byte {
+      ' ' => :spaces
+      '#' if not is_escaped => :digits
+      '*' if not is_escaped => :anything
+      else => :byte(byte)
+    }
+
+    if piece is :byte(_) or pieces.last() != piece { pieces.push(piece) }
+    is_escaped = false
+  }
+
+  if is_escaped or pieces.is_empty() { none } else { Pattern { pieces } }
+}
+
+pub fn Pattern.matches(self, line: Str) -> Bool {
+  if line.is_ascii() { @matches_bytes(line) } else { @matches_bytes(normalize(line)) }
+}
+
+// Only the latest `*` ever has to take more text, so the work is at most quadratic.
+fn Pattern.matches_bytes(self, padded: [u8]) -> Bool {
+  line = padded.trim_chars(spaces)
+  var next = 0, at = 0
+  var star: (Int, Int)? = none  // The piece after the latest `*`, and where that `*` ends.
+  loop {
+    if next == @pieces.size {
+      if at == line.size { return true }
+    } else if end_of(@pieces[next], line, at) is some(end) {
+      if @pieces[next] is :anything { star = (next + 1, at) }
+      next += 1
+      at = end
+      continue
+    }
+
+    (after_star, star_end) = star else return false
+    if star_end == line.size { return false }
+    star = (after_star, star_end + 1)
+    next = after_star
+    at = star_end + 1
+  }
+}
+
+// Returns where a piece that starts at `at` ends, or none if it doesn't match there.
+fn end_of(piece: Piece, line: [u8], at: Int) -> Int? {
+  end = match piece {
+    :anything => return at
+    :byte(byte) => if line.get(at) == byte { at + 1 } else { at }
+    :spaces => line.skip(at, spaces)
+    :digits => line.skip(at, digits)
+  }
+
+  if end > at { end } else { none }
+}
+
+fn normalize(text: Str) -> Text {
+  var plain = ""
+  for c in text.chars {
+    plain.push_char(if c.is_space() { ' ' } else { c })
+  }
+
+  unicode.nfc(plain)
+}
