@@ -3,30 +3,60 @@ import cli
 import io
 import printf
 import system
+import ./pages { Headers }
 import ./passages { Passage }
-import ./ruling
+import ./patterns { Pattern }
+import ./ruling { Scanner }
 import ./sheet
 import ./sums { Sums }
 
-// Checks a ruling's wording, whatever its layout.
+// Checks a ruling's wording, whatever its layout. A PATTERN matches a whole line, with # for a
+// number and * for any text. A form feed ends a page.
+data Options {
+  top: List<cli.AnyText>,     // skip a page's first line if it matches
+  bottom: List<cli.AnyText>,  // skip a page's last line if it matches
+  header: List<cli.AnyText>,  // skip every line that matches, for a copy with no form feeds
+  command: Command,
+}
+
 type Command =
   | sheet(ruling: cli.FileOrDash)     // print a ruling's sheet of check codes
   | passages(ruling: cli.FileOrDash)  // list each passage's lines, codes and words
 
-Command is cli.Cli
+Options is cli.Cli {
+  top as "--top PATTERN"
+  bottom as "--bottom PATTERN"
+  header as "--header PATTERN"
+  command as "COMMAND"
+}
 
 // Input that can't be used, with the message for the user.
 type Refused { message: Text }
 
-fn each_passage(file: cli.FileOrDash, emit: fn(Passage, [u8])) {
-  ruling.each_passage(io.reader_or_stdin(file.path()), emit) catch ruling.NotUtf8(bad) {
+fn parse_patterns(texts: [cli.AnyText]) -> List<Pattern> {
+  texts.map(text => {
+    Pattern.parse(text.text())
+      else fail Refused { message: "a pattern can't be blank or end with a lone backslash" }
+  })
+}
+
+fn each_passage(file: cli.FileOrDash, headers: Headers, emit: fn(Passage, [u8])) {
+  var scanner = Scanner.new(headers)
+  input = io.reader_or_stdin(file.path())
+  input.each_line(bytes => scanner.add_lines(bytes, emit)) catch ruling.NotUtf8(bad) {
     fail Refused { message: "{file.text()}: line {bad.line} isn't UTF-8" }
+  }
+
+  // The count shows up a pattern that matches too much or too little.
+  skipped = scanner.finish(emit)
+  if not headers.is_empty() {
+    io.print_error("rulingsum: skipped {skipped.with_noun("header line", "header lines")}")
   }
 }
 
-fn print_sheet(file: cli.FileOrDash) {
+fn print_sheet(file: cli.FileOrDash, headers: Headers) {
   var entries = List<Sums>()
-  each_passage(file, (passage, _) => entries.push(passage.sums))
+  each_passage(file, headers, (passage, _) => entries.push(passage.sums))
 
   // This is nearly always a mistake, such as a failed conversion from PDF.
   if entries.is_empty() {
@@ -36,25 +66,31 @@ fn print_sheet(file: cli.FileOrDash) {
   io.write_stdout(sheet.write(entries))
 }
 
-fn list_passages(file: cli.FileOrDash) {
+fn list_passages(file: cli.FileOrDash, headers: Headers) {
   var number = 0
-  each_passage(file, (passage, text) => {
+  each_passage(file, headers, (passage, text) => {
     number += 1
     Console.print("passage {number}, {passage.lines.text()}: {passage.sums.text()}")
     Console.print("  {printf.replace_control_chars(text.utf8_lossy())}")
   })
 }
 
-fn run(command: Command) {
-  match command {
-    :sheet(file) => print_sheet(file)
-    :passages(file) => list_passages(file)
+fn run(options: Options) {
+  headers = Headers {
+    anywhere: parse_patterns(options.header),
+    top: parse_patterns(options.top),
+    bottom: parse_patterns(options.bottom),
+  }
+
+  match options.command {
+    :sheet(file) => print_sheet(file, headers)
+    :passages(file) => list_passages(file, headers)
   }
 }
 
 fn main() -> u8 {
-  command = cli.read<Command>("rulingsum") catch e { return cli.report(e) }
-  run(command) catch e {
+  options = cli.read<Options>("rulingsum") catch e { return cli.report(e) }
+  run(options) catch e {
     message = match e {
       Refused(refused) => refused.message
       io.Error(reason) => reason.unquoted()

@@ -34,3 +34,22 @@ test "there's no sheet for a file that's missing or has no words" with scenarios
       == CommandResult { exit_code: 2, stderr: "rulingsum: -: there's no wording in it\n" }
   })
 }
+
+test "declared headers don't change the sheet, even inside a word" with scenarios {
+  with_tool(() => {
+    plain = run_command("sheet -", input: "No jurisdiction since 1984").stdout
+    paged = "ORTEGA\nNo juris-\n-1-\n\u{c}ORTEGA\ndiction since\n1984\n-2-\n"
+    expect run_command("sheet - --top ORTEGA --bottom -#-", input: paged)
+      == CommandResult { stdout: plain, stderr: "rulingsum: skipped 4 header lines\n" }
+    expect run_command("sheet - --header OR* --header -#-", input: paged).stdout == plain
+    expect run_command("sheet - --header ORTEGA", input: paged).stdout != plain
+    expect run_command("sheet - --header=", input: paged).exit_code == 2
+  })
+}
+
+test "LF, CR LF and CR each end one line, and a form feed doesn't" with scenarios {
+  with_tool(() => {
+    listing = run_command("passages -", input: "\u{feff}\n\r\na\u{c}b\rc").stdout
+    expect listing.starts_with("passage 1, lines 3-4: ") and listing.ends_with("  a b c\n")
+  })
+}

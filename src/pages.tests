@@ -1,0 +1,34 @@
+fn parsed(texts: [Text]) -> List<Pattern> {
+  texts.map(text => Pattern.parse(text) else panic("the pattern is valid"))
+}
+
+// Returns the lines of wording, each after its number. In `text`, | is a line break and ^ a form
+// feed.
+fn wording(text: Str, anywhere: [Text] = [], top: [Text] = [], bottom: [Text] = []) -> Text {
+  headers = Headers { anywhere: parsed(anywhere), top: parsed(top), bottom: parsed(bottom) }
+  var filter = Filter.new(headers), kept = List<Text>()
+  for index, line in text.replace("^", "\u{c}").split('|').list() {
+    filter.add_line(line, index + 1, (part, number) => kept.push("{number}:{part}"))
+  }
+
+  filter.end_page((part, number) => kept.push("{number}:{part}"))
+  kept.join(" ")
+}
+
+test "nothing is left out unless it's declared" {
+  expect wording("Page 1|a||2^Page 2|b") == "1:Page 1 2:a 4:2 4:Page 2 5:b"
+}
+
+test "a header may be declared for any place" {
+  expect wording("Page 1|a|Page 2|see Page 3^Page 3", anywhere: ["Page #"]) == "2:a 4:see Page 3"
+}
+
+test "wording that looks like a header or a footer is kept" {
+  expect wording("1|1984|a|12|b|^| |2|1985", top: ["#"]) == "2:1984 3:a 4:12 5:b 9:1985"
+  expect wording("1984|a|12|13||1|^1985|2", bottom: ["#"]) == "1:1984 2:a 3:12 4:13 7:1985"
+}
+
+test "a header may have several lines, and a page may lack some" {
+  expect wording("A|B|a^B|A|b^c|A", top: ["A", "B"]) == "3:a 4:A 5:b 5:c 6:A"
+  expect wording("a|A|B^b|A^c|B|A^", bottom: ["A", "B"]) == "1:a 3:b 4:c 5:B"
+}
