@@ -1,0 +1,199 @@
+// Works out which of a copy's passages correspond to which of the sheet's, from their sums alone.
+import diff
+import ./sums { Sums }
+
+// The passages from index `start` up to, but not including, `end`.
+pub data Span { start: Size, end: Size } where start <= end
+
+pub fn Span.size(self) -> Size { @end - @start }
+
+// A stretch of the sheet, and what the copy has for it. An empty span marks a place between
+// passages.
+pub data Difference { in_sheet: Span, in_copy: Span, is_moved: Bool = false }
+
+// The passage on the other side that has the same sums.
+data Twin { index: Size, is_moved: Bool }
+
+// Returns differences that cover each passage which isn't intact and in its place, just once.
+pub fn differences(expected: [Sums], found: [Sums]) -> List<Difference> {
+  tested claim result.is_empty() == (expected == found)
+
+  (sheet_twins, copy_twins) = find_twins(expected, found)
+  var all = moves(copy_twins)
+  for stretch in pair_gaps(sheet_twins, copy_twins) { divide(stretch, expected, found, edit all) }
+  all
+}
+
+// Returns the twin of each of the sheet's passages, and of each of the copy's. As many as possible
+// are paired in order first, so that a passage which a ruling repeats isn't taken to have moved.
+fn find_twins(expected: [Sums], found: [Sums]) -> (List<Twin?>, List<Twin?>) {
+  var sheet_twins = List<Twin?>.filled(expected.size, none)
+  var copy_twins = List<Twin?>.filled(found.size, none)
+  for change in diff.items(expected, found) {
+    if change is :same(in_sheet, in_copy) {
+      sheet_twins[in_sheet] = Twin { index: in_copy, is_moved: false }
+      copy_twins[in_copy] = Twin { index: in_sheet, is_moved: false }
+    }
+  }
+
+  var unpaired = Map<Sums, List<Size>>()
+  for in_sheet, sums in reverse expected {
+    if sheet_twins[in_sheet] is none { unpaired.get_or_insert(sums, []).push(in_sheet) }
+  }
+
+  for in_copy, sums in found {
+    if copy_twins[in_copy] is not none { continue }
+    edit candidates = unpaired.get(sums) else continue
+    in_sheet = candidates.pop() else continue
+    sheet_twins[in_sheet] = Twin { index: in_copy, is_moved: true }
+    copy_twins[in_copy] = Twin { index: in_sheet, is_moved: true }
+  }
+
+  (sheet_twins, copy_twins)
+}
+
+// Passages that moved together are one difference.
+fn moves(copy_twins: [Twin?]) -> List<Difference> {
+  var found = List<Difference>()
+  for at, maybe in copy_twins {
+    some(Twin { index, is_moved: true }) = maybe else continue
+    if edit found.last() is some(last) and last.in_copy.end == at and last.in_sheet.end == index {
+      last.in_copy.end += 1
+      last.in_sheet.end += 1
+    } else {
+      in_sheet = Span { start: index, end: index + 1 }
+      found.push(Difference { in_sheet, in_copy: Span { start: at, end: at + 1 }, is_moved: true })
+    }
+  }
+
+  found
+}
+
+// A run of passages that have no twins. `after` and `before` are the places on the other side that
+// its two neighbors point to. An end of the ruling counts as a neighbor that hasn't moved.
+data Gap { span: Span, after: Twin, before: Twin }
+
+fn gaps(twins: [Twin?], other_size: Size) -> List<Gap> {
+  var found = List<Gap>(), start: Size = 0, after = Twin { index: 0, is_moved: false }
+  for end in 0..=twins.size {
+    before = if end < twins.size {
+      twins[end] else continue
+    } else {
+      Twin { index: other_size, is_moved: false }
+    }
+
+    if start < end { found.push(Gap { span: Span { start, end }, after, before }) }
+    start = end + 1
+    after = Twin { ..before, index: before.index + 1 }
+  }
+
+  found
+}
+
+// Where a gap belongs on the other side, if nothing there corresponds to it.
+fn Gap.place(self) -> Span {
+  at = if @after.is_moved and not @before.is_moved { @before.index } else { @after.index }
+  Span { start: at, end: at }
+}
+
+// How strongly a neighbor suggests that two gaps are the same stretch of text, strongest first.
+table Evidence {
+  both_neighbors
+  neighbor_in_place
+  moved_neighbor
+}
+
+// Pairs gaps that have a neighbor in common. That finds a miscopied passage inside a moved one too.
+fn pair_gaps(sheet_twins: [Twin?], copy_twins: [Twin?]) -> List<Difference> {
+  sheet_gaps = gaps(sheet_twins, copy_twins.size)
+  copy_gaps = gaps(copy_twins, sheet_twins.size)
+  var by_start = Map<Int, Size>(), by_end = Map<Int, Size>()
+  for index, gap in sheet_gaps {
+    by_start[gap.span.start] = index
+    by_end[gap.span.end] = index
+  }
+
+  var candidates = List<(Evidence, Size, Size)>()
+  for in_copy, gap in copy_gaps {
+    first = by_start.get(gap.after.index)
+    second = by_end.get(gap.before.index)
+    for (maybe, neighbor) in [(first, gap.after), (second, gap.before)] {
+      in_sheet = maybe else continue
+      evidence: Evidence = if first == second {
+        :both_neighbors
+      } else if neighbor.is_moved {
+        :moved_neighbor
+      } else {
+        :neighbor_in_place
+      }
+
+      candidates.push((evidence, in_sheet, in_copy))
+    }
+  }
+
+  candidates.sort_by_int(candidate => Int(candidate.0))
+  var is_taken = List.filled(sheet_gaps.size, false)
+  var partners = List<Span?>.filled(copy_gaps.size, none)
+  for (_, in_sheet, in_copy) in candidates {
+    if is_taken[in_sheet] or partners[in_copy] is not none { continue }
+    is_taken[in_sheet] = true
+    partners[in_copy] = sheet_gaps[in_sheet].span
+  }
+
+  var paired = List<Difference>()
+  for index, gap in sheet_gaps {
+    if not is_taken[index] {
+      paired.push(Difference { in_sheet: gap.span, in_copy: gap.place() })
+    }
+  }
+
+  for index, gap in copy_gaps {
+    paired.push(Difference { in_sheet: partners[index] else gap.place(), in_copy: gap.span })
+  }
+
+  paired
+}
+
+// Divides a stretch wherever both sides have a cut after the same number of words, counting from
+// either end, so that mistakes in neighboring passages are reported separately.
+fn divide(stretch: Difference, expected: [Sums], found: [Sums], edit out: List<Difference>) {
+  var left = stretch.in_sheet, right = stretch.in_copy
+  for from_end in [false, true] {
+    while even_cut(expected[left.start..left.end], found[right.start..right.end], from_end)
+        is some((m, n)) {
+      out.push(Difference {
+        in_sheet: left.cut_off(m, from_end),
+        in_copy: right.cut_off(n, from_end),
+      })
+    }
+  }
+
+  if left.size() + right.size() > 0 { out.push(Difference { in_sheet: left, in_copy: right }) }
+}
+
+// Returns the fewest passages from one end of each list that have equally many words.
+fn even_cut(left: [Sums], right: [Sums], from_end: Bool) -> (Size, Size)? {
+  var m: Size = 0, n: Size = 0, surplus = 0
+  loop {
+    if surplus <= 0 {
+      surplus += (try left.get(if from_end { left.size - 1 - m } else { m })).word_count
+      m += 1
+    } else {
+      surplus -= (try right.get(if from_end { right.size - 1 - n } else { n })).word_count
+      n += 1
+    }
+
+    if surplus == 0 { return (m, n) }
+  }
+}
+
+// Removes `count` passages from one end, and returns them.
+fn Span.cut_off(edit self, count: Size, from_end: Bool) -> Span {
+  if from_end {
+    @end -= count
+    Span { start: @end, end: @end + count }
+  } else {
+    @start += count
+    Span { start: @start - count, end: @start }
+  }
+}

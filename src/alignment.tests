@@ -1,0 +1,66 @@
+import ./sums { NumberSum }
+
+// Each letter is a passage. A capital has as many words as its small letter, and no other has.
+fn passages_of(letters: Str) -> List<Sums> {
+  letters.bytes.map(letter => {
+    Sums { wording: letter, word_count: letter.lower_ascii(), numbers: NumberSum {} }
+  })
+}
+
+// Shows each difference as the sheet's letters, the copy's letters and where those are in the copy.
+fn compare(original: Str, other: Str) -> Text {
+  found = differences(passages_of(original), passages_of(other))
+  shown = found.sorted_by(each => (each.in_copy.start, each.in_copy.end)).map(each => {
+    before = original[each.in_sheet.start..each.in_sheet.end]
+    after = other[each.in_copy.start..each.in_copy.end]
+    "{before}{if each.is_moved { "=" } else { ">" }}{after}@{each.in_copy.start}"
+  })
+
+  shown.join(" ")
+}
+
+test compare {
+  "abc", "abc"             => ""
+  "abc", "aBc"             => "b>B@1"
+  "abcd", "ad"             => "bc>@1"
+  "abc", "b"               => "a>@0 c>@1"
+  "abc", ""                => "abc>@0"
+  "ab", "axyb"             => ">xy@1"
+  "abcdefg", "adefbcg"     => "bc=bc@4"
+  "abcde", "aBCDe"         => "b>B@1 c>C@2 d>D@3"
+  "abcdef", "aBxDEf"       => "b>B@1 c>x@2 d>D@3 e>E@4"
+  "abcde", "aBDe"          => "b>B@1 c>@2 d>D@2"
+  "abcdefghi", "aefghbCdi" => "b=b@5 c>C@6 d=d@7"
+  "abcdefghi", "aefghbdi"  => "b=b@5 c>@6 d=d@6"
+  "abcdefg", "aCdefbxg"    => "c>C@1 b=b@5 >x@6"
+  "arbrcr", "aRbrcr"       => "r>R@1"
+  "arbrcr", "abrcr"        => "r>@1"
+  "abc", "abcb"            => ">b@3"
+}
+
+type Letter = u8 where 'a' <= it <= 'f'
+
+test "the differences account for every passage" (original: List<Letter>, other: List<Letter>) {
+  expected = passages_of(original.map(letter => u8(letter)).utf8_lossy())
+  found = passages_of(other.map(letter => u8(letter)).utf8_lossy())
+  var sheet_uses = List.filled(expected.size, 0), copy_uses = List.filled(found.size, 0)
+  for each in differences(expected, found) {
+    before = expected[each.in_sheet.start..each.in_sheet.end]
+    after = found[each.in_copy.start..each.in_copy.end]
+    expect (before == after) == each.is_moved
+    for at in each.in_sheet.start..each.in_sheet.end { sheet_uses[at] += 1 }
+    for at in each.in_copy.start..each.in_copy.end { copy_uses[at] += 1 }
+  }
+
+  expect (sheet_uses + copy_uses).all(uses => uses <= 1)
+  expect unreported(expected, sheet_uses) == unreported(found, copy_uses)
+}
+
+fn unreported(passages: [Sums], counts: [Int]) -> List<Sums> {
+  var kept = List<Sums>()
+  for at, sums in passages {
+    if counts[at] == 0 { kept.push(sums) }
+  }
+
+  kept
+}
