@@ -3,9 +3,11 @@ import cli
 import io
 import printf
 import system
+import ./findings
 import ./pages { Headers }
 import ./passages { Passage }
 import ./patterns { Pattern }
+import ./report
 import ./ruling { Scanner }
 import ./sheet
 import ./sums { Sums }
@@ -20,8 +22,9 @@ data Options {
 }
 
 type Command =
-  | sheet(ruling: cli.FileOrDash)     // print a ruling's sheet of check codes
-  | passages(ruling: cli.FileOrDash)  // list each passage's lines, codes and words
+  | sheet(ruling: cli.FileOrDash)                   // print a ruling's sheet of check codes
+  | check(sheet: cli.File, ruling: cli.FileOrDash)  // list where a copy differs from a sheet
+  | passages(ruling: cli.FileOrDash)                // list each passage's lines, codes and words
 
 Options is cli.Cli {
   top as "--top PATTERN"
@@ -66,6 +69,20 @@ fn print_sheet(file: cli.FileOrDash, headers: Headers) {
   io.write_stdout(sheet.write(entries))
 }
 
+// Returns whether the copy matches. It's read once, and only its passages' sums and lines are kept.
+fn check_copy(sheet_file: cli.File, file: cli.FileOrDash, headers: Headers) -> Bool {
+  entries = sheet.parse(io.reader(sheet_file.path()).read_all()) catch sheet.Damaged(damage) {
+    fail Refused { message: "{sheet_file.text()} can't be used as a sheet: {damage}" }
+  }
+
+  var checked = List<Passage>()
+  each_passage(file, headers, (passage, _) => checked.push(passage))
+  listed = findings.compare(entries, checked)
+  copy_code = sheet.code_of(checked.map(passage => passage.sums))
+  io.write_stdout(report.write(listed, sheet.code_of(entries), copy_code))
+  listed.is_empty()
+}
+
 fn list_passages(file: cli.FileOrDash, headers: Headers) {
   var number = 0
   each_passage(file, headers, (passage, text) => {
@@ -75,7 +92,8 @@ fn list_passages(file: cli.FileOrDash, headers: Headers) {
   })
 }
 
-fn run(options: Options) {
+// Returns the exit code.
+fn run(options: Options) -> u8 {
   headers = Headers {
     anywhere: parse_patterns(options.header),
     top: parse_patterns(options.top),
@@ -84,8 +102,11 @@ fn run(options: Options) {
 
   match options.command {
     :sheet(file) => print_sheet(file, headers)
+    :check(sheet_file, file) => if not check_copy(sheet_file, file, headers) { return 1 }
     :passages(file) => list_passages(file, headers)
   }
+
+  0
 }
 
 fn main() -> u8 {
@@ -96,8 +117,6 @@ fn main() -> u8 {
       io.Error(reason) => reason.unquoted()
     }
 
-    return io.report(2, "rulingsum: {system.unquoted_line(message)}")
+    io.report(2, "rulingsum: {system.unquoted_line(message)}")
   }
-
-  0
 }

@@ -1,5 +1,5 @@
 // These tests run the real main on a simulated machine.
-import server/scenarios { CommandResult, run_command }
+import server/scenarios { CommandResult, run_command, write_file }
 
 fn with_tool(scene: fn()) { scenarios.run(main, autostart: false, scene) }
 
@@ -51,5 +51,24 @@ test "LF, CR LF and CR each end one line, and a form feed doesn't" with scenario
   with_tool(() => {
     listing = run_command("passages -", input: "\u{feff}\n\r\na\u{c}b\rc").stdout
     expect listing.starts_with("passage 1, lines 3-4: ") and listing.ends_with("  a b c\n")
+  })
+}
+
+test "a check exits with 0 for a match, 1 for a difference and 2 for a bad sheet" with scenarios {
+  with_tool(() => {
+    good = run_command("sheet -", input: "The fine is $1,250.").stdout
+    write_file("sheet", good)
+    same = run_command("check sheet -", input: "The fine\nis $1,250.")
+    expect same.exit_code == 0 and same.stdout.starts_with("The copy matches the sheet.")
+
+    other = run_command("check sheet - --top #", input: "7\n\nThe fine is $1,520.")
+    expect other.exit_code == 1
+    expect other.stdout.starts_with("Numbers differ:\n  line 3: altered, passage 1\n1 difference.")
+
+    write_file("sheet", good.replace("/4", "/5"))
+    message =
+      "sheet can't be used as a sheet: its sums don't add up to its code, so it has been damaged"
+    expect run_command("check sheet -", input: "The fine is $1,250.")
+      == CommandResult { exit_code: 2, stderr: "rulingsum: {message}\n" }
   })
 }

@@ -1,0 +1,61 @@
+import ./report
+
+fn sums_of(wording: u32, word_count: Size, numbers: [Text] = []) -> Sums {
+  var sum = NumberSum {}
+  for number in numbers { sum.add(number) }
+  Sums { wording, word_count, numbers: sum }
+}
+
+// The copy's passages are on lines 10-12, 20-22 and so on.
+fn check(entries: [Sums], found: [Sums]) -> List<Text> {
+  checked = List.filled_by(found.size, at => {
+    Passage { sums: found[at], lines: Lines { first: 10 * at + 10, last: 10 * at + 12 } }
+  })
+
+  report.write(compare(entries, checked), "S", "C").lines().map(line => copy line)
+}
+
+const a = sums_of(1, 10)
+const b = sums_of(2, 20, ["5", "7"])
+const c = sums_of(3, 30)
+const d = sums_of(4, 40)
+
+test "a copy that matches" {
+  expect check([a, b], [a, b]) == ["The copy matches the sheet. Its code is C."]
+}
+
+test "changed numbers come first, and then the rest by line" {
+  expect check([a, c, b, d], [sums_of(9, 11), c, sums_of(8, 20, ["7", "5"]), sums_of(7, 40)]) == [
+    "Numbers differ:",
+    "  lines 30-32: altered, passage 3",
+    "Wording or order differs:",
+    "  lines 10-12: altered, passage 1 (1 word more)",
+    "  lines 40-42: altered, passage 4",
+    "3 differences. The sheet's code is S, and the copy's is C.",
+  ]
+}
+
+test "numbers that only fall in other passages don't differ" {
+  expect check([b, c], [sums_of(8, 15, ["5"]), sums_of(9, 35, ["7"])])[..2]
+    == ["Wording or order differs:", "  lines 10-22: altered, passages 1-2"]
+}
+
+test "a missing passage is placed between its neighbors in the copy" {
+  expect check([a, b, c], [a, c])[..2]
+    == ["Numbers differ:", "  lines 12-20: missing, passage 2 (20 words fewer, 2 numbers fewer)"]
+  expect check([a, c], [c])[1] == "  line 10: missing, passage 1 (10 words fewer)"
+  expect check([a, c], [a])[1] == "  line 12: missing, passage 2 (30 words fewer)"
+  expect check([a, c], [])[1] == "  the whole copy: missing, passages 1-2 (40 words fewer)"
+}
+
+test "a stretch is missing or added once it's a passage shorter or longer" {
+  expect check([c], [sums_of(9, 25)])[1] == "  lines 10-12: altered, passage 1 (5 words fewer)"
+  expect check([c], [sums_of(9, 24)])[1] == "  lines 10-12: missing, passage 1 (6 words fewer)"
+  expect check([c], [sums_of(9, 36)])[1] == "  lines 10-12: added, passage 1 (6 words more)"
+  expect check([c], [c, sums_of(9, 1)])[1] == "  lines 20-22: added, not on the sheet (1 word more)"
+}
+
+test "a moved passage is reported where it is now" {
+  expect check([b, a, c, d], [a, c, d, b])[..2]
+    == ["Wording or order differs:", "  lines 40-42: moved, passage 1"]
+}

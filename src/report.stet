@@ -1,0 +1,50 @@
+// Words the result of a check.
+import ./alignment { Span }
+import ./findings { Finding, Total }
+
+// Keeps the findings in the order that they're given.
+pub fn write(listed: [Finding], sheet_code: Str, copy_code: Str) -> Text {
+  if listed.is_empty() {
+    return "The copy matches the sheet. Its code is {copy_code}.\n"
+  }
+
+  var report = ""
+  for index, finding in listed {
+    if index == 0 or finding.numbers_differ() != listed[index - 1].numbers_differ() {
+      report.add(
+        if finding.numbers_differ() { "Numbers differ:\n" } else { "Wording or order differs:\n" }
+      )
+    }
+
+    report.add("  {describe(finding)}\n")
+  }
+
+  count = listed.size.with_noun("difference", "differences")
+  report + "{count}. The sheet's code is {sheet_code}, and the copy's is {copy_code}.\n"
+}
+
+fn describe(finding: Finding) -> Text {
+  place = if finding.lines is some(lines) { lines.text() } else { "the whole copy" }
+  "{place}: {finding.kind().name}, {name_passages(finding.in_sheet)}{count_changes(finding.expected, finding.found)}"
+}
+
+fn name_passages(span: Span) -> Text {
+  match span.size() {
+    0 => "not on the sheet"
+    1 => "passage {span.end}"
+    else => "passages {span.start + 1}-{span.end}"
+  }
+}
+
+fn count_changes(expected: Total, found: Total) -> Text {
+  var changes = List<Text>()
+  words = found.word_count - expected.word_count
+  numbers = found.numbers.count - expected.numbers.count
+  if words != 0 { changes.push(count_change(words, "word", "words")) }
+  if numbers != 0 { changes.push(count_change(numbers, "number", "numbers")) }
+  if changes.is_empty() { "" } else { " ({changes.join(", ")})" }
+}
+
+fn count_change(change: Int, one: Str, several: Str) -> Text {
+  "{change.abs().with_noun(one, several)} {if change < 0 { "fewer" } else { "more" }}"
+}
