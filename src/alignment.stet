@@ -154,36 +154,58 @@ fn pair_gaps(sheet_twins: [Twin?], copy_twins: [Twin?]) -> List<Difference> {
   paired
 }
 
-// Divides a stretch wherever both sides have a cut after the same number of words, counting from
-// either end, so that mistakes in neighboring passages are reported separately.
+// Divides a stretch wherever both sides have a cut after equally many words and numbers, counting
+// from either end, so that mistakes in neighboring passages are reported separately.
 fn divide(stretch: Difference, expected: [Sums], found: [Sums], edit out: List<Difference>) {
-  var left = stretch.in_sheet, right = stretch.in_copy
-  for from_end in [false, true] {
-    while even_cut(expected[left.start..left.end], found[right.start..right.end], from_end)
-        is some((m, n)) {
-      out.push(Difference {
-        in_sheet: left.cut_off(m, from_end),
-        in_copy: right.cut_off(n, from_end),
-      })
+  var rest = stretch
+  var front = rest.cut_pieces(expected, found, from_end: false)
+  out.append(rest.cut_pieces(expected, found, from_end: true))
+  if rest.in_sheet.size() + rest.in_copy.size() > 0 {
+    // An extra word can push another over a cut, so the piece before the rest may only look even.
+    if front.pop() is some(piece) {
+      rest.in_sheet.start = piece.in_sheet.start
+      rest.in_copy.start = piece.in_copy.start
     }
+
+    out.push(rest)
   }
 
-  if left.size() + right.size() > 0 { out.push(Difference { in_sheet: left, in_copy: right }) }
+  out.append(front)
 }
 
-// Returns the fewest passages from one end of each list that have equally many words.
-fn even_cut(left: [Sums], right: [Sums], from_end: Bool) -> (Size, Size)? {
-  var m: Size = 0, n: Size = 0, surplus = 0
+fn Difference.cut_pieces(
+  edit self,
+  expected: [Sums],
+  found: [Sums],
+  from_end: Bool,
+) -> List<Difference> {
+  var pieces = List<Difference>()
   loop {
-    if surplus <= 0 {
-      surplus += (try left.get(if from_end { left.size - 1 - m } else { m })).word_count
-      m += 1
+    left = expected[@in_sheet.start..@in_sheet.end]
+    right = found[@in_copy.start..@in_copy.end]
+    (left_count, right_count) = even_cut(left, right, from_end) else return pieces
+    in_sheet = @in_sheet.cut_off(left_count, from_end)
+    pieces.push(Difference { in_sheet, in_copy: @in_copy.cut_off(right_count, from_end) })
+  }
+}
+
+// Returns the fewest passages from one end of each list that have equally many words and numbers.
+fn even_cut(left: [Sums], right: [Sums], from_end: Bool) -> (Size, Size)? {
+  var left_count: Size = 0, right_count: Size = 0, extra_words = 0, extra_numbers = 0
+  loop {
+    if extra_words <= 0 {
+      sums = try left.get(if from_end { left.size - 1 - left_count } else { left_count })
+      left_count += 1
+      extra_words += sums.word_count
+      extra_numbers += sums.numbers.count
     } else {
-      surplus -= (try right.get(if from_end { right.size - 1 - n } else { n })).word_count
-      n += 1
+      sums = try right.get(if from_end { right.size - 1 - right_count } else { right_count })
+      right_count += 1
+      extra_words -= sums.word_count
+      extra_numbers -= sums.numbers.count
     }
 
-    if surplus == 0 { return (m, n) }
+    if extra_words == 0 and extra_numbers == 0 { return (left_count, right_count) }
   }
 }
 

@@ -28,8 +28,8 @@ test compare {
   "ab", "axyb"             => ">xy@1"
   "abcdefg", "adefbcg"     => "bc=bc@4"
   "abcde", "aBCDe"         => "b>B@1 c>C@2 d>D@3"
-  "abcdef", "aBxDEf"       => "b>B@1 c>x@2 d>D@3 e>E@4"
-  "abcde", "aBDe"          => "b>B@1 c>@2 d>D@2"
+  "abcdef", "aBxDEf"       => "bc>Bx@1 d>D@3 e>E@4"
+  "abcde", "aBDe"          => "bc>B@1 d>D@2"
   "abcdefghi", "aefghbCdi" => "b=b@5 c>C@6 d=d@7"
   "abcdefghi", "aefghbdi"  => "b=b@5 c>@6 d=d@6"
   "abcdefg", "aCdefbxg"    => "c>C@1 b=b@5 >x@6"

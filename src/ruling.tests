@@ -1,0 +1,106 @@
+import random
+import ./findings { Finding }
+import ./patterns { Pattern }
+import ./printer { lay_out, made_up_words }
+import ./sheet
+import ./sums { Sums }
+
+fn scan(lines: [Text], headers: Headers) -> List<Passage> {
+  var scanner = Scanner.new(headers), found = List<Passage>()
+  for line in lines { scanner.add_lines(line, (passage, _) => found.push(passage)) }
+  _ = scanner.finish((passage, _) => found.push(passage))
+  found
+}
+
+fn sums_of(spellings: [Text]) -> List<Sums> {
+  scan([spellings.join(" ")], Headers { anywhere: [], top: [], bottom: [] }).map(each => each.sums)
+}
+
+fn scan_pages(lines: [Text]) -> List<Passage> {
+  (some(header), some(footer)) = (Pattern.parse("Page #"), Pattern.parse("#")) else panic("valid")
+  scan(lines, Headers { anywhere: [], top: [header], bottom: [footer] })
+}
+
+fn line_with(mark: Char, lines: [Text]) -> Int {
+  1 + (lines.find_where(text => text.contains("{mark}")) else panic("the mark is in the copy"))
+}
+
+fn is_on(finding: Finding, line: Int) -> Bool {
+  finding.lines is some(lines) and lines.first <= line <= lines.last
+}
+
+test "no layout changes the sums" (seed: u32, count: u8) {
+  var rng = random.new(seed)
+  spellings = made_up_words(edit rng, count)
+  expect scan_pages(lay_out(edit rng, spellings)).map(each => each.sums) == sums_of(spellings)
+}
+
+// The first is the right spelling. Each has a mark that layout can't split, to find its line by. A
+// lost word has one on each side.
+table Slip     | right: Str | wrong: Str | is_number: Bool {
+  digit        | "@1,250"   | "@1,350"   | true
+  swapped      | "@1,250"   | "@1,520"   | true
+  comma        | "@1,250"   | "@1.250"   | true
+  lost_point   | "@12.5"    | "@125"     | true
+  split_number | "@1250"    | "@12 50"   | true
+  lost_range   | "@12-50"   | "@1250"    | true
+  lost_sign    | "@(-5)"    | "@(5)"     | true
+  superscript  | "@10²"     | "@102"     | true
+  lost_accent  | "@é"       | "@e"       | false
+  other_accent | "@é"       | "@è"       | false
+  capital      | "@a"       | "@A"       | false
+  extra_word   | "a"        | "a @"      | false
+  lost_word    | "@ a @"    | "@ @"      | false
+  lost_comma   | "@a,"      | "@a"       | false
+}
+
+test "one slip is one finding, on its line of the copy" (seed: u32, slip: Slip) {
+  expect_found(seed, slip)
+}
+
+test "an extra word that evens out two cuts by chance is still one finding" {
+  expect_found(1, :split_number)
+}
+
+fn expect_found(seed: u32, slip: Slip) {
+  var rng = random.new(seed)
+  before = made_up_words(edit rng, rng.below(100)) + ["to"]
+  after = ["to"] + made_up_words(edit rng, rng.below(100))
+  lines = lay_out(edit rng, before + [slip.wrong] + after)
+  listed = findings.compare(sums_of(before + [slip.right] + after), scan_pages(lines))
+  expect listed.size == 1
+  expect any index, text in lines { text.has('@') and is_on(listed[0], index + 1) }
+  expect listed[0].numbers_differ() == slip.is_number
+  expect listed[0].kind() == :altered
+}
+
+test "text that's left out is reported at the word before it or the word after it" (seed: u32) {
+  var rng = random.new(seed)
+  before = made_up_words(edit rng, rng.below(100)) + ["to", "@"]
+  lost = made_up_words(edit rng, 30 + rng.below(60))
+  after = ["&", "to"] + made_up_words(edit rng, rng.below(100))
+  lines = lay_out(edit rng, before + after)
+  listed = findings.compare(sums_of(before + lost + after), scan_pages(lines))
+  line = line_with('@', lines)
+  next_line = line_with('&', lines)
+  expect listed.any(finding => finding.kind() == :missing)
+  expect listed.any(finding => is_on(finding, line) or is_on(finding, next_line))
+}
+
+test "a long stretch that has moved is reported where it is now" {
+  var rng = random.new(each(0..5))
+  stretch = made_up_words(edit rng, 120) + ["@"] + made_up_words(edit rng, 120)
+  first = made_up_words(edit rng, 50)
+  second = made_up_words(edit rng, 700)
+  lines = lay_out(edit rng, first + second + stretch)
+  listed = findings.compare(sums_of(first + stretch + second), scan_pages(lines))
+  line = line_with('@', lines)
+  expect listed.count(finding => finding.kind() == :moved) == 1
+  expect listed.any(finding => finding.kind() == :moved and is_on(finding, line))
+}
+
+// Sheets are kept for years. If this fails, sheets that were already printed no longer match.
+test "the codes of version 1 never change" {
+  var rng = random.new(1)
+  expect sheet.code_of(sums_of(made_up_words(edit rng, 2000))) == "1743-005a-10a9-e57a"
+}
