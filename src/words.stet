@@ -1,9 +1,10 @@
 // Reduces lines of text to a stream of words that doesn't depend on where the lines were broken.
 //
 // A line break is treated exactly as a space is, so turning one into the other changes nothing.
-// Lines are also broken where there was no space, and two more rules undo that:
+// Lines are also broken where there was no space, and three more rules undo that:
 // - Space beside a dash or a slash is dropped, as is space after a soft hyphen.
 // - A hyphen between two letters is dropped, since a typesetter may have put it there.
+// - In a script that's written without spaces, such as Chinese or Thai, each letter is a word.
 import unicode
 
 // A range of line numbers, which count from 1 and include both ends.
@@ -16,7 +17,17 @@ pub fn Lines.text(self) -> Text {
 // `text` is UTF-8 in NFC, and has no spaces. A number is any word that has a figure in it.
 pub data Word { text: [u8], lines: Lines, is_number: Bool }
 
-type Kind = space | invisible | soft_hyphen | hyphen | dash | letter | accent | figure | other
+type Kind =
+  | space
+  | invisible
+  | soft_hyphen
+  | hyphen
+  | dash
+  | letter
+  | unspaced_letter
+  | accent
+  | figure
+  | other
 
 fn kind_of(c: Char) -> Kind {
   if c.is_space() { return :space }
@@ -27,8 +38,19 @@ fn kind_of(c: Char) -> Kind {
     '-' | '\u{2010}' | '\u{2011}' => :hyphen
     '/' | '\u{2212}' => :dash
     '%' | '‰' | '§' => :figure
-    else => kind_of_category(unicode.category(c))
+    else => match kind_of_category(unicode.category(c)) {
+      :letter if is_unspaced(c) => :unspaced_letter
+      // A line may break beside Chinese and Japanese punctuation, as it may beside a dash.
+      :other if c is '\u{3001}'..='\u{30ff}' | '\u{ff01}'..='\u{ff65}' => :dash
+      kind => kind
+    }
   }
+}
+
+fn is_unspaced(letter: Char) -> Bool {
+  letter >= '\u{e00}'
+    and unicode.script(letter) is :han | :hiragana | :katakana | :thai | :lao | :khmer | :myanmar
+      | :tibetan
 }
 
 fn kind_of_category(category: unicode.Category) -> Kind {
@@ -46,7 +68,8 @@ fn kind_of_category(category: unicode.Category) -> Kind {
 type Ending = letter | letter_and_hyphen | other
 
 // What the next character does to the word so far. A word is `held` open across any space.
-type Gap = no_space | space | held
+// After an unspaced letter, there's an `implied` space before anything but an accent.
+type Gap = no_space | space | implied | held
 
 // A word is only passed on once the next one starts, since a dash could still continue it.
 pub type Splitter {
@@ -80,7 +103,7 @@ pub fn Splitter.end_word(edit self, emit: fn(Word)) {
 }
 
 fn Splitter.add_space(edit self) {
-  if @gap is :no_space { @gap = :space }
+  if @gap is not :held { @gap = :space }
 }
 
 fn Splitter.add_char(edit self, c: Char, line: Int, emit: fn(Word)) {
@@ -99,16 +122,26 @@ fn Splitter.add_char(edit self, c: Char, line: Int, emit: fn(Word)) {
       @ending = :other
       @gap = :held
     }
-    :letter | :accent | :figure | :other => {
-      if @gap is :space { @end_word(emit) }
+    :letter | :unspaced_letter | :accent | :figure | :other => {
+      if starts_word(@gap, kind) { @end_word(emit) }
       if kind is :letter and @ending is :letter_and_hyphen { @text.truncate(@text.size - 1) }
       @append("{c}", line)
       if kind is :figure { @is_number = true }
       is_letter = kind is :letter or (kind is :accent and @ending is :letter)
       @ending = if is_letter { :letter } else { :other }
-      @gap = :no_space
+      has_implied_space = kind is :unspaced_letter or (kind is :accent and @gap is :implied)
+      @gap = if has_implied_space { :implied } else { :no_space }
     }
   }
+}
+
+table starts_word(gap: Gap, next: Kind) -> Bool {
+  :held     | _                => false
+  :space    | _                => true
+  :implied  | :accent          => false
+  :implied  | _                => true
+  :no_space | :unspaced_letter => true
+  :no_space | _                => false
 }
 
 fn Splitter.append(edit self, bytes: [u8], line: Int) {

@@ -53,3 +53,9 @@ test "a word knows the lines that it's on" {
   each_word("a juris-\n\ndiction\nb\n", word => lines.push((word.lines.first, word.lines.last)))
   expect lines == [(1, 1), (1, 3), (4, 4)]
 }
+
+test "a script without spaces may be broken between any two letters" {
+  expect reduce("罰金１２，０００円。「が」") == "罰 金 [１２，０００] 円。「が」"
+  expect reduce("罰\n金\n１２，０００\n円。\n「か\u{3099}」") == "罰 金 [１２，０００] 円。「が」"
+  expect reduce("ที่ดิน") == "ที่ ดิ น" and reduce("ที่\nดิน") == "ที่ ดิ น"
+}
