@@ -1,3 +1,5 @@
+import random
+
 fn each_word(text: Str, visit: fn(Word)) {
   var splitter = Splitter.new()
   for index, line in text.lines() { splitter.add_line(line, index + 1, visit) }
@@ -58,4 +60,70 @@ test "a script without spaces may be broken between any two letters" {
   expect reduce("罰金１２，０００円。「が」") == "罰 金 [１２，０００] 円。「が」"
   expect reduce("罰\n金\n１２，０００\n円。\n「か\u{3099}」") == "罰 金 [１２，０００] 円。「が」"
   expect reduce("ที่ดิน") == "ที่ ดิ น" and reduce("ที่\nดิน") == "ที่ ดิ น"
+}
+
+// The rules once more, as separate passes over a whole text. Each symbol stands for its class.
+table Symbol | text: Str {
+  letter     | "a"
+  accented   | "é"
+  digit      | "7"
+  dollar     | "$"
+  comma      | ","
+  hyphen     | "-"
+  slash      | "/"
+  dash       | "—"
+  space      | " "
+  wide_space | "\u{2003}"
+  newline    | "\n"
+}
+
+fn plainly_reduce(symbols: [Symbol]) -> Text {
+  var text =
+    symbols.map(symbol => symbol.text).join("").replace("\u{2003}", " ").words().list().join(" ")
+  for dash in ["-", "/", "—"] {
+    text = text.replace(" {dash}", dash).replace("{dash} ", dash)
+  }
+
+  chars = text.char_list()
+  var kept = ""
+  for at, c in chars {
+    is_between_letters = [at - 1, at + 1].all(beside => chars.get(beside) is some('a' | 'é'))
+    if not (c == '-' and is_between_letters) { kept.push_char(c) }
+  }
+
+  kept.words()
+    .map(word => if word.has('7') or word.has('$') { "[{word}]" } else { copy word })
+    .join(" ")
+}
+
+test "the words are those of a plain version" (symbols: List<Symbol>) {
+  expect reduce(symbols.map(symbol => symbol.text).join("")) == plainly_reduce(symbols)
+}
+
+test "they are in long lines of ordinary words too" (seed: u32) {
+  var rng = random.new(seed)
+  symbols = List.filled_by(300, _ => {
+    if rng.chance(0.1) {
+      Symbol.all[rng.below(Symbol.all.size)]
+    } else if rng.chance(0.2) {
+      Symbol.space
+    } else {
+      Symbol.letter
+    }
+  })
+
+  expect reduce(symbols.map(symbol => symbol.text).join("")) == plainly_reduce(symbols)
+}
+
+test "no character is discarded from a number, unless it's invisible" (c: Char) {
+  if c.is_space() or c is '\u{ad}' | '\u{200b}' | '\u{2060}' | '\u{feff}' { return }
+  expect reduce("1{c}2") != "[12]" and reduce("1{c}2") != "[1] [2]"
+}
+
+test "every ASCII character is kept, and only digits and two signs make a number" {
+  for byte in 33..128 {
+    c = Char(u8(byte))
+    is_figure = c is '0'..='9' | '$' | '%'
+    expect reduce("a .{c}. b c") == if is_figure { "a [.{c}.] b c" } else { "a .{c}. b c" }
+  }
 }
