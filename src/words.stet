@@ -5,6 +5,7 @@
 // - Space beside a dash or a slash is dropped, as is space after a soft hyphen.
 // - A hyphen between two letters is dropped, since a typesetter may have put it there.
 // - In a script that's written without spaces, such as Chinese or Thai, each letter is a word.
+import masks
 import unicode
 
 // A range of line numbers, which count from 1 and include both ends.
@@ -28,6 +29,10 @@ type Kind =
   | accent
   | figure
   | other
+
+// Covers the Latin, Greek and Cyrillic alphabets.
+const common_kinds: List<Kind> =
+  List.filled_by(0x500, code => kind_of(Char.of(u32(code)) else panic("it's below the surrogates")))
 
 fn kind_of(c: Char) -> Kind {
   if c.is_space() { return :space }
@@ -73,7 +78,7 @@ type Gap = no_space | space | implied | held
 
 // A word is only passed on once the next one starts, since a dash could still continue it.
 pub type Splitter {
-  text: List<u8> = [],
+  text: Text = "",
   lines: Lines = Lines { first: 0, last: 0 },
   is_number: Bool = false,
   ending: Ending = :other,
@@ -83,17 +88,57 @@ pub type Splitter {
 pub fn Splitter.new() -> Splitter { Splitter {} }
 
 pub fn Splitter.add_line(edit self, text: Str, line: Int, emit: fn(Word)) {
-  for c in text.chars { @add_char(c, line, emit) }
+  var rest = text.bytes
+  while not rest.is_empty() {
+    if @gap is :space and rest[0] != ' ' { rest = rest[@add_plain_words(rest, line, emit)..] }
+    (c, size) = rest.decode_char(0) else panic("plain words end between characters")
+    @add_char(c, line, emit)
+    rest = rest[size..]
+  }
+
   @add_space()
+}
+
+// Most words are ASCII, with no dash in or beside them. This passes on those at the start of `text`
+// without copying them, and returns how many bytes it used. It always leaves the last one, since a
+// dash may come next.
+inline fn Splitter.add_plain_words(edit self, text: [u8], line: Int, emit: fn(Word)) -> Int {
+  var (starts, ends, figures) = find_plain_words(text)
+  if starts == 0 { return 0 }
+  @end_word(emit)
+  loop {
+    start = masks.first_set_bit(starts)
+    starts = masks.clear_first_set_bit(starts)
+    if starts == 0 { return start }
+    end = masks.first_set_bit(ends)
+    ends = masks.clear_first_set_bit(ends)
+    is_number = (figures & ((u64(1) << end) - 1)) >> start != 0
+    emit(Word { text: text[start..end], lines: Lines { first: line, last: line }, is_number })
+  }
+}
+
+// Looks at up to 64 bytes, as far as the first that needs `add_char`. Returns masks with a bit for
+// each word's first byte, for the byte after each word, and for each figure.
+simd fn find_plain_words(text: [u8]) -> (u64, u64, u64) {
+  var block = [u8(0); 64]
+  size = min(text.size, 64)
+  block[..size].copy_from(text[..size])
+  special = masks.bitmask_x64(
+    k => (block[k] < ' ') | (block[k] > '~') | (block[k] == '-') | (block[k] == '/')
+  )
+  spaces = masks.bitmask_x64(k => block[k] == ' ')
+  figures = masks.bitmask_x64(k => (block[k] -% '0' < 10) | (block[k] == '$') | (block[k] == '%'))
+  in_words = ~spaces & ~special & (special -% 1)
+  (in_words & ~(in_words <<% 1), ~in_words & (in_words <<% 1), figures)
 }
 
 // Passes on the word so far, if there is one. Call it after the last line.
 pub fn Splitter.end_word(edit self, emit: fn(Word)) {
   if @text.is_empty() { return }
   if @text.is_ascii() {
-    emit(Word { text: @text, lines: @lines, is_number: @is_number })
+    emit(Word { text: @text.bytes, lines: @lines, is_number: @is_number })
   } else {
-    text = normalize(@text.utf8() else panic("a word is made of whole characters"))
+    text = normalize(@text)
     emit(Word { text: text.bytes, lines: @lines, is_number: @is_number })
   }
 
@@ -107,25 +152,25 @@ fn Splitter.add_space(edit self) {
 }
 
 fn Splitter.add_char(edit self, c: Char, line: Int, emit: fn(Word)) {
-  kind = kind_of(c)
+  kind = if Int(c) < common_kinds.size { common_kinds[Int(c)] } else { kind_of(c) }
   match kind {
     :space => @add_space()
     :invisible => {}
     :soft_hyphen => if @gap is :no_space { @gap = :held }
     :hyphen => {
-      @append("-", line)
+      @append('-', line)
       @ending = if @ending is :letter { :letter_and_hyphen } else { :other }
       @gap = :held
     }
     :dash => {
-      @append("{c}", line)
+      @append(c, line)
       @ending = :other
       @gap = :held
     }
     :letter | :unspaced_letter | :accent | :figure | :other => {
       if starts_word(@gap, kind) { @end_word(emit) }
       if kind is :letter and @ending is :letter_and_hyphen { @text.truncate(@text.size - 1) }
-      @append("{c}", line)
+      @append(c, line)
       if kind is :figure { @is_number = true }
       is_letter = kind is :letter or (kind is :accent and @ending is :letter)
       @ending = if is_letter { :letter } else { :other }
@@ -144,10 +189,10 @@ table starts_word(gap: Gap, next: Kind) -> Bool {
   :no_space | _                => false
 }
 
-fn Splitter.append(edit self, bytes: [u8], line: Int) {
+fn Splitter.append(edit self, c: Char, line: Int) {
   if @text.is_empty() { @lines.first = line }
   @lines.last = line
-  @text.extend(bytes)
+  @text.push_char(c)
 }
 
 // Gives each accented letter one spelling, and undoes ligatures such as "ﬁ", which hyphenation can
