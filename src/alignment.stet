@@ -16,11 +16,13 @@ data Twin { index: Size, is_moved: Bool }
 
 // Returns differences that cover each passage which isn't intact and in its place, just once.
 pub fn differences(expected: [Sums], found: [Sums]) -> List<Difference> {
-  tested claim result.is_empty() == (expected == found)
+  claim result.is_empty() == (expected == found)
 
+  if expected == found { return [] }
   (sheet_twins, copy_twins) = find_twins(expected, found)
   var all = moves(copy_twins)
   for stretch in pair_gaps(sheet_twins, copy_twins) { divide(stretch, expected, found, edit all) }
+  if all.is_empty() { panic("the copy differs, but no difference was found") }
   all
 }
 

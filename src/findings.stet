@@ -35,6 +35,20 @@ pub fn Finding.kind(self) -> Kind {
 }
 
 pub fn compare(entries: [Sums], checked: [Passage]) -> List<Finding> {
+  // There's nothing to report only if the copy has the sheet's sums, in the sheet's order.
+  claim result.is_empty() == (entries == checked.map(passage => passage.sums))
+
+  // No finding whose number sums agree comes before one whose sums differ.
+  claim every later in 0..result.size {
+    every earlier in 0..later {
+      result[earlier].expected.numbers != result[earlier].found.numbers
+        or result[later].expected.numbers == result[later].found.numbers
+    }
+  }
+
+  // Findings have lines unless the copy is empty, and they're lines of the copy's own passages.
+  claim every finding in result { is_placed_in(finding.lines, checked) }
+
   found = checked.map(passage => passage.sums)
   var findings = alignment.differences(entries, found).map(difference => {
     Finding {
@@ -63,6 +77,7 @@ fn total_of(stretch: [Sums]) -> Total {
 // The lines of an empty span run from the word before it to the word after it.
 fn lines_of(span: Span, checked: [Passage]) -> Lines? {
   require span.end <= checked.size
+  claim is_placed_in(result, checked)
 
   if span.start < span.end {
     return Lines { first: checked[span.start].lines.first, last: checked[span.end - 1].lines.last }
@@ -71,4 +86,13 @@ fn lines_of(span: Span, checked: [Passage]) -> Lines? {
   before = checked.get(span.start - 1)?.lines.last
   after = checked.get(span.start)?.lines.first
   Lines { first: try (before else after), last: try (after else before) }
+}
+
+spec fn is_placed_in(place: Lines?, checked: [Passage]) -> Bool {
+  lines = place else return checked.is_empty()
+  is_edge(lines.first, checked) and is_edge(lines.last, checked)
+}
+
+spec fn is_edge(line: Int, checked: [Passage]) -> Bool {
+  any passage in checked { line == passage.lines.first or line == passage.lines.last }
 }

@@ -6,8 +6,6 @@
 //   code 7f3a-91c2-77b0-e3d4    a sum of all the above
 //
 // It has no line numbers or headers, so every layout of a ruling has the very same sheet.
-must not panic
-
 import crc
 import ./passages
 import ./sums { NumberSum, Sums }
@@ -50,6 +48,8 @@ pub fn write(entries: [Sums]) -> Text {
 
 // Sheets get mailed and pasted, so blank lines, indentation and CR LF are allowed.
 pub fn parse(sheet: [u8]) -> List<Sums> fails Damaged {
+  claim never panics
+
   var entries = List<Sums>(), has_title = false, has_code = false
   for index, padded in (sheet.strip_prefix("\u{feff}") else sheet).lines() {
     line = padded.trim()

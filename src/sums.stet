@@ -12,8 +12,12 @@ pub data Sums { wording: u32, word_count: Size, numbers: NumberSum }
 // by it loses nothing, and a change in any one CRC changes the sum.
 const multiplier: u32 = 0x9e37_79b5
 
+fn step(sum: u32, next: u32) -> u32 { sum *% multiplier +% next }
+
 pub fn NumberSum.add(edit self, number: [u8]) {
-  @sum = @sum *% multiplier +% crc.crc32c(0, number)
+  claim @sum == step(old @sum, crc.crc32c_of(0, number))
+
+  @sum = step(@sum, crc.crc32c(0, number))
   @count += 1
 }
 
@@ -27,4 +31,44 @@ pub fn NumberSum.append(edit self, next: NumberSum) {
 pub fn Sums.text(self) -> Text {
   wording = "{@wording.hex(8)}/{@word_count}"
   if @numbers.count == 0 { wording } else { "{wording} {@numbers.sum.hex(8)}/{@numbers.count}" }
+}
+
+// What `add` makes of `start`, once it's been given each of the numbers.
+spec fn sum_after(start: u32, numbers: [List<u8>]) -> u32 {
+  last = numbers.last() else return start
+  step(sum_after(start, numbers[..numbers.size - 1]), crc.crc32c_of(0, last))
+}
+
+// Miscopying one byte of one number, such as a digit or a decimal point, always changes the sum,
+// whatever numbers come before and after it.
+pub proof fn one_slip_changes_sum(
+  before: u32,
+  number: [u8],
+  at: Size,
+  byte: u8,
+  after: [List<u8>],
+) {
+  require at < number.size, byte != number[at]
+  claim sum_after(step(before, crc.crc32c_of(0, number)), after)
+    != sum_after(step(before, crc.crc32c_of(0, number.with_item_at(at, byte))), after)
+
+  crc.crc32c_shows_change(0, number, at, byte)
+  right = step(before, crc.crc32c_of(0, number))
+  wrong = step(before, crc.crc32c_of(0, number.with_item_at(at, byte)))
+  sums_stay_apart(right, wrong, after)
+}
+
+proof fn sums_stay_apart(a: u32, b: u32, numbers: [List<u8>]) {
+  require a != b
+  claim sum_after(a, numbers) != sum_after(b, numbers)
+
+  last = numbers.last() else return
+  rest = numbers[..numbers.size - 1]
+  sums_stay_apart(a, b, rest)
+  step_keeps_apart(sum_after(a, rest), sum_after(b, rest), crc.crc32c_of(0, last))
+}
+
+proof fn step_keeps_apart(a: u32, b: u32, next: u32) {
+  require a != b
+  claim step(a, next) != step(b, next)
 }
