@@ -52,6 +52,8 @@ pub proof fn one_slip_changes_sum(
   claim sum_after(step(before, crc.crc32c_of(0, number)), after)
     != sum_after(step(before, crc.crc32c_of(0, number.with_item_at(at, byte))), after)
 
+  // The two CRCs differ, so the sums differ after this number, and no later one brings them
+  // together.
   crc.crc32c_shows_change(0, number, at, byte)
   right = step(before, crc.crc32c_of(0, number))
   wrong = step(before, crc.crc32c_of(0, number.with_item_at(at, byte)))
