@@ -21,7 +21,9 @@ pub fn differences(expected: [Sums], found: [Sums]) -> List<Difference> {
   if expected == found { return [] }
   (sheet_twins, copy_twins) = find_twins(expected, found)
   var all = moves(copy_twins)
-  for stretch in pair_gaps(sheet_twins, copy_twins) { divide(stretch, expected, found, edit all) }
+  sheet_gaps = gaps(expected, sheet_twins, found.size)
+  copy_gaps = gaps(found, copy_twins, expected.size)
+  for stretch in pair_gaps(sheet_gaps, copy_gaps) { divide(stretch, expected, found, edit all) }
   if all.is_empty() { panic("the copy differs, but no difference was found") }
   all
 }
@@ -73,9 +75,9 @@ fn moves(copy_twins: [Twin?]) -> List<Difference> {
 
 // A run of passages that have no twins. `after` and `before` are the places on the other side that
 // its two neighbors point to. An end of the ruling counts as a neighbor that hasn't moved.
-data Gap { span: Span, after: Twin, before: Twin }
+data Gap { span: Span, word_count: Int, after: Twin, before: Twin }
 
-fn gaps(twins: [Twin?], other_size: Size) -> List<Gap> {
+fn gaps(passages: [Sums], twins: [Twin?], other_size: Size) -> List<Gap> {
   var found = List<Gap>(), start: Size = 0, after = Twin { index: 0, is_moved: false }
   for end in 0..=twins.size {
     before = if end < twins.size {
@@ -84,7 +86,11 @@ fn gaps(twins: [Twin?], other_size: Size) -> List<Gap> {
       Twin { index: other_size, is_moved: false }
     }
 
-    if start < end { found.push(Gap { span: Span { start, end }, after, before }) }
+    if start < end {
+      word_count = passages[start..end].sum(sums => sums.word_count)
+      found.push(Gap { span: Span { start, end }, word_count, after, before })
+    }
+
     start = end + 1
     after = Twin { ..before, index: before.index + 1 }
   }
@@ -106,9 +112,8 @@ table Evidence {
 }
 
 // Pairs gaps that have a neighbor in common. That finds a miscopied passage inside a moved one too.
-fn pair_gaps(sheet_twins: [Twin?], copy_twins: [Twin?]) -> List<Difference> {
-  sheet_gaps = gaps(sheet_twins, copy_twins.size)
-  copy_gaps = gaps(copy_twins, sheet_twins.size)
+// Where the evidence is equal, the gaps that are closest in size go together.
+fn pair_gaps(sheet_gaps: [Gap], copy_gaps: [Gap]) -> List<Difference> {
   var by_start = Map<Int, Size>(), by_end = Map<Int, Size>()
   for index, gap in sheet_gaps {
     by_start[gap.span.start] = index
@@ -133,7 +138,10 @@ fn pair_gaps(sheet_twins: [Twin?], copy_twins: [Twin?]) -> List<Difference> {
     }
   }
 
-  candidates.sort_by_int(candidate => Int(candidate.0))
+  candidates.sort_by(((evidence, in_sheet, in_copy)) => {
+    (Int(evidence), (sheet_gaps[in_sheet].word_count - copy_gaps[in_copy].word_count).abs())
+  })
+
   var is_taken = List.filled(sheet_gaps.size, false)
   var partners = List<Span?>.filled(copy_gaps.size, none)
   for (_, in_sheet, in_copy) in candidates {

@@ -33,6 +33,7 @@ test compare {
   "abcdefghi", "aefghbCdi" => "b=b@5 c>C@6 d=d@7"
   "abcdefghi", "aefghbdi"  => "b=b@5 c>@6 d=d@6"
   "abcdefg", "aCdefbxg"    => "c>C@1 b=b@5 >x@6"
+  "abcdefgh", "aDefghc"    => "b>@1 d>D@1 c=c@6"
   "arbrcr", "aRbrcr"       => "r>R@1"
   "arbrcr", "abrcr"        => "r>@1"
   "abc", "abcb"            => ">b@3"
