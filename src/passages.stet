@@ -15,9 +15,9 @@ pub const max_words = 80
 // A word's hash has left the rolling hash after three shifts.
 const shift_per_word = 22
 
-// A passage ends if the hash is below a limit. The odds are 3 in 4 after a sentence and otherwise
+// A passage ends if the hash is below a limit. The odds are 7 in 8 after a sentence and otherwise
 // 1 in 32, so that a paragraph which is moved or left out tends to consist of whole passages.
-const limit_after_sentence: u64 = 3 << 62
+const limit_after_sentence: u64 = 7 << 61
 const limit_elsewhere: u64 = 1 << 59
 
 pub data Passage { sums: Sums, lines: Lines }
