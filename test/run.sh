@@ -1,6 +1,27 @@
 #!/bin/sh
-# Runs the built program, $PROGRAM, in an empty folder.
+# Runs the examples in README.md through the built program, $PROGRAM, in an empty folder.
 set -eu
+samples=$(dirname "$0")/../samples
+header='WESTMARCH * Page #'
 
-printf 'No juris-\ndiction.\n' | "$PROGRAM" passages - > out
-grep -qx '  No jurisdiction.' out
+"$PROGRAM" sheet "$samples/original.txt" --bottom '- # -' > ruling.sheet
+"$PROGRAM" sheet "$samples/reprint.txt" --top "$header" | cmp - ruling.sheet
+"$PROGRAM" check ruling.sheet "$samples/reprint.txt" --top "$header" > out
+echo 'The copy matches the sheet. Its code is 0607-1602-e454-9cdf.' | diff - out
+
+# The copy comes through a pipe, which can only be read once.
+code=0
+cat "$samples/miscopied.txt" | "$PROGRAM" check ruling.sheet - --top "$header" > out || code=$?
+[ "$code" = 1 ]
+diff - out <<'END'
+Numbers differ:
+  lines 36-40: altered, passage 20 (4 words more)
+Wording or order differs:
+  lines 5-7: altered, passage 3
+  lines 11-15: moved, passages 17-19
+  line 36: missing, passage 16 (20 words fewer)
+4 differences. The sheet's code is 0607-1602-e454-9cdf, and the copy's is 2d7b-6806-c985-b9b2.
+END
+
+"$PROGRAM" passages "$samples/original.txt" --bottom '- # -' > out
+grep -A1 '^passage 20, lines 34-35: ' out | grep -qF '$18,250.00'
