@@ -18,3 +18,22 @@
 5. Passages whose number sums differ are listed first.
 6. Each reported line is a line of the copy that I'm checking.
 7. A damaged sheet is refused, so that its damage is never blamed on my copy.
+
+## Other rules
+- A number is any word with a figure in it: a numeral of any script, a currency sign, %, ‰ or §. All
+  of that word is in the number sum, even a comma after it. "Seven" is only wording.
+- Words that a dash or a slash joins count as one word, so "10 -5" is the same as "10-5".
+- Straight and curly quotes differ, as do hyphens, en dashes and em dashes.
+- In Chinese, Japanese, Thai and other scripts without spaces, each letter counts as a word.
+- LF, CR LF and a lone CR each end a line. A form feed doesn't add to the line count.
+- Blank lines don't count as a page's first or last. For a header of several lines, repeat `--top`
+  or `--bottom` in the order of the lines.
+- A stretch is "missing" if the copy has none of it or at least six words fewer, and "added" if it's
+  the other way round. What remains of it may be altered too.
+- Text that's wholly missing is placed on the lines from the word before it to the word after it.
+- A missing or added stretch that has numbers is listed with those whose numbers differ.
+- If moved text doesn't begin and end at cuts, its ends are reported as altered, missing or added.
+  When two stretches trade places, the one with fewer passages is the one that moved.
+- A ruling that isn't UTF-8 is refused. One with no words gets no sheet, and as a copy it's all
+  missing.
+- A sheet may gain blank lines, indentation and CR LF. Any other change to what it says is refused.
