@@ -6,7 +6,8 @@
   go by where the line is on its page, so they keep it, but they need form feeds. `--header` needs
   none, and skips it.
 - **Is a hyphen between two letters wording?** At the end of a line, "re-sign" can't be told from a
-  hyphenated "resign". Rewrapping must never change the codes, so such a hyphen never counts.
+  hyphenated "resign". Rewrapping must never change the codes, so such a hyphen never counts,
+  even in a word that also has figures, such as "12-member" or "12a-b".
 - **May a typesetter hyphenate a number?** Punctuation within numbers is never discarded, so
   "1,000,-" followed by "000" is reported as a changed number.
 

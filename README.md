@@ -62,8 +62,8 @@ about one chance in four billion of keeping its checksum.
 ## What's proved, and what's tested
 **Proved:**
 - Among the findings, those whose number sums differ come first. Printing them is only tested.
-- Each finding begins and ends on the first or last line of one of the copy's passages. That those
-  are counted correctly, and that it's the right passage, is only tested.
+- Unless the copy is empty, each finding begins and ends on the first or last line of one of the
+  copy's passages. That those are counted correctly, and that it's the right passage, is only tested.
 - Replacing one byte of one number, such as a digit or a decimal point, changes the sum of a series
   of numbers. Picking out the numbers, and joining the sums of several passages, is only tested.
 - Reading a sheet never crashes, whatever is in it.
