@@ -55,9 +55,9 @@ Letters, case, accents, digits and punctuation all count. These are layout, and 
 ## How it works
 A rolling hash of the last three words cuts the text into passages of up to 80 words, mostly at the
 ends of sentences. The sheet has a line for each, with a CRC-32C of its words and a separate sum of
-its numbers, and is about an eighth of the ruling's size. A check reads the copy once, and keeps only
-its sums and line numbers. It takes about half a second for 100 MB of English. A changed passage has
-about one chance in four billion of keeping its checksum.
+its numbers. That's at most 24 bytes a passage. A check reads the copy once, and keeps only its sums
+and line numbers. It takes about half a second for 100 MB of English. A changed passage has about
+one chance in four billion of keeping its checksum.
 
 ## What's proved, and what's tested
 **Proved:**
