@@ -1,4 +1,5 @@
 import random
+import ./plain_words { PlainWord, Symbol, plainly_split }
 
 fn each_word(text: Str, visit: fn(Word)) {
   var splitter = Splitter.new()
@@ -62,42 +63,30 @@ test "a script without spaces may be broken between any two letters" {
   expect reduce("ที่ดิน") == "ที่ ดิ น" and reduce("ที่\nดิน") == "ที่ ดิ น"
 }
 
-// The rules once more, as separate passes over a whole text. Each symbol stands for its class.
-table Symbol | text: Str {
-  letter     | "a"
-  accented   | "é"
-  digit      | "7"
-  dollar     | "$"
-  comma      | ","
-  hyphen     | "-"
-  slash      | "/"
-  dash       | "—"
-  space      | " "
-  wide_space | "\u{2003}"
-  newline    | "\n"
+// Returns the words of the symbols' text, in the form that the plain version gives.
+fn split(symbols: [Symbol]) -> List<PlainWord> {
+  var found = List<PlainWord>()
+  each_word(symbols.map(symbol => symbol.text).join(""), word => {
+    Lines { first, last } = word.lines
+    found.push(PlainWord { text: word.text.utf8_lossy(), first, last, is_number: word.is_number })
+  })
+
+  found
 }
 
-fn plainly_reduce(symbols: [Symbol]) -> Text {
-  var text =
-    symbols.map(symbol => symbol.text).join("").replace("\u{2003}", " ").words().list().join(" ")
-  for dash in ["-", "/", "—"] {
-    text = text.replace(" {dash}", dash).replace("{dash} ", dash)
-  }
-
-  chars = text.char_list()
-  var kept = ""
-  for at, c in chars {
-    is_between_letters = [at - 1, at + 1].all(beside => chars.get(beside) is some('a' | 'é'))
-    if not (c == '-' and is_between_letters) { kept.push_char(c) }
-  }
-
-  kept.words()
-    .map(word => if word.has('7') or word.has('$') { "[{word}]" } else { copy word })
-    .join(" ")
+test "the words and their lines are those of a plain version" (symbols: List<Symbol>) {
+  expect split(symbols) == plainly_split(symbols)
 }
 
-test "the words are those of a plain version" (symbols: List<Symbol>) {
-  expect reduce(symbols.map(symbol => symbol.text).join("")) == plainly_reduce(symbols)
+test "they are for any three symbols between two letters" {
+  for first in Symbol.all {
+    for second in Symbol.all {
+      for third in Symbol.all {
+        symbols: List<Symbol> = [:letter, first, second, third, :letter]
+        expect split(symbols) == plainly_split(symbols)
+      }
+    }
+  }
 }
 
 test "they are in long lines of ordinary words too" (seed: u32) {
@@ -107,12 +96,14 @@ test "they are in long lines of ordinary words too" (seed: u32) {
       Symbol.all[rng.below(Symbol.all.size)]
     } else if rng.chance(0.2) {
       Symbol.space
+    } else if rng.chance(0.1) {
+      Symbol.digit
     } else {
       Symbol.letter
     }
   })
 
-  expect reduce(symbols.map(symbol => symbol.text).join("")) == plainly_reduce(symbols)
+  expect split(symbols) == plainly_split(symbols)
 }
 
 test "no character is discarded from a number, unless it's invisible" (c: Char) {

@@ -1,0 +1,102 @@
+// The word rules once more, from README.md and NOTES.md, as separate passes over a whole text. It
+// shares no code with words.stet, and is told each symbol's class.
+import unicode
+
+pub type Class = letter | unspaced | accent | figure | other | hyphen | dash | soft | space | hidden
+
+pub table Symbol | text: Str  | class: Class {
+  letter         | "a"        | :letter
+  accented       | "é"        | :letter
+  ligature       | "ﬁ"        | :letter
+  han            | "罰"       | :unspaced
+  kana           | "か"       | :unspaced
+  thai           | "ท"        | :unspaced
+  acute          | "\u{301}"  | :accent
+  voicing        | "\u{3099}" | :accent
+  digit          | "7"        | :figure
+  dollar         | "$"        | :figure
+  superscript    | "²"        | :figure
+  comma          | ","        | :other
+  hyphen         | "-"        | :hyphen
+  true_hyphen    | "\u{2010}" | :hyphen
+  slash          | "/"        | :dash
+  dash           | "—"        | :dash
+  wide_stop      | "。"       | :dash
+  soft_hyphen    | "\u{ad}"   | :soft
+  joiner         | "\u{2060}" | :hidden
+  space          | " "        | :space
+  wide_space     | "\u{2003}" | :space
+  thin_space     | "\u{200b}" | :space
+  newline        | "\n"       | :space
+}
+
+pub data PlainWord { text: Text, first: Int, last: Int, is_number: Bool }
+
+// A symbol that can be seen, and the spaces and soft hyphens before it.
+data Mark { symbol: Symbol, line: Int, filler: List<Class> }
+
+pub fn plainly_split(symbols: [Symbol]) -> List<PlainWord> {
+  var groups = List<List<Mark>>()
+  for mark in marks_of(symbols) {
+    if edit groups.last() is some(group) and continues(group, mark) {
+      group.push(mark)
+    } else {
+      groups.push([mark])
+    }
+  }
+
+  groups.map(group => {
+    PlainWord {
+      text: spell(group),
+      first: group[0].line,
+      last: group[group.size - 1].line,
+      is_number: group.any(mark => mark.symbol.class is :figure),
+    }
+  })
+}
+
+fn marks_of(symbols: [Symbol]) -> List<Mark> {
+  var marks = List<Mark>(), filler = List<Class>(), line = 1
+  for symbol in symbols {
+    match symbol.class {
+      :hidden => {}
+      :space | :soft => filler.push(symbol.class)
+      else => marks.push(Mark { symbol, line, filler: replace(edit filler, []) })
+    }
+
+    if symbol is :newline { line += 1 }
+  }
+
+  marks
+}
+
+// The class of the last mark that isn't an accent.
+fn base_of(marks: [Mark]) -> Class? {
+  marks.map(mark => mark.symbol.class).filter(class => class is not :accent).pop()
+}
+
+fn continues(group: [Mark], next: Mark) -> Bool {
+  class = next.symbol.class
+  if class is :hyphen | :dash or group[group.size - 1].symbol.class is :hyphen | :dash {
+    true
+  } else if base_of(group) is some(:unspaced) {
+    class is :accent and not next.filler.has(:space)
+  } else if next.filler.is_empty() {
+    class is not :unspaced
+  } else {
+    next.filler[0] is :soft
+  }
+}
+
+fn spell(group: [Mark]) -> Text {
+  var text = ""
+  for at, mark in group {
+    if mark.symbol.class is not :hyphen {
+      text.add(if mark.symbol is :ligature { "fi" } else { mark.symbol.text })
+    } else if base_of(group[..at]) != :letter or group.get(at + 1)?.symbol.class != :letter {
+      text.add("-")
+    }
+  }
+
+  unicode.nfc(text)
+}
