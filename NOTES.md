@@ -10,6 +10,11 @@
   even in a word that also has figures, such as "12-member" or "12a-b".
 - **May a typesetter hyphenate a number?** Punctuation within numbers is never discarded, so
   "1,000,-" followed by "000" is reported as a changed number.
+- **Do sheets that were printed before ー counted as a word need a new version?** A line break beside
+  ー, ｰ, ﾞ, ﾟ, 〆, 〼 or 〱 to 〵 used to change the codes, where it touched a figure, a Latin letter
+  or Western punctuation, as in "ユーザー1名". An older sheet of such a ruling now shows that passage
+  as altered, and has to be made again. A new version would refuse all other sheets too, so it's
+  still 1.
 
 ## Rules that must always hold
 1. Rewrapping my ruling's lines, with or without hyphenation, never changes its codes.

@@ -10,6 +10,7 @@ pub table Symbol | text: Str  | class: Class {
   ligature       | "ﬁ"        | :letter
   han            | "罰"       | :unspaced
   kana           | "か"       | :unspaced
+  long_vowel     | "ー"       | :unspaced
   thai           | "ท"        | :unspaced
   acute          | "\u{301}"  | :accent
   voicing        | "\u{3099}" | :accent

@@ -53,6 +53,8 @@ fn kind_of(c: Char) -> Kind {
 }
 
 fn is_unspaced(letter: Char) -> Bool {
+  // Unicode gives no one script to some Japanese letters, such as the long vowel mark ー.
+  if letter is '\u{3001}'..='\u{30ff}' | '\u{ff66}'..='\u{ff9f}' { return true }
   letter >= '\u{e00}'
     and unicode.script(letter) is :han | :hiragana | :katakana | :thai | :lao | :khmer | :myanmar
       | :tibetan

@@ -63,6 +63,24 @@ test "a script without spaces may be broken between any two letters" {
   expect reduce("ที่ดิน") == "ที่ ดิ น" and reduce("ที่\nดิน") == "ที่ ดิ น"
 }
 
+test "that holds for the letters that Unicode shares among Japanese scripts too" {
+  letter = each("ー", "ｰ", "ﾞ", "ﾟ", "〆", "〼", "〱")
+  expect reduce("A{letter}1名") == "A {letter} [1] 名"
+  expect reduce("A\n{letter}\n1\n名") == "A {letter} [1] 名"
+}
+
+// The two old angle brackets decompose to Chinese ones, which is no matter of accents.
+test "decomposing a character never changes the words around it" {
+  for code in 0..0x30000 {
+    c = Char.of(u32(code)) else continue
+    decomposed = unicode.nfd("{c}")
+    if decomposed == "{c}" or c is '\u{2329}' | '\u{232a}' { continue }
+    for (before, after) in [("a", "-\nb"), ("a-\n", " b"), ("罰", "1"), ("1 ", " 2")] {
+      expect reduce("{before}{c}{after}") == reduce("{before}{decomposed}{after}")
+    }
+  }
+}
+
 // Returns the words of the symbols' text, in the form that the plain version gives.
 fn split(symbols: [Symbol]) -> List<PlainWord> {
   var found = List<PlainWord>()
