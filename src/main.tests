@@ -1,5 +1,7 @@
 // These tests run the real main on a simulated machine.
+import random
 import server/scenarios { CommandResult, run_command, write_file }
+import ./printer { lay_out, mixed_words }
 
 fn with_tool(scene: fn()) { scenarios.run(main, autostart: false, scene) }
 
@@ -44,6 +46,23 @@ test "declared headers don't change the sheet, even inside a word" with scenario
     expect run_command("sheet - --header OR* --header -#-", input: paged).stdout == plain
     expect run_command("sheet - --header ORTEGA", input: paged).stdout != plain
     expect run_command("sheet - --header=", input: paged).exit_code == 2
+  })
+}
+
+test "a copy in any layout matches, once its headers are declared" (seed: u32) with scenarios {
+  var rng = random.new(seed)
+  spellings = mixed_words(edit rng, rng.between(1, 150))
+  printing = lay_out(edit rng, spellings)
+  text = printing.lines.join(["\n", "\r\n", "\r"][rng.below(3)])
+  options = printing.top.map(pattern => "--top '{pattern}'")
+    + printing.bottom.map(pattern => "--bottom '{pattern}'")
+    + printing.anywhere.map(pattern => "--header '{pattern}'")
+  with_tool(() => {
+    plain = run_command("sheet -", input: spellings.join(" ")).stdout
+    write_file("sheet", plain)
+    expect run_command("sheet - {options.join(" ")}", input: text).stdout == plain
+    checked = run_command("check sheet - {options.join(" ")}", input: text)
+    expect checked.exit_code == 0 and checked.stdout.starts_with("The copy matches the sheet.")
   })
 }
 

@@ -14,18 +14,37 @@ pub fn made_up_words(edit rng: random.Rng, count: Size) -> List<Text> {
   List.filled_by(count, _ => copy choices[rng.below(choices.size)])
 }
 
-// A line may be broken at a space, beside a dash, or with a hyphen between two letters.
+// The same, with some that have ligatures or soft hyphens, or are in scripts without spaces.
+pub fn mixed_words(edit rng: random.Rng, count: Size) -> List<Text> {
+  unusual = [
+    "oﬃce",
+    "juris\u{ad}diction",
+    "ユーザー1名",
+    "罰金１２，０００円。",
+    "「が」",
+    "ที่ดิน",
+    "решение",
+  ]
+  made_up_words(edit rng, count).map(word => {
+    if rng.chance(0.1) { copy unusual[rng.below(unusual.size)] } else { copy word }
+  })
+}
+
+fn is_unspaced(c: Char) -> Bool { unicode.is_letter(c) and c is '\u{e00}'..='\u{9fff}' }
+
+// A line may be broken at a space, beside a dash or an unspaced letter, or with a hyphen between
+// two other letters.
 fn wrap(edit rng: random.Rng, spellings: [Text], width: Size) -> List<Text> {
   var lines = List<Text>(), line = ""
   for spelling in spellings {
     var previous = ' '
     for c in spelling.chars {
       if line.size >= width and previous != ' ' {
-        is_in_letters = unicode.is_letter(previous) and unicode.is_letter(c)
+        is_in_letters = [previous, c].all(each => unicode.is_letter(each) and not is_unspaced(each))
         if is_in_letters { line.add(["-", "\u{2010}", "\u{ad}"][rng.below(3)]) }
-        if is_in_letters or previous is '-' | '–' | '—' | '/' or c == '—' {
-          lines.push(replace(edit line, ""))
-        }
+        is_at_dash = previous is '-' | '–' | '—' | '/' | '。' | '\u{ad}' or c == '—'
+        is_unspaced_break = is_unspaced(c) or (is_unspaced(previous) and c is '0'..='9' | '１')
+        if is_in_letters or is_at_dash or is_unspaced_break { lines.push(replace(edit line, "")) }
       }
 
       line.push_char(c)
@@ -42,23 +61,69 @@ fn wrap(edit rng: random.Rng, spellings: [Text], width: Size) -> List<Text> {
   lines + [line]
 }
 
-// Each page has the header "Page N" and the footer "N", and wording may look just like either.
-pub fn lay_out(edit rng: random.Rng, spellings: [Text]) -> List<Text> {
-  width = rng.between(1, 70)
-  wrapped = wrap(edit rng, spellings, width)
+// A line of a header or a footer, with N for the page's number. Wording may look just like some.
+table Banner | text: Str              | pattern: Str    | is_like_wording: Bool {
+  page       | "Page N"               | "Page #"        | true
+  folio      | "N"                    | "#"             | true
+  parties    | "ORTEGA v. MILL N CO." | "ORTEGA v. *"   | false
+  reporter   | "Arrêt  N/2027"        | "Arrêt #/#"     | false
+  star_page  | "[*N]"                 | "[\\*#]"        | false
+  stamp      | "DRAFT N, do not cite" | "DRAFT #* cite" | false
+}
+
+// A copy of a ruling, and the patterns that its clerk declares.
+pub data Printing { lines: List<Text>, top: List<Text>, bottom: List<Text>, anywhere: List<Text> }
+
+// Pages have up to three lines of header and of footer, and some have a stamp among their lines.
+// Some copies have no form feeds, so that all of those have to be declared for any place.
+pub fn lay_out(edit rng: random.Rng, spellings: [Text]) -> Printing {
+  wrapped = wrap(edit rng, spellings, rng.between(1, 70))
   margin = " ".repeat(rng.below(5))
-  is_decomposed = rng.chance(0.5)
-  var lines = List<Text>(), page = rng.below(900)
+  has_form_feeds = rng.chance(0.7)
+  top = choose_banners(edit rng, has_form_feeds)
+  bottom = choose_banners(edit rng, has_form_feeds)
+  has_stamps = rng.chance(0.5)
+  var text = "", number = rng.below(900)
   for body in wrapped.chunks(rng.between(1, 12)) {
-    page += 1
-    lines.push("{if lines.is_empty() { "" } else { "\u{c}" }}   Page {page}")
-    if rng.chance(0.5) { lines.push("") }
-    for line in body {
-      lines.push(margin + if is_decomposed { unicode.nfd(line) } else { line })
+    number += 1
+    var page = print_banners(edit rng, top, number)
+    page.extend(body)
+    page.append(print_banners(edit rng, bottom, number))
+    if has_stamps {
+      page.insert(rng.below(page.size + 1), Banner.stamp.on_page(number))
     }
 
-    lines.push("  {page}")
+    if rng.chance(0.5) { page.insert(rng.below(page.size + 1), "") }
+    text.add(page.map(line => margin + line).join("\n"))
+    text.add(
+      if has_form_feeds { ["\n\u{c}", "\u{c}\n", "\n\u{c}\n", "\u{c}"][rng.below(4)] } else { "\n" }
+    )
   }
 
-  lines
+  if rng.chance(0.5) { text = unicode.nfd(text) }
+  lines = text.lines().map(line => copy line)
+  stamps: List<Banner> = if has_stamps { [:stamp] } else { [] }
+  if has_form_feeds {
+    Printing { lines, top: declare(top), bottom: declare(bottom), anywhere: declare(stamps) }
+  } else {
+    Printing { lines, top: [], bottom: [], anywhere: declare(top + bottom + stamps) }
+  }
 }
+
+fn choose_banners(edit rng: random.Rng, may_be_like_wording: Bool) -> List<Banner> {
+  var choices = Banner.all.filter(
+    each => each is not :stamp and (may_be_like_wording or not each.is_like_wording)
+  )
+  rng.shuffle(edit choices)
+  choices.truncate(rng.below(4))
+  choices
+}
+
+// A page may lack a line, unless wording could then be taken for it.
+fn print_banners(edit rng: random.Rng, banners: [Banner], number: Int) -> List<Text> {
+  banners.filter(each => each.is_like_wording or rng.chance(0.8)).map(each => each.on_page(number))
+}
+
+fn Banner.on_page(self, number: Int) -> Text { @text.replace("N", "{number}") }
+
+fn declare(banners: [Banner]) -> List<Text> { banners.map(each => copy each.pattern) }

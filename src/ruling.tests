@@ -1,7 +1,7 @@
 import random
 import ./findings { Finding }
 import ./patterns { Pattern }
-import ./printer { lay_out, made_up_words }
+import ./printer { Printing, lay_out, made_up_words, mixed_words }
 import ./sheet
 import ./sums { Sums }
 
@@ -16,13 +16,17 @@ fn sums_of(spellings: [Text]) -> List<Sums> {
   scan([spellings.join(" ")], Headers { anywhere: [], top: [], bottom: [] }).map(each => each.sums)
 }
 
-fn scan_pages(lines: [Text]) -> List<Passage> {
-  (some(header), some(footer)) = (Pattern.parse("Page #"), Pattern.parse("#")) else panic("valid")
-  scan(lines, Headers { anywhere: [], top: [header], bottom: [footer] })
+fn parsed(texts: [Text]) -> List<Pattern> {
+  texts.map(text => Pattern.parse(text) else panic("the pattern is valid"))
 }
 
-fn line_with(mark: Char, lines: [Text]) -> Int {
-  1 + (lines.find_where(text => text.contains("{mark}")) else panic("the mark is in the copy"))
+fn scan_pages(printing: Printing) -> List<Passage> {
+  Printing { lines, top, bottom, anywhere } = printing
+  scan(lines, Headers { anywhere: parsed(anywhere), top: parsed(top), bottom: parsed(bottom) })
+}
+
+fn line_with(mark: Char, printing: Printing) -> Int {
+  1 + (printing.lines.find_where(text => text.contains("{mark}")) else panic("it's in the copy"))
 }
 
 fn is_on(finding: Finding, line: Int) -> Bool {
@@ -31,7 +35,7 @@ fn is_on(finding: Finding, line: Int) -> Bool {
 
 test "no layout changes the sums" (seed: u32, count: u8) {
   var rng = random.new(seed)
-  spellings = made_up_words(edit rng, count)
+  spellings = mixed_words(edit rng, count)
   expect scan_pages(lay_out(edit rng, spellings)).map(each => each.sums) == sums_of(spellings)
 }
 
@@ -66,10 +70,10 @@ fn expect_found(seed: u32, slip: Slip) {
   var rng = random.new(seed)
   before = made_up_words(edit rng, rng.below(100)) + ["to"]
   after = ["to"] + made_up_words(edit rng, rng.below(100))
-  lines = lay_out(edit rng, before + [slip.wrong] + after)
-  listed = findings.compare(sums_of(before + [slip.right] + after), scan_pages(lines))
+  printing = lay_out(edit rng, before + [slip.wrong] + after)
+  listed = findings.compare(sums_of(before + [slip.right] + after), scan_pages(printing))
   expect listed.size == 1
-  expect any index, text in lines { text.has('@') and is_on(listed[0], index + 1) }
+  expect any index, text in printing.lines { text.has('@') and is_on(listed[0], index + 1) }
   expect listed[0].numbers_differ() == slip.is_number
   expect listed[0].kind() == :altered
 }
@@ -79,10 +83,10 @@ test "text that's left out is reported at the word before it or the word after i
   before = made_up_words(edit rng, rng.below(100)) + ["to", "@"]
   lost = made_up_words(edit rng, 30 + rng.below(60))
   after = ["&", "to"] + made_up_words(edit rng, rng.below(100))
-  lines = lay_out(edit rng, before + after)
-  listed = findings.compare(sums_of(before + lost + after), scan_pages(lines))
-  line = line_with('@', lines)
-  next_line = line_with('&', lines)
+  printing = lay_out(edit rng, before + after)
+  listed = findings.compare(sums_of(before + lost + after), scan_pages(printing))
+  line = line_with('@', printing)
+  next_line = line_with('&', printing)
   expect listed.any(finding => finding.kind() == :missing)
   expect listed.any(finding => is_on(finding, line) or is_on(finding, next_line))
 }
@@ -92,9 +96,9 @@ test "a long stretch that has moved is reported where it is now" {
   stretch = made_up_words(edit rng, 120) + ["@"] + made_up_words(edit rng, 120)
   first = made_up_words(edit rng, 50)
   second = made_up_words(edit rng, 700)
-  lines = lay_out(edit rng, first + second + stretch)
-  listed = findings.compare(sums_of(first + stretch + second), scan_pages(lines))
-  line = line_with('@', lines)
+  printing = lay_out(edit rng, first + second + stretch)
+  listed = findings.compare(sums_of(first + stretch + second), scan_pages(printing))
+  line = line_with('@', printing)
   expect listed.count(finding => finding.kind() == :moved) == 1
   expect listed.any(finding => finding.kind() == :moved and is_on(finding, line))
 }
