@@ -25,8 +25,8 @@ fn scan_pages(printing: Printing) -> List<Passage> {
   scan(lines, Headers { anywhere: parsed(anywhere), top: parsed(top), bottom: parsed(bottom) })
 }
 
-fn line_with(mark: Char, printing: Printing) -> Int {
-  1 + (printing.lines.find_where(text => text.contains("{mark}")) else panic("it's in the copy"))
+fn line_with(mark: Str, printing: Printing) -> Int {
+  1 + (printing.lines.find_where(text => text.contains(mark)) else panic("it's in the copy"))
 }
 
 fn is_on(finding: Finding, line: Int) -> Bool {
@@ -85,8 +85,8 @@ test "text that's left out is reported at the word before it or the word after i
   after = ["&", "to"] + made_up_words(edit rng, rng.below(100))
   printing = lay_out(edit rng, before + after)
   listed = findings.compare(sums_of(before + lost + after), scan_pages(printing))
-  line = line_with('@', printing)
-  next_line = line_with('&', printing)
+  line = line_with("@", printing)
+  next_line = line_with("&", printing)
   expect listed.any(finding => finding.kind() == :missing)
   expect listed.any(finding => is_on(finding, line) or is_on(finding, next_line))
 }
@@ -98,9 +98,91 @@ test "a long stretch that has moved is reported where it is now" {
   second = made_up_words(edit rng, 700)
   printing = lay_out(edit rng, first + second + stretch)
   listed = findings.compare(sums_of(first + stretch + second), scan_pages(printing))
-  line = line_with('@', printing)
+  line = line_with("@", printing)
   expect listed.count(finding => finding.kind() == :moved) == 1
   expect listed.any(finding => finding.kind() == :moved and is_on(finding, line))
+}
+
+// Where a slip is made in a ruling whose middle stretch is moved to its end.
+table Place {
+  before_hole
+  after_hole
+  start_of_moved
+  inside_moved
+  end_of_moved
+  before_moved
+  anywhere
+}
+
+type Slips = List<(Place, Bool)> where it.size <= 6
+
+// Each slip is a word with its own mark, which layout can't split. The Bool says if it's a number.
+test "slips in and beside moved text are all found, numbers first" (seed: u32, slips: Slips) {
+  var rng = random.new(seed)
+  var right = List.filled_by(3, _ => made_up_words(edit rng, rng.between(1, 150)))
+  var wrong = copy right, marks = List<Text>()
+  for index, (place, is_number) in slips {
+    part = match place {
+      :before_hole => 0
+      :start_of_moved | :inside_moved | :end_of_moved => 1
+      :after_hole | :before_moved => 2
+      :anywhere => rng.below(3)
+    }
+
+    at = match place {
+      :after_hole | :start_of_moved => 0
+      :before_hole | :end_of_moved | :before_moved => right[part].size
+      :inside_moved | :anywhere => rng.below(right[part].size)
+    }
+
+    mark = "@{"!".repeat(index)}&"
+    right[part].insert(at, mark + if is_number { "1,250" } else { "é" })
+    wrong[part].insert(at, mark + if is_number { "1.250" } else { "e" })
+    marks.push(mark)
+  }
+
+  entries = sums_of(right[0] + right[1] + right[2])
+  printing = lay_out(edit rng, wrong[0] + wrong[2] + wrong[1])
+  listed = findings.compare(entries, scan_pages(printing))
+  with_numbers = listed[..listed.count(finding => finding.numbers_differ())]
+  expect with_numbers.all(finding => finding.numbers_differ())
+  expect listed.all(finding => {
+    finding.lines is some(lines) and 1 <= lines.first <= lines.last <= printing.lines.size
+  })
+
+  for index, (_, is_number) in slips {
+    line = line_with(marks[index], printing)
+    passage = passage_with(marks[index], right[0] + right[1] + right[2])
+    changed = (if is_number { with_numbers } else { listed[..] }).filter(each => not each.is_moved)
+    expect changed.any(finding => is_on(finding, line))
+    expect changed.any(finding => finding.in_sheet.start <= passage < finding.in_sheet.end)
+  }
+}
+
+// Returns the index on the sheet of the passage that has the mark.
+fn passage_with(mark: Str, spellings: [Text]) -> Int {
+  var scanner = Scanner.new(Headers { anywhere: [], top: [], bottom: [] }), is_marked = List<Bool>()
+  scanner.add_lines(spellings.join(" "), (_, text) => is_marked.push(text.contains(mark)))
+  _ = scanner.finish((_, text) => is_marked.push(text.contains(mark)))
+  is_marked.find(true) else panic("the mark is in the ruling")
+}
+
+test "a changed number is listed before any amount of changed wording" (seed: u32) {
+  var rng = random.new(seed), right = List<Text>(), wrong = List<Text>()
+  number_at = rng.below(10)
+  for at in 0..10 {
+    (good, bad) = if at == number_at { ("@1,250", "@1.250") } else { ("é", "e") }
+
+    // "to" keeps a dash from joining a slip in the wording to a number.
+    before = made_up_words(edit rng, rng.below(60))
+    right.append(before + ["to", good, "to"])
+    wrong.append(before + ["to", bad, "to"])
+  }
+
+  printing = lay_out(edit rng, wrong)
+  listed = findings.compare(sums_of(right), scan_pages(printing))
+  expect listed[0].numbers_differ() and is_on(listed[0], line_with("@", printing))
+  expect listed[1..].all(finding => not finding.numbers_differ())
 }
 
 // Sheets are kept for years. If this fails, sheets that were already printed no longer match.
