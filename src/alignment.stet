@@ -1,4 +1,6 @@
 // Works out which of a copy's passages correspond to which of the sheet's, from their sums alone.
+must only panic explicitly
+
 import diff
 import ./sums { Sums }
 
@@ -14,16 +16,33 @@ pub data Difference { in_sheet: Span, in_copy: Span, is_moved: Bool = false }
 // The passage on the other side that has the same sums.
 data Twin { index: Size, is_moved: Bool }
 
+pub spec fn Difference.fits(self, sheet_size: Int, copy_size: Int) -> Bool {
+  @in_sheet.end <= sheet_size and @in_copy.end <= copy_size
+}
+
+// Each twin is a passage of the other side, and has the same sums.
+spec fn are_twins(twins: [Twin?], own: [Sums], other: [Sums]) -> Bool {
+  twins.size == own.size and every at, maybe in twins {
+    if maybe is some(twin) { twin.index < other.size and other[twin.index] == own[at] }
+  }
+}
+
 // Returns differences that cover each passage which isn't intact and in its place, just once.
 pub fn differences(expected: [Sums], found: [Sums]) -> List<Difference> {
   claim result.is_empty() == (expected == found)
+  claim every each in result { each.fits(expected.size, found.size) }
 
   if expected == found { return [] }
   (sheet_twins, copy_twins) = find_twins(expected, found)
-  var all = moves(copy_twins)
+  var all = moves(copy_twins, proof_only(expected.size))
   sheet_gaps = gaps(expected, sheet_twins, found.size)
   copy_gaps = gaps(found, copy_twins, expected.size)
-  for stretch in pair_gaps(sheet_gaps, copy_gaps) { divide(stretch, expected, found, edit all) }
+  for stretch in pair_gaps(sheet_gaps, copy_gaps, proof_only((expected.size, found.size))) {
+    invariant every each in all { each.fits(expected.size, found.size) }
+
+    divide(stretch, expected, found, edit all)
+  }
+
   if all.is_empty() { panic("the copy differs, but no difference was found") }
   all
 }
@@ -31,21 +50,40 @@ pub fn differences(expected: [Sums], found: [Sums]) -> List<Difference> {
 // Returns the twin of each of the sheet's passages, and of each of the copy's. As many as possible
 // are paired in order first, so that a passage which a ruling repeats isn't taken to have moved.
 fn find_twins(expected: [Sums], found: [Sums]) -> (List<Twin?>, List<Twin?>) {
+  claim are_twins(result.0, expected, found) and are_twins(result.1, found, expected)
+
   var sheet_twins = List<Twin?>.filled(expected.size, none)
   var copy_twins = List<Twin?>.filled(found.size, none)
+  var next_in_sheet: Size = 0, next_in_copy: Size = 0
   for change in diff.items(expected, found) {
-    if change is :same(in_sheet, in_copy) {
+    invariant are_twins(sheet_twins, expected, found) and are_twins(copy_twins, found, expected)
+
+    // Nothing is proved about the diff, so it only proposes pairs.
+    :same(in_sheet, in_copy) = change else continue
+    if next_in_sheet <= in_sheet < expected.size
+        and next_in_copy <= in_copy < found.size
+        and expected[in_sheet] == found[in_copy] {
       sheet_twins[in_sheet] = Twin { index: in_copy, is_moved: false }
       copy_twins[in_copy] = Twin { index: in_sheet, is_moved: false }
+      (next_in_sheet, next_in_copy) = (in_sheet + 1, in_copy + 1)
     }
   }
 
   var unpaired = Map<Sums, List<Size>>()
   for in_sheet, sums in reverse expected {
+    invariant every key, indexes in unpaired {
+      every index in indexes { expected.get(index) == key }
+    }
+
     if sheet_twins[in_sheet] is none { unpaired.get_or_insert(sums, []).push(in_sheet) }
   }
 
   for in_copy, sums in found {
+    invariant are_twins(sheet_twins, expected, found) and are_twins(copy_twins, found, expected)
+    invariant every key, indexes in unpaired {
+      every index in indexes { expected.get(index) == key }
+    }
+
     if copy_twins[in_copy] is not none { continue }
     edit candidates = unpaired.get(sums) else continue
     in_sheet = candidates.pop() else continue
@@ -57,7 +95,10 @@ fn find_twins(expected: [Sums], found: [Sums]) -> (List<Twin?>, List<Twin?>) {
 }
 
 // Passages that moved together are one difference.
-fn moves(copy_twins: [Twin?]) -> List<Difference> {
+fn moves(copy_twins: [Twin?], sheet_size: ProofOnly<Size>) -> List<Difference> {
+  proved require point_below(copy_twins, sheet_size)
+  claim every each in result { each.fits(sheet_size, copy_twins.size) }
+
   var found = List<Difference>()
   for at, maybe in copy_twins {
     some(Twin { index, is_moved: true }) = maybe else continue
@@ -75,9 +116,23 @@ fn moves(copy_twins: [Twin?]) -> List<Difference> {
 
 // A run of passages that have no twins. `after` and `before` are the places on the other side that
 // its two neighbors point to. An end of the ruling counts as a neighbor that hasn't moved.
-data Gap { span: Span, word_count: Int, after: Twin, before: Twin }
+data Gap { span: Span, word_count: Size, after: Twin, before: Twin }
+
+spec fn Gap.fits(self, own_size: Int, other_size: Int) -> Bool {
+  @span.end <= own_size and @after.index <= other_size and @before.index <= other_size
+}
+
+spec fn point_below(twins: [Twin?], size: Int) -> Bool {
+  every maybe in twins {
+    if maybe is some(twin) { twin.index < size }
+  }
+}
 
 fn gaps(passages: [Sums], twins: [Twin?], other_size: Size) -> List<Gap> {
+  require twins.size == passages.size
+  proved require point_below(twins, other_size)
+  claim every gap in result { gap.fits(passages.size, other_size) }
+
   var found = List<Gap>(), start: Size = 0, after = Twin { index: 0, is_moved: false }
   for end in 0..=twins.size {
     before = if end < twins.size {
@@ -91,6 +146,7 @@ fn gaps(passages: [Sums], twins: [Twin?], other_size: Size) -> List<Gap> {
       found.push(Gap { span: Span { start, end }, word_count, after, before })
     }
 
+    if end == twins.size { break }
     start = end + 1
     after = Twin { ..before, index: before.index + 1 }
   }
@@ -111,16 +167,23 @@ table Evidence {
   moved_neighbor
 }
 
-// Pairs gaps that have a neighbor in common. That finds a miscopied passage inside a moved one too.
-// Where the evidence is equal, the gaps that are closest in size go together.
-fn pair_gaps(sheet_gaps: [Gap], copy_gaps: [Gap]) -> List<Difference> {
+// Two gaps that may be the same stretch of text, by their indexes.
+data Candidate { in_sheet: Size, in_copy: Size, evidence: Evidence, words_apart: Int }
+
+// Lists the gaps that have a neighbor in common, likeliest first. That finds a miscopied passage
+// inside a moved one too. Where the evidence is equal, the gaps that are closest in size go first.
+fn candidates_among(sheet_gaps: [Gap], copy_gaps: [Gap]) -> List<Candidate> {
+  claim every each in result {
+    each.in_sheet < sheet_gaps.size and each.in_copy < copy_gaps.size
+  }
+
   var by_start = Map<Int, Size>(), by_end = Map<Int, Size>()
   for index, gap in sheet_gaps {
     by_start[gap.span.start] = index
     by_end[gap.span.end] = index
   }
 
-  var candidates = List<(Evidence, Size, Size)>()
+  var candidates = List<Candidate>()
   for in_copy, gap in copy_gaps {
     first = by_start.get(gap.after.index)
     second = by_end.get(gap.before.index)
@@ -134,31 +197,52 @@ fn pair_gaps(sheet_gaps: [Gap], copy_gaps: [Gap]) -> List<Difference> {
         :neighbor_in_place
       }
 
-      candidates.push((evidence, in_sheet, in_copy))
+      words_apart = (sheet_gaps[in_sheet].word_count - gap.word_count).abs()
+      candidates.push(Candidate { in_sheet, in_copy, evidence, words_apart })
     }
   }
 
-  candidates.sort_by(((evidence, in_sheet, in_copy)) => {
-    (Int(evidence), (sheet_gaps[in_sheet].word_count - copy_gaps[in_copy].word_count).abs())
-  })
+  candidates.sort_by(each => (Int(each.evidence), each.words_apart))
+  candidates
+}
 
-  var is_taken = List.filled(sheet_gaps.size, false)
-  var partners = List<Span?>.filled(copy_gaps.size, none)
-  for (_, in_sheet, in_copy) in candidates {
-    if is_taken[in_sheet] or partners[in_copy] is not none { continue }
-    is_taken[in_sheet] = true
-    partners[in_copy] = sheet_gaps[in_sheet].span
+// Puts each gap in one difference, with the likeliest partner that's still free.
+fn pair_gaps(
+  sheet_gaps: [Gap],
+  copy_gaps: [Gap],
+  sizes: ProofOnly<(Size, Size)>,
+) -> List<Difference> {
+  proved require every gap in sheet_gaps { gap.fits(sizes.0, sizes.1) }
+  proved require every gap in copy_gaps { gap.fits(sizes.1, sizes.0) }
+  claim every each in result { each.fits(sizes.0, sizes.1) }
+
+  var free: List<Gap?> = sheet_gaps.map(gap => some(gap))
+  var partners = List<Gap?>.filled(copy_gaps.size, none)
+  for each in candidates_among(sheet_gaps, copy_gaps) {
+    invariant free.size == sheet_gaps.size and partners.size == copy_gaps.size
+    invariant every maybe in free {
+      if maybe is some(gap) { gap.fits(sizes.0, sizes.1) }
+    }
+
+    invariant every maybe in partners {
+      if maybe is some(gap) { gap.fits(sizes.0, sizes.1) }
+    }
+
+    if partners[each.in_copy] is none { partners[each.in_copy] = free[each.in_sheet].take() }
   }
 
   var paired = List<Difference>()
-  for index, gap in sheet_gaps {
-    if not is_taken[index] {
-      paired.push(Difference { in_sheet: gap.span, in_copy: gap.place() })
-    }
+  for maybe in free {
+    invariant every each in paired { each.fits(sizes.0, sizes.1) }
+
+    gap = maybe else continue
+    paired.push(Difference { in_sheet: gap.span, in_copy: gap.place() })
   }
 
   for index, gap in copy_gaps {
-    paired.push(Difference { in_sheet: partners[index] else gap.place(), in_copy: gap.span })
+    invariant every each in paired { each.fits(sizes.0, sizes.1) }
+
+    paired.push(Difference { in_sheet: partners[index]?.span else gap.place(), in_copy: gap.span })
   }
 
   paired
@@ -167,6 +251,10 @@ fn pair_gaps(sheet_gaps: [Gap], copy_gaps: [Gap]) -> List<Difference> {
 // Divides a stretch wherever both sides have a cut after equally many words and numbers, counting
 // from either end, so that mistakes in neighboring passages are reported separately.
 fn divide(stretch: Difference, expected: [Sums], found: [Sums], edit out: List<Difference>) {
+  proved require stretch.fits(expected.size, found.size)
+  proved require every each in out { each.fits(expected.size, found.size) }
+  claim every each in out { each.fits(expected.size, found.size) }
+
   var rest = stretch
   var front = rest.cut_pieces(expected, found, from_end: false)
   out.append(rest.cut_pieces(expected, found, from_end: true))
@@ -189,6 +277,14 @@ fn Difference.cut_pieces(
   found: [Sums],
   from_end: Bool,
 ) -> List<Difference> {
+  proved require @fits(expected.size, found.size)
+  claim @is_within(old self) and every piece in result { piece.is_within(old self) }
+  claim if not from_end {
+    every piece in result {
+      piece.in_sheet.start <= @in_sheet.start and piece.in_copy.start <= @in_copy.start
+    }
+  }
+
   var pieces = List<Difference>()
   loop {
     left = expected[@in_sheet.start..@in_sheet.end]
@@ -199,8 +295,17 @@ fn Difference.cut_pieces(
   }
 }
 
+spec fn Difference.is_within(self, outer: Difference) -> Bool {
+  outer.in_sheet.start <= @in_sheet.start
+    and @in_sheet.end <= outer.in_sheet.end
+    and outer.in_copy.start <= @in_copy.start
+    and @in_copy.end <= outer.in_copy.end
+}
+
 // Returns the fewest passages from one end of each list that have equally many words and numbers.
 fn even_cut(left: [Sums], right: [Sums], from_end: Bool) -> (Size, Size)? {
+  claim if result is some((a, b)) { 0 < a <= left.size and b <= right.size }
+
   var left_count: Size = 0, right_count: Size = 0, extra_words = 0, extra_numbers = 0
   loop {
     if extra_words <= 0 {
@@ -221,6 +326,8 @@ fn even_cut(left: [Sums], right: [Sums], from_end: Bool) -> (Size, Size)? {
 
 // Removes `count` passages from one end, and returns them.
 fn Span.cut_off(edit self, count: Size, from_end: Bool) -> Span {
+  require count <= @size()
+
   if from_end {
     @end -= count
     Span { start: @end, end: @end + count }

@@ -3,7 +3,7 @@ import ./sums { NumberSum }
 // Each letter is a passage. A capital has as many words as its small letter, and no other has.
 fn passages_of(letters: Str) -> List<Sums> {
   letters.bytes.map(letter => {
-    Sums { wording: letter, word_count: letter.lower_ascii(), numbers: NumberSum {} }
+    Sums { wording: letter, word_count: letter.lower_ascii() - 42, numbers: NumberSum {} }
   })
 }
 

@@ -1,5 +1,6 @@
 // The checksums that a sheet holds for each passage.
 import crc
+import ./passages
 
 // The sum of a series of numbers, in order. Two of these can be joined without the numbers, so
 // stretches of text can be compared even if they were divided into passages differently.
@@ -7,6 +8,7 @@ pub data NumberSum { sum: u32 = 0, count: Size = 0 }
 
 // `wording` covers all of a passage's words, its numbers among them.
 pub data Sums { wording: u32, word_count: Size, numbers: NumberSum }
+  where numbers.count <= word_count <= passages.max_words
 
 // The sum is a polynomial in this, with the numbers' CRCs as coefficients. It's odd, so multiplying
 // by it loses nothing, and a change in any one CRC changes the sum.
