@@ -1,6 +1,8 @@
 // Works out which of a copy's passages correspond to which of the sheet's, from their sums alone.
 must only panic explicitly
 
+part proofs/alignment
+
 import diff
 import ./sums { Sums }
 
@@ -20,30 +22,85 @@ pub spec fn Difference.fits(self, sheet_size: Int, copy_size: Int) -> Bool {
   @in_sheet.end <= sheet_size and @in_copy.end <= copy_size
 }
 
-// Each twin is a passage of the other side, and has the same sums.
-spec fn are_twins(twins: [Twin?], own: [Sums], other: [Sums]) -> Bool {
-  twins.size == own.size and every at, maybe in twins {
-    if maybe is some(twin) { twin.index < other.size and other[twin.index] == own[at] }
-  }
+pub spec fn Span.has(self, at: Int) -> Bool { @start <= at < @end }
+
+pub spec fn Difference.is_intact(self, expected: [Sums], found: [Sums]) -> Bool {
+  @fits(expected.size, found.size)
+    and expected[@in_sheet.start..@in_sheet.end] == found[@in_copy.start..@in_copy.end]
+}
+
+pub type Side = in_sheet | in_copy
+
+pub spec fn Difference.span(self, side: Side) -> Span {
+  if side is :in_sheet { @in_sheet } else { @in_copy }
+}
+
+// How many of the differences have the passage at this index.
+pub spec fn covering(all: [Difference], side: Side, at: Int) -> Int {
+  all.count(each => each.span(side).has(at))
+}
+
+// Those of the first `count` passages that no difference has.
+pub spec fn uncovered(passages: [Sums], all: [Difference], side: Side, count: Int) -> [Sums] {
+  if count <= 0 or count > passages.size { return [] }
+  before = uncovered(passages, all, side, count - 1)
+  if covering(all, side, count - 1) == 0 { before + [passages[count - 1]] } else { before }
 }
 
 // Returns differences that cover each passage which isn't intact and in its place, just once.
 pub fn differences(expected: [Sums], found: [Sums]) -> List<Difference> {
   claim result.is_empty() == (expected == found)
+
+  // No passage is in two differences, and those in none are the same on both sides, in order.
+  claim every side: Side {
+    every at: Int { covering(result, side, at) <= 1 }
+  }
+
+  claim uncovered(expected, result, :in_sheet, expected.size)
+    == uncovered(found, result, :in_copy, found.size)
   claim every each in result { each.fits(expected.size, found.size) }
 
-  if expected == found { return [] }
+  // What's said to have moved is intact.
+  claim every each in result {
+    if each.is_moved { each.is_intact(expected, found) }
+  }
+
+  if expected == found {
+    proof nothing_covered(expected, expected.size)
+    return []
+  }
+
   (sheet_twins, copy_twins) = find_twins(expected, found)
-  var all = moves(copy_twins, proof_only(expected.size))
+  var all = moves(copy_twins, proof_only(sheet_twins))
   sheet_gaps = gaps(expected, sheet_twins, found.size)
   copy_gaps = gaps(found, copy_twins, expected.size)
-  for stretch in pair_gaps(sheet_gaps, copy_gaps, proof_only((expected.size, found.size))) {
+  stretches = pair_gaps(sheet_gaps, copy_gaps, proof_only((expected.size, found.size)))
+  spec moved = all
+  prove every each in all { each.is_intact(expected, found) } by {
+    prove every at in each.in_copy.start..each.in_copy.end {
+      found[at] == expected[each.in_sheet.start + at - each.in_copy.start]
+    }
+  }
+
+  for index, stretch in stretches {
+    invariant every side: Side {
+      every at: Int {
+        covering(all, side, at)
+          == covering(moved, side, at) + covering(stretches[..index], side, at)
+      }
+    }
+
     invariant every each in all { each.fits(expected.size, found.size) }
+    invariant every each in all {
+      if each.is_moved { each.is_intact(expected, found) }
+    }
 
     divide(stretch, expected, found, edit all)
   }
 
-  if all.is_empty() { panic("the copy differs, but no difference was found") }
+  proof same_uncovered(expected, found, sheet_twins, copy_twins, all, expected.size, found.size)
+  proof nothing_covered(expected, expected.size)
+  proof nothing_covered(found, found.size)
   all
 }
 
@@ -51,12 +108,17 @@ pub fn differences(expected: [Sums], found: [Sums]) -> List<Difference> {
 // are paired in order first, so that a passage which a ruling repeats isn't taken to have moved.
 fn find_twins(expected: [Sums], found: [Sums]) -> (List<Twin?>, List<Twin?>) {
   claim are_twins(result.0, expected, found) and are_twins(result.1, found, expected)
+  claim are_mutual(result.0, result.1) and are_mutual(result.1, result.0)
+  claim are_in_order(result.0)
 
   var sheet_twins = List<Twin?>.filled(expected.size, none)
   var copy_twins = List<Twin?>.filled(found.size, none)
   var next_in_sheet: Size = 0, next_in_copy: Size = 0
   for change in diff.items(expected, found) {
     invariant are_twins(sheet_twins, expected, found) and are_twins(copy_twins, found, expected)
+    invariant are_mutual(sheet_twins, copy_twins) and are_mutual(copy_twins, sheet_twins)
+    invariant are_in_order(sheet_twins)
+    invariant point_below(sheet_twins, next_in_copy) and point_below(copy_twins, next_in_sheet)
 
     // Nothing is proved about the diff, so it only proposes pairs.
     :same(in_sheet, in_copy) = change else continue
@@ -71,18 +133,19 @@ fn find_twins(expected: [Sums], found: [Sums]) -> (List<Twin?>, List<Twin?>) {
 
   var unpaired = Map<Sums, List<Size>>()
   for in_sheet, sums in reverse expected {
-    invariant every key, indexes in unpaired {
-      every index in indexes { expected.get(index) == key }
+    invariant every key, indexes in unpaired { are_free(indexes, key, expected, sheet_twins) }
+    invariant every _, indexes in unpaired {
+      every index in indexes { index >= in_sheet }
     }
 
     if sheet_twins[in_sheet] is none { unpaired.get_or_insert(sums, []).push(in_sheet) }
   }
 
   for in_copy, sums in found {
+    invariant are_mutual(sheet_twins, copy_twins) and are_mutual(copy_twins, sheet_twins)
+    invariant are_in_order(sheet_twins)
     invariant are_twins(sheet_twins, expected, found) and are_twins(copy_twins, found, expected)
-    invariant every key, indexes in unpaired {
-      every index in indexes { expected.get(index) == key }
-    }
+    invariant every key, indexes in unpaired { are_free(indexes, key, expected, sheet_twins) }
 
     if copy_twins[in_copy] is not none { continue }
     edit candidates = unpaired.get(sums) else continue
@@ -95,12 +158,33 @@ fn find_twins(expected: [Sums], found: [Sums]) -> (List<Twin?>, List<Twin?>) {
 }
 
 // Passages that moved together are one difference.
-fn moves(copy_twins: [Twin?], sheet_size: ProofOnly<Size>) -> List<Difference> {
-  proved require point_below(copy_twins, sheet_size)
-  claim every each in result { each.fits(sheet_size, copy_twins.size) }
+fn moves(copy_twins: [Twin?], sheet_twins: ProofOnly<List<Twin?>>) -> List<Difference> {
+  proved require are_mutual(copy_twins, sheet_twins) and are_mutual(sheet_twins, copy_twins)
+  proved require sheet_twins.size <= Size.max_items()
+  claim every each in result {
+    each.fits(sheet_twins.size, copy_twins.size) and each.follows(copy_twins)
+  }
+
+  claim every at: Int {
+    covering(result, :in_copy, at) == one_if(has_moved(copy_twins, at))
+  }
+
+  claim every at: Int {
+    covering(result, :in_sheet, at) == one_if(has_moved(sheet_twins, at))
+  }
 
   var found = List<Difference>()
   for at, maybe in copy_twins {
+    invariant every each in found { each.fits(sheet_twins.size, at) and each.follows(copy_twins) }
+    invariant every i: Int {
+      covering(found, :in_copy, i) == one_if(i < at and has_moved(copy_twins, i))
+    }
+
+    invariant every i: Int {
+      covering(found, :in_sheet, i)
+        == one_if(sheet_twins.get(i) is some(some(twin)) and twin.is_moved and twin.index < at)
+    }
+
     some(Twin { index, is_moved: true }) = maybe else continue
     if edit found.last() is some(last) and last.in_copy.end == at and last.in_sheet.end == index {
       last.in_copy.end += 1
@@ -118,23 +202,21 @@ fn moves(copy_twins: [Twin?], sheet_size: ProofOnly<Size>) -> List<Difference> {
 // its two neighbors point to. An end of the ruling counts as a neighbor that hasn't moved.
 data Gap { span: Span, word_count: Size, after: Twin, before: Twin }
 
-spec fn Gap.fits(self, own_size: Int, other_size: Int) -> Bool {
-  @span.end <= own_size and @after.index <= other_size and @before.index <= other_size
-}
-
-spec fn point_below(twins: [Twin?], size: Int) -> Bool {
-  every maybe in twins {
-    if maybe is some(twin) { twin.index < size }
-  }
-}
-
 fn gaps(passages: [Sums], twins: [Twin?], other_size: Size) -> List<Gap> {
   require twins.size == passages.size
   proved require point_below(twins, other_size)
   claim every gap in result { gap.fits(passages.size, other_size) }
+  claim every at: Int {
+    result.count(gap => gap.span.has(at)) == one_if(is_alone(twins, at))
+  }
 
   var found = List<Gap>(), start: Size = 0, after = Twin { index: 0, is_moved: false }
   for end in 0..=twins.size {
+    invariant start <= end and every at in start..end { is_alone(twins, at) }
+    invariant every at: Int {
+      found.count(gap => gap.span.has(at)) == one_if(at < start and is_alone(twins, at))
+    }
+
     before = if end < twins.size {
       twins[end] else continue
     } else {
@@ -214,7 +296,14 @@ fn pair_gaps(
 ) -> List<Difference> {
   proved require every gap in sheet_gaps { gap.fits(sizes.0, sizes.1) }
   proved require every gap in copy_gaps { gap.fits(sizes.1, sizes.0) }
-  claim every each in result { each.fits(sizes.0, sizes.1) }
+  claim every each in result { each.fits(sizes.0, sizes.1) and not each.is_moved }
+  claim every at: Int {
+    covering(result, :in_sheet, at) == sheet_gaps.count(gap => gap.span.has(at))
+  }
+
+  claim every at: Int {
+    covering(result, :in_copy, at) == copy_gaps.count(gap => gap.span.has(at))
+  }
 
   var free: List<Gap?> = sheet_gaps.map(gap => some(gap))
   var partners = List<Gap?>.filled(copy_gaps.size, none)
@@ -228,19 +317,36 @@ fn pair_gaps(
       if maybe is some(gap) { gap.fits(sizes.0, sizes.1) }
     }
 
+    invariant every at: Int {
+      holding(free, at) + holding(partners, at) == sheet_gaps.count(gap => gap.span.has(at))
+    }
+
     if partners[each.in_copy] is none { partners[each.in_copy] = free[each.in_sheet].take() }
   }
 
   var paired = List<Difference>()
-  for maybe in free {
-    invariant every each in paired { each.fits(sizes.0, sizes.1) }
+  for index, maybe in free {
+    invariant every at: Int {
+      covering(paired, :in_sheet, at) == holding(free[..index], at)
+    }
+
+    invariant every at: Int { covering(paired, :in_copy, at) == 0 }
+    invariant every each in paired { each.fits(sizes.0, sizes.1) and not each.is_moved }
 
     gap = maybe else continue
     paired.push(Difference { in_sheet: gap.span, in_copy: gap.place() })
   }
 
   for index, gap in copy_gaps {
-    invariant every each in paired { each.fits(sizes.0, sizes.1) }
+    invariant every at: Int {
+      covering(paired, :in_sheet, at) == holding(free, at) + holding(partners[..index], at)
+    }
+
+    invariant every at: Int {
+      covering(paired, :in_copy, at) == copy_gaps[..index].count(each => each.span.has(at))
+    }
+
+    invariant every each in paired { each.fits(sizes.0, sizes.1) and not each.is_moved }
 
     paired.push(Difference { in_sheet: partners[index]?.span else gap.place(), in_copy: gap.span })
   }
@@ -254,6 +360,15 @@ fn divide(stretch: Difference, expected: [Sums], found: [Sums], edit out: List<D
   proved require stretch.fits(expected.size, found.size)
   proved require every each in out { each.fits(expected.size, found.size) }
   claim every each in out { each.fits(expected.size, found.size) }
+  claim every each in out {
+    if each.is_moved { stretch.is_moved or (old out).has(each) }
+  }
+
+  claim every side: Side {
+    every at: Int {
+      covering(out, side, at) == covering(old out, side, at) + one_if(stretch.span(side).has(at))
+    }
+  }
 
   var rest = stretch
   var front = rest.cut_pieces(expected, found, from_end: false)
@@ -279,14 +394,36 @@ fn Difference.cut_pieces(
 ) -> List<Difference> {
   proved require @fits(expected.size, found.size)
   claim @is_within(old self) and every piece in result { piece.is_within(old self) }
-  claim if not from_end {
-    every piece in result {
-      piece.in_sheet.start <= @in_sheet.start and piece.in_copy.start <= @in_copy.start
+  claim if from_end {
+    @in_sheet.start == old @in_sheet.start and @in_copy.start == old @in_copy.start
+  }
+
+  claim if not from_end and result.last() is some(piece) {
+    piece.in_sheet.end == @in_sheet.start and piece.in_copy.end == @in_copy.start
+  }
+
+  claim every side: Side {
+    every at: Int {
+      covering(result, side, at) + one_if(@span(side).has(at))
+        == one_if((old self).span(side).has(at))
     }
   }
 
+  claim @is_moved == old @is_moved and every piece in result { not piece.is_moved }
+  claim terminates
+
   var pieces = List<Difference>()
   loop {
+    invariant @is_within(old self) and every piece in pieces { piece.is_within(old self) }
+    invariant every side: Side {
+      every at: Int {
+        covering(pieces, side, at) + one_if(@span(side).has(at))
+          == one_if((old self).span(side).has(at))
+      }
+    }
+
+    decreases @in_sheet.size()
+
     left = expected[@in_sheet.start..@in_sheet.end]
     right = found[@in_copy.start..@in_copy.end]
     (left_count, right_count) = even_cut(left, right, from_end) else return pieces
@@ -295,19 +432,14 @@ fn Difference.cut_pieces(
   }
 }
 
-spec fn Difference.is_within(self, outer: Difference) -> Bool {
-  outer.in_sheet.start <= @in_sheet.start
-    and @in_sheet.end <= outer.in_sheet.end
-    and outer.in_copy.start <= @in_copy.start
-    and @in_copy.end <= outer.in_copy.end
-}
-
 // Returns the fewest passages from one end of each list that have equally many words and numbers.
 fn even_cut(left: [Sums], right: [Sums], from_end: Bool) -> (Size, Size)? {
   claim if result is some((a, b)) { 0 < a <= left.size and b <= right.size }
 
   var left_count: Size = 0, right_count: Size = 0, extra_words = 0, extra_numbers = 0
   loop {
+    decreases left.size + right.size - left_count - right_count
+
     if extra_words <= 0 {
       sums = try left.get(if from_end { left.size - 1 - left_count } else { left_count })
       left_count += 1
