@@ -224,7 +224,7 @@ fn gaps(passages: [Sums], twins: [Twin?], other_size: Size) -> List<Gap> {
     }
 
     if start < end {
-      word_count = passages[start..end].sum(sums => sums.word_count)
+      word_count = sums.count_words(passages[start..end])
       found.push(Gap { span: Span { start, end }, word_count, after, before })
     }
 

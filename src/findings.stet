@@ -1,4 +1,6 @@
 // Says what each difference is and where it is in the copy, in the order that a clerk should look.
+must only panic explicitly
+
 import ./alignment { Difference, Span }
 import ./passages { Passage }
 import ./sums { NumberSum, Sums }
@@ -12,6 +14,7 @@ pub data Total { word_count: Size, numbers: NumberSum }
 pub data Finding {
   lines: Lines?,  // These are the copy's. There are none if it has no words at all.
   in_sheet: Span,
+  in_copy: Span,
   expected: Total,
   found: Total,
   is_moved: Bool,
@@ -46,14 +49,20 @@ pub fn compare(entries: [Sums], checked: [Passage]) -> List<Finding> {
     }
   }
 
-  // Findings have lines unless the copy is empty, and they're lines of the copy's own passages.
-  claim every finding in result { is_placed_in(finding.lines, checked) }
+  // A finding's lines are those of the passages that it names in the copy.
+  claim every finding in result { is_placed_at(finding.lines, finding.in_copy, checked) }
+
+  // A clerk who reads a finding's lines sees all of those passages, and never leaves the copy.
+  claim if are_in_order(checked) {
+    every finding in result { shows_all(finding.lines, finding.in_copy, checked) }
+  }
 
   found = checked.map(passage => passage.sums)
   var findings = alignment.differences(entries, found).map(difference => {
     Finding {
       lines: lines_of(difference.in_copy, checked),
       in_sheet: difference.in_sheet,
+      in_copy: difference.in_copy,
       expected: total_of(entries[difference.in_sheet.start..difference.in_sheet.end]),
       found: total_of(found[difference.in_copy.start..difference.in_copy.end]),
       is_moved: difference.is_moved,
@@ -77,7 +86,8 @@ fn total_of(stretch: [Sums]) -> Total {
 // The lines of an empty span run from the word before it to the word after it.
 fn lines_of(span: Span, checked: [Passage]) -> Lines? {
   require span.end <= checked.size
-  claim is_placed_in(result, checked)
+  claim is_placed_at(result, span, checked)
+  claim if are_in_order(checked) { shows_all(result, span, checked) }
 
   if span.start < span.end {
     return Lines { first: checked[span.start].lines.first, last: checked[span.end - 1].lines.last }
@@ -88,11 +98,39 @@ fn lines_of(span: Span, checked: [Passage]) -> Lines? {
   Lines { first: try (before else after), last: try (after else before) }
 }
 
-spec fn is_placed_in(place: Lines?, checked: [Passage]) -> Bool {
+spec fn is_placed_at(place: Lines?, span: Span, checked: [Passage]) -> Bool {
+  if span.end > checked.size { return false }
   lines = place else return checked.is_empty()
-  is_edge(lines.first, checked) and is_edge(lines.last, checked)
+  if checked.is_empty() {
+    false
+  } else if span.start < span.end {
+    lines.first == checked[span.start].lines.first
+      and lines.last == checked[span.end - 1].lines.last
+  } else if span.start == 0 {
+    lines.first == lines.last == checked[0].lines.first
+  } else if span.start == checked.size {
+    lines.first == lines.last == checked[checked.size - 1].lines.last
+  } else {
+    lines.first == checked[span.start - 1].lines.last
+      and lines.last == checked[span.start].lines.first
+  }
 }
 
-spec fn is_edge(line: Int, checked: [Passage]) -> Bool {
-  any passage in checked { line == passage.lines.first or line == passage.lines.last }
+// No passage ends before it begins, or begins before an earlier one ends.
+spec fn are_in_order(checked: [Passage]) -> Bool {
+  every at, passage in checked {
+    passage.lines.first <= passage.lines.last
+      and every earlier in 0..at { checked[earlier].lines.last <= passage.lines.first }
+  }
+}
+
+spec fn shows_all(place: Lines?, span: Span, checked: [Passage]) -> Bool {
+  lines = place else return checked.is_empty()
+  not checked.is_empty()
+    and checked[0].lines.first <= lines.first <= lines.last <= checked[checked.size - 1].lines.last
+    and every at, passage in checked {
+      if span.has(at) {
+        lines.first <= passage.lines.first and passage.lines.last <= lines.last
+      }
+    }
 }

@@ -39,6 +39,22 @@ test "no layout changes the sums" (seed: u32, count: u8) {
   expect scan_pages(lay_out(edit rng, spellings)).map(each => each.sums) == sums_of(spellings)
 }
 
+test "passages are in order, and each begins and ends on its own words' lines" (seed: u32) {
+  var rng = random.new(seed)
+
+  // Layout can't split or join these words, and each can be found by its number.
+  spellings = List.filled_by(rng.below(300), at => "<{at}>")
+  printing = lay_out(edit rng, spellings)
+  var next = 0
+  for passage in scan_pages(printing) {
+    expect passage.lines.first == line_with(spellings[next], printing)
+    next += passage.sums.word_count
+    expect passage.lines.last == line_with(spellings[next - 1], printing)
+  }
+
+  expect next == spellings.size
+}
+
 // The first is the right spelling. Each has a mark that layout can't split, to find its line by. A
 // lost word has one on each side.
 table Slip     | right: Str | wrong: Str | is_number: Bool {

@@ -30,6 +30,19 @@ pub fn NumberSum.append(edit self, next: NumberSum) {
   @count += next.count
 }
 
+pub fn count_words(stretch: [Sums]) -> Size {
+  claim result == stretch.sum(sums => sums.word_count)
+
+  var count: Size = 0
+  for at, sums in stretch {
+    invariant count <= passages.max_words * at
+
+    count += sums.word_count
+  }
+
+  count
+}
+
 pub fn Sums.text(self) -> Text {
   wording = "{@wording.hex(8)}/{@word_count}"
   if @numbers.count == 0 { wording } else { "{wording} {@numbers.sum.hex(8)}/{@numbers.count}" }
