@@ -47,17 +47,20 @@ pub spec fn uncovered(passages: [Sums], all: [Difference], side: Side, count: In
   if covering(all, side, count - 1) == 0 { before + [passages[count - 1]] } else { before }
 }
 
+// No passage is in two differences, and those in none are the same on both sides, in order.
+pub spec fn account_for(all: [Difference], expected: [Sums], found: [Sums]) -> Bool {
+  (every at: Int {
+    covering(all, :in_sheet, at) <= 1 and covering(all, :in_copy, at) <= 1
+  })
+    and uncovered(expected, all, :in_sheet, expected.size)
+      == uncovered(found, all, :in_copy, found.size)
+}
+
 // Returns differences that cover each passage which isn't intact and in its place, just once.
 pub fn differences(expected: [Sums], found: [Sums]) -> List<Difference> {
   claim result.is_empty() == (expected == found)
 
-  // No passage is in two differences, and those in none are the same on both sides, in order.
-  claim every side: Side {
-    every at: Int { covering(result, side, at) <= 1 }
-  }
-
-  claim uncovered(expected, result, :in_sheet, expected.size)
-    == uncovered(found, result, :in_copy, found.size)
+  claim account_for(result, expected, found)
   claim every each in result { each.fits(expected.size, found.size) }
 
   // What's said to have moved is intact.

@@ -49,6 +49,21 @@ pub fn compare(entries: [Sums], checked: [Passage]) -> List<Finding> {
     }
   }
 
+  // A finding's totals are those of the passages that it names, on the sheet and in the copy.
+  spec in_copy = checked.map(passage => passage.sums)
+  claim every finding in result {
+    finding.expected.is_total_of(entries, finding.in_sheet)
+      and finding.found.is_total_of(in_copy, finding.in_copy)
+  }
+
+  // What's said to have moved is intact, so a changed number can't pass for moved text.
+  claim every finding in result {
+    if finding.is_moved { finding.difference().is_intact(entries, in_copy) }
+  }
+
+  // No passage is named twice, and those that aren't named are the same on both sides, in order.
+  claim alignment.account_for(result.map(finding => finding.difference()), entries, in_copy)
+
   // A finding's lines are those of the passages that it names in the copy.
   claim every finding in result { is_placed_at(finding.lines, finding.in_copy, checked) }
 
@@ -58,7 +73,8 @@ pub fn compare(entries: [Sums], checked: [Passage]) -> List<Finding> {
   }
 
   found = checked.map(passage => passage.sums)
-  var findings = alignment.differences(entries, found).map(difference => {
+  differences = alignment.differences(entries, found)
+  var findings = differences.map(difference => {
     Finding {
       lines: lines_of(difference.in_copy, checked),
       in_sheet: difference.in_sheet,
@@ -69,18 +85,31 @@ pub fn compare(entries: [Sums], checked: [Passage]) -> List<Finding> {
     }
   })
 
+  spec unsorted = findings
   findings.sort_by(finding => (not finding.numbers_differ(), finding.lines?.first else 0))
+  prove unsorted.map(finding => finding.difference()) == differences
+  proof permutation_map(findings, unsorted, finding => finding.difference())
+  proof alignment.order_is_ignored(
+    differences,
+    findings.map(finding => finding.difference()),
+    entries,
+    found,
+  )
   findings
 }
 
 fn total_of(stretch: [Sums]) -> Total {
-  var total = Total { word_count: 0, numbers: NumberSum {} }
-  for sums in stretch {
-    total.word_count += sums.word_count
-    total.numbers.append(sums.numbers)
+  claim result.is_total(stretch)
+
+  var numbers = NumberSum {}
+  for at, each in stretch {
+    invariant numbers.count <= passages.max_words * at
+    invariant numbers.sum == sums.joined_sum(stretch[..at])
+
+    numbers.append(each.numbers)
   }
 
-  total
+  Total { word_count: sums.count_words(stretch), numbers }
 }
 
 // The lines of an empty span run from the word before it to the word after it.
@@ -96,6 +125,20 @@ fn lines_of(span: Span, checked: [Passage]) -> Lines? {
   before = checked.get(span.start - 1)?.lines.last
   after = checked.get(span.start)?.lines.first
   Lines { first: try (before else after), last: try (after else before) }
+}
+
+spec fn Finding.difference(self) -> Difference {
+  Difference { in_sheet: @in_sheet, in_copy: @in_copy, is_moved: @is_moved }
+}
+
+spec fn Total.is_total(self, stretch: [Sums]) -> Bool {
+  @word_count == stretch.sum(each => each.word_count)
+    and @numbers.count == stretch.sum(each => each.numbers.count)
+    and @numbers.sum == sums.joined_sum(stretch)
+}
+
+spec fn Total.is_total_of(self, all: [Sums], span: Span) -> Bool {
+  span.end <= all.size and @is_total(all[span.start..span.end])
 }
 
 spec fn is_placed_at(place: Lines?, span: Span, checked: [Passage]) -> Bool {

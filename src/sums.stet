@@ -25,7 +25,15 @@ pub fn NumberSum.add(edit self, number: [u8]) {
 
 // Has the effect of adding each of the numbers in `next`.
 pub fn NumberSum.append(edit self, next: NumberSum) {
-  for _ in 0..next.count { @sum = @sum *% multiplier }
+  require @count + next.count <= Size.largest()
+  claim @sum == shifted(old @sum, next.count) +% next.sum and @count == old @count + next.count
+
+  for done in 0..next.count {
+    invariant @sum == shifted(old @sum, done)
+
+    @sum = @sum *% multiplier
+  }
+
   @sum = @sum +% next.sum
   @count += next.count
 }
@@ -52,6 +60,52 @@ pub fn Sums.text(self) -> Text {
 spec fn sum_after(start: u32, numbers: [List<u8>]) -> u32 {
   last = numbers.last() else return start
   step(sum_after(start, numbers[..numbers.size - 1]), crc.crc32c_of(0, last))
+}
+
+// Whether this is the sum of just these numbers, in this order.
+pub spec fn NumberSum.is_sum_of(self, numbers: [List<u8>]) -> Bool {
+  @count == numbers.size and @sum == sum_after(0, numbers)
+}
+
+spec fn shifted(sum: u32, places: Int) -> u32 {
+  if places <= 0 { sum } else { shifted(sum, places - 1) *% multiplier }
+}
+
+// What `append` makes of the number sums of a stretch of passages.
+pub spec fn joined_sum(stretch: [Sums]) -> u32 {
+  last = stretch.last() else return 0
+  shifted(joined_sum(stretch[..stretch.size - 1]), last.numbers.count) +% last.numbers.sum
+}
+
+// A stretch's joined sum is the sum of all its numbers, wherever the cuts between them fall.
+pub proof fn joining_ignores_cuts(stretch: [Sums], numbers: [List<List<u8>>]) {
+  require numbers.size == stretch.size
+  require every at, sums in stretch { sums.numbers.is_sum_of(numbers[at]) }
+  claim joined_sum(stretch) == sum_after(0, numbers.flat_map(each => each))
+
+  last = numbers.last() else return
+  rest = numbers[..numbers.size - 1]
+  joining_ignores_cuts(stretch[..stretch.size - 1], rest)
+  sum_of_both(rest.flat_map(each => each), last)
+}
+
+proof fn sum_of_both(first: [List<u8>], second: [List<u8>]) {
+  claim sum_after(0, first + second)
+    == shifted(sum_after(0, first), second.size) +% sum_after(0, second)
+
+  last = second.last() else return
+  rest = second[..second.size - 1]
+  sum_of_both(first, rest)
+  prove (first + second)[..first.size + rest.size] == first + rest
+  step_distributes(
+    shifted(sum_after(0, first), rest.size),
+    sum_after(0, rest),
+    crc.crc32c_of(0, last),
+  )
+}
+
+proof fn step_distributes(a: u32, b: u32, next: u32) {
+  claim step(a +% b, next) == a *% multiplier +% step(b, next)
 }
 
 // Miscopying one byte of one number, such as a digit or a decimal point, always changes the sum,

@@ -128,3 +128,29 @@ proof fn same_uncovered(
     same_uncovered(expected, found, sheet_twins, copy_twins, all, in_sheet - 1, in_copy - 1)
   }
 }
+
+pub proof fn order_is_ignored(
+  all: [Difference],
+  sorted: [Difference],
+  expected: [Sums],
+  found: [Sums],
+) {
+  require account_for(all, expected, found), is_permutation(sorted, all)
+  claim account_for(sorted, expected, found)
+
+  same_covering(all, sorted, expected, :in_sheet, expected.size)
+  same_covering(all, sorted, found, :in_copy, found.size)
+}
+
+proof fn same_covering(
+  all: [Difference],
+  sorted: [Difference],
+  passages: [Sums],
+  side: Side,
+  count: Int,
+) {
+  require is_permutation(sorted, all)
+  claim uncovered(passages, sorted, side, count) == uncovered(passages, all, side, count)
+
+  if count > 0 { same_covering(all, sorted, passages, side, count - 1) }
+}
