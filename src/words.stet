@@ -5,6 +5,10 @@
 // - Space beside a dash or a slash is dropped, as is space after a soft hyphen.
 // - A hyphen between two letters is dropped, since a typesetter may have put it there.
 // - In a script that's written without spaces, such as Chinese or Thai, each letter is a word.
+must only panic explicitly
+
+part word_rules, proofs/words
+
 import masks
 import unicode
 
@@ -34,7 +38,16 @@ type Kind =
 const common_kinds: List<Kind> =
   List.filled_by(0x500, code => kind_of(Char.of(u32(code)) else panic("it's below the surrogates")))
 
+inline fn look_up_kind(c: Char) -> Kind {
+  claim result == kind_of(c)
+
+  if Int(c) < common_kinds.size { common_kinds[Int(c)] } else { kind_of(c) }
+}
+
 fn kind_of(c: Char) -> Kind {
+  claim never panics
+  claim terminates
+
   if c.is_space() { return :space }
   match c {
     '\u{200b}' => :space  // A zero-width space is a place where a line may break.
@@ -85,15 +98,29 @@ pub type Splitter {
   is_number: Bool = false,
   ending: Ending = :other,
   gap: Gap = :no_space,
+  passed: ProofOnly<List<Spelling>> = proof_only([]),  // Each word that `emit` has been given.
+}
+  claim @reading().is_sound()
+
+pub fn Splitter.new() -> Splitter {
+  claim result.reading() == nothing_read()
+
+  Splitter {}
 }
 
-pub fn Splitter.new() -> Splitter { Splitter {} }
-
 pub fn Splitter.add_line(edit self, text: Str, line: Int, emit: fn(Word)) {
+  // It follows the word rules, and the end of a line is a space.
+  claim @reading() == (old self).reading().after(chars_of(text)).next('\n')
+
   var rest = text.bytes
   while not rest.is_empty() {
+    invariant is_utf8(rest)
+    invariant @reading().after(chars_of(rest)) == (old self).reading().after(chars_of(text))
+    decreases rest.size
+
     if @gap is :space and rest[0] != ' ' { rest = rest[@add_plain_words(rest, line, emit)..] }
-    (c, size) = rest.decode_char(0) else panic("plain words end between characters")
+    (c, size) = rest.decode_char(0) else never
+    proof utf8_rest(rest)
     @add_char(c, line, emit)
     rest = rest[size..]
   }
@@ -105,23 +132,55 @@ pub fn Splitter.add_line(edit self, text: Str, line: Int, emit: fn(Word)) {
 // without copying them, and returns how many bytes it used. It always leaves the last one, since a
 // dash may come next.
 inline fn Splitter.add_plain_words(edit self, text: [u8], line: Int, emit: fn(Word)) -> Int {
+  proved require @gap is :space and not text.is_empty() and text[0] != ' '
+  claim 0 <= result < text.size and every at in 0..result { text[at] < 128 }
+  claim @reading().after(chars_of(text[result..])) == (old self).reading().after(chars_of(text))
+
   var (starts, ends, figures) = find_plain_words(text)
   if starts == 0 { return 0 }
+  proof plain_byte_ends_word(@reading(), text)
   @end_word(emit)
+  spec var from = 0
   loop {
+    invariant starts_plain_word(text, from)
+    invariant every k in 0..64 {
+      has_bit(starts, k) == (k >= from and starts_plain_word(text, k))
+    }
+
+    invariant every k in 0..64 { has_bit(ends, k) == (k > from and ends_plain_word(text, k)) }
+    invariant @gap is :space and @text.is_empty()
+    invariant @reading().after(chars_of(text[from..])) == (old self).reading().after(chars_of(text))
+
     start = masks.first_set_bit(starts)
+    prove start == from
     starts = masks.clear_first_set_bit(starts)
     if starts == 0 { return start }
     end = masks.first_set_bit(ends)
+    spec next = masks.first_set_bit(starts)
+    proof one_plain_word(text, start, end, next)
     ends = masks.clear_first_set_bit(ends)
-    is_number = (figures & ((u64(1) << end) - 1)) >> start != 0
-    emit(Word { text: text[start..end], lines: Lines { first: line, last: line }, is_number })
+    is_number = has_bit_between(figures, start, end)
+    proof plain_word_is_read_whole(@reading(), text, start, end, next, is_number)
+    word = Word { text: text[start..end], lines: Lines { first: line, last: line }, is_number }
+    pass_on(word, edit @passed, proof_only(word.text), emit)
+    spec from = next
   }
+}
+
+inline fn has_bit_between(mask: u64, start: Int, end: Int) -> Bool {
+  require 0 <= start <= end < 64
+  claim result == any k in 0..64 { start <= k < end and has_bit(mask, k) }
+
+  (mask & ((u64(1) << end) - 1)) >> start != 0
 }
 
 // Looks at up to 64 bytes, as far as the first that needs `add_char`. Returns masks with a bit for
 // each word's first byte, for the byte after each word, and for each figure.
 simd fn find_plain_words(text: [u8]) -> (u64, u64, u64) {
+  claim every k in 0..64 { has_bit(result.0, k) == starts_plain_word(text, k) }
+  claim every k in 0..64 { has_bit(result.1, k) == ends_plain_word(text, k) }
+  claim every k in 0..plain_size(text) { has_bit(result.2, k) == is_plain_figure(text[k]) }
+
   var block = [u8(0); 64]
   size = min(text.size, 64)
   block[..size].copy_from(text[..size])
@@ -131,17 +190,25 @@ simd fn find_plain_words(text: [u8]) -> (u64, u64, u64) {
   spaces = masks.bitmask_x64(k => block[k] == ' ')
   figures = masks.bitmask_x64(k => (block[k] -% '0' < 10) | (block[k] == '$') | (block[k] == '%'))
   in_words = ~spaces & ~special & (special -% 1)
+  prove masks.first_set_bit(special) == plain_size(text)
+  proof bits_below_first(special)
+  prove every k in 0..64 { has_bit(in_words, k) == is_in_plain_word(text, k) }
+  proof edges_of_runs(in_words)
   (in_words & ~(in_words <<% 1), ~in_words & (in_words <<% 1), figures)
 }
 
 // Passes on the word so far, if there is one. Call it after the last line.
 pub fn Splitter.end_word(edit self, emit: fn(Word)) {
+  claim @reading() == (old self).reading().ended()
+
   if @text.is_empty() { return }
   if @text.is_ascii() {
-    emit(Word { text: @text.bytes, lines: @lines, is_number: @is_number })
+    word = Word { text: @text.bytes, lines: @lines, is_number: @is_number }
+    pass_on(word, edit @passed, proof_only(@text.bytes), emit)
   } else {
     text = normalize(@text)
-    emit(Word { text: text.bytes, lines: @lines, is_number: @is_number })
+    word = Word { text: text.bytes, lines: @lines, is_number: @is_number }
+    pass_on(word, edit @passed, proof_only(@text.bytes), emit)
   }
 
   @text.clear()
@@ -149,30 +216,46 @@ pub fn Splitter.end_word(edit self, emit: fn(Word)) {
   @ending = :other
 }
 
+// A claim can't see the calls of `emit`, so they're all made here, and recorded for the proofs.
+inline fn pass_on(
+  word: Word,
+  edit passed: ProofOnly<List<Spelling>>,
+  spelled: ProofOnly<List<u8>>,
+  emit: fn(Word),
+) {
+  proved require word.text == normal_form(spelled)
+  claim passed == old passed + [Spelling { text: spelled, is_number: word.is_number }]
+
+  passed = proof_only(passed + [Spelling { text: spelled, is_number: word.is_number }])
+  emit(word)
+}
+
 fn Splitter.add_space(edit self) {
   if @gap is not :held { @gap = :space }
 }
 
 fn Splitter.add_char(edit self, c: Char, line: Int, emit: fn(Word)) {
-  kind = if Int(c) < common_kinds.size { common_kinds[Int(c)] } else { kind_of(c) }
+  claim @reading() == (old self).reading().next(c)
+
+  kind = look_up_kind(c)
   match kind {
     :space => @add_space()
     :invisible => {}
     :soft_hyphen => if @gap is :no_space { @gap = :held }
     :hyphen => {
-      @append('-', line)
+      append('-', line, edit @text, edit @lines)
       @ending = if @ending is :letter { :letter_and_hyphen } else { :other }
       @gap = :held
     }
     :dash => {
-      @append(c, line)
+      append(c, line, edit @text, edit @lines)
       @ending = :other
       @gap = :held
     }
     :letter | :unspaced_letter | :accent | :figure | :other => {
       if starts_word(@gap, kind) { @end_word(emit) }
       if kind is :letter and @ending is :letter_and_hyphen { @text.truncate(@text.size - 1) }
-      @append(c, line)
+      append(c, line, edit @text, edit @lines)
       if kind is :figure { @is_number = true }
       is_letter = kind is :letter or (kind is :accent and @ending is :letter)
       @ending = if is_letter { :letter } else { :other }
@@ -191,17 +274,22 @@ table starts_word(gap: Gap, next: Kind) -> Bool {
   :no_space | _                => false
 }
 
-fn Splitter.append(edit self, c: Char, line: Int) {
-  if @text.is_empty() { @lines.first = line }
-  @lines.last = line
-  @text.push_char(c)
+fn append(c: Char, line: Int, edit text: Text, edit lines: Lines) {
+  if text.is_empty() { lines.first = line }
+  lines.last = line
+  text.push_char(c)
 }
 
 // Gives each accented letter one spelling, and undoes ligatures such as "ﬁ", which hyphenation can
 // split. NFKC isn't used for the rest, because it would turn 10² into 102.
 fn normalize(word: Str) -> Text {
+  claim result == unicode.nfc_spec(utf8_chars(word).flat_map(code => without_ligature(code)))
+
   var plain = ""
   for c in word.chars {
+    invariant plain.bytes + utf8_chars(_rest).flat_map(each => without_ligature(each))
+      == utf8_chars(word).flat_map(each => without_ligature(each))
+
     if c is '\u{fb00}'..='\u{fb06}' { plain.add(unicode.nfkc("{c}")) } else { plain.push_char(c) }
   }
 
