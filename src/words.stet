@@ -7,7 +7,7 @@
 // - In a script that's written without spaces, such as Chinese or Thai, each letter is a word.
 must only panic explicitly
 
-part word_rules, proofs/words
+part word_rules, word_laws, proofs/words, proofs/word_laws
 
 import masks
 import unicode

@@ -1,0 +1,102 @@
+// What the word rules promise, for any text. A line break is a space here, as it is to Splitter.
+//
+// Rewrapping is a series of the changes below, and none of them changes the words.
+part of words
+
+spec fn words_of(text: [Char]) -> [Spelling] { nothing_read().after(text).ended().words }
+
+spec fn is_blank(text: [Char]) -> Bool {
+  every c in text { c.is_space() }
+}
+
+// Whether the text ends with a character of this kind, and any accents that it has.
+spec fn ends_with(text: [Char], kind: Kind) -> Bool {
+  last = text.last() else return false
+  kind_of(last) == kind or (kind_of(last) is :accent and ends_with(text[..text.size - 1], kind))
+}
+
+// Any space between words can be any other: a line break, blank lines or a margin.
+pub proof fn spaces_are_alike(before: [Char], space: [Char], other: [Char], after: [Char]) {
+  require is_blank(space) and is_blank(other) and not space.is_empty() and not other.is_empty()
+  claim words_of(before + space + after) == words_of(before + other + after)
+
+  read_in_turn(before, space, after)
+  read_in_turn(before, other, after)
+  read_blank(nothing_read().after(before), space)
+  read_blank(nothing_read().after(before), other)
+}
+
+// So can the space at the start and the end of a ruling.
+pub proof fn outer_space_is_ignored(start: [Char], text: [Char], end: [Char]) {
+  require is_blank(start) and is_blank(end)
+  claim words_of(start + text + end) == words_of(text)
+
+  read_in_turn(start, text, end)
+  read_blank(nothing_read(), start)
+  read_blank(nothing_read().after(start).after(text), end)
+  first_gap_is_ignored(nothing_read().after(start).gap, :no_space, text)
+}
+
+// A line may break before a dash, a hyphen or a slash, or after one.
+pub proof fn may_break_at_dash(
+  before: [Char],
+  left: [Char],
+  dash: Char,
+  right: [Char],
+  after: [Char],
+) {
+  require kind_of(dash) is :dash | :hyphen
+  require is_blank(left) and is_blank(right)
+  claim words_of(before + (left + [dash] + right) + after) == words_of(before + [dash] + after)
+
+  reading = nothing_read().after(before)
+  read_in_turn(before, left + [dash] + right, after)
+  read_in_turn(before, [dash], after)
+  read_both(reading, left + [dash], right)
+  read_one_more(reading, left, dash)
+  read_blank(reading, left)
+  read_blank(reading.next(dash), right)
+}
+
+// A word may be hyphenated between any two letters, with a hyphen or a soft one.
+pub proof fn may_hyphenate(before: [Char], mark: Char, space: [Char], letter: Char, after: [Char]) {
+  require ends_with(before, :letter) and kind_of(letter) is :letter
+  require mark is '-' | '\u{2010}' | '\u{2011}' | '\u{ad}' and is_blank(space)
+  claim words_of(before + ([mark] + space + [letter]) + after)
+    == words_of(before + [letter] + after)
+
+  reading = nothing_read().after(before)
+  read_to_letter(before)
+  read_in_turn(before, [mark] + space + [letter], after)
+  read_in_turn(before, [letter], after)
+  read_one_more(reading, [mark] + space, letter)
+  read_both(reading, [mark], space)
+  read_blank(reading.next(mark), space)
+  prove reading.next(mark).next(letter) == reading.next(letter)
+}
+
+// A line may break before a letter of a script without spaces, or after one and its accents.
+pub proof fn may_break_at_unspaced(before: [Char], space: [Char], next: Char, after: [Char]) {
+  require kind_of(next) is :unspaced_letter
+    or (ends_with(before, :unspaced_letter)
+      and kind_of(next) is not :accent | :invisible | :soft_hyphen)
+  require is_blank(space)
+  claim words_of(before + (space + [next]) + after) == words_of(before + [next] + after)
+
+  reading = nothing_read().after(before)
+  read_to_letter(before)
+  read_in_turn(before, space + [next], after)
+  read_in_turn(before, [next], after)
+  read_one_more(reading, space, next)
+  read_blank(reading, space)
+  prove reading.after(space).next(next) == reading.next(next)
+}
+
+// The laws above speak of kinds, so this says which kinds the commonest characters have.
+pub proof fn common_characters(c: Char) {
+  claim if c is 'a'..='z' | 'A'..='Z' | 'à'..='ö' | 'а'..='я' { kind_of(c) is :letter }
+  claim if c is '0'..='9' | '$' | '%' | '§' | '£' { kind_of(c) is :figure }
+  claim if c is '\u{300}'..='\u{36f}' { kind_of(c) is :accent }
+  claim if c is '.' | ',' | ':' | '(' | ')' | '+' | '\'' { kind_of(c) is :other }
+  claim if c is '-' | '/' | '–' | '—' { kind_of(c) is :hyphen | :dash }
+}
