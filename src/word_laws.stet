@@ -1,6 +1,6 @@
 // What the word rules promise, for any text. A line break is a space here, as it is to Splitter.
 //
-// Rewrapping is a series of the changes below, and none of them changes the words.
+// Rewrapping is a series of the changes in the first five, and none of them changes the words.
 part of words
 
 spec fn words_of(text: [Char]) -> [Spelling] { nothing_read().after(text).ended().words }
@@ -91,6 +91,47 @@ pub proof fn may_break_at_unspaced(before: [Char], space: [Char], next: Char, af
   read_blank(reading, space)
   prove reading.after(space).next(next) == reading.next(next)
 }
+
+// Everything but spaces, hyphens and three characters that can't be seen.
+spec fn is_wording(c: Char) -> Bool {
+  not c.is_space()
+    and c is not '\u{200b}' | '\u{2060}' | '\u{feff}' | '\u{ad}' | '-' | '\u{2010}' | '\u{2011}'
+}
+
+spec fn bytes_of(text: [Char]) -> [u8] { text.flat_map(c => "{c}".bytes) }
+
+spec fn without_hyphens(words: [Spelling]) -> [u8] {
+  words.flat_map(word => word.text.filter(byte => byte != '-'))
+}
+
+// No accent, digit, letter or other mark is discarded, added or put out of order.
+pub proof fn wording_is_kept(text: [Char]) {
+  claim without_hyphens(words_of(text)) == bytes_of(text.filter(c => is_wording(c)))
+
+  read_wording(text)
+  ending_keeps_wording(nothing_read().after(text))
+}
+
+// Figures and the punctuation among them, such as "$1,250.00" or "2019-20", are kept whole and
+// with their hyphens, in a word that counts as a number.
+pub proof fn number_is_kept_whole(before: [Char], number: [Char], after: [Char]) {
+  require every c in number { is_number_part(c) }
+  require any c in number { kind_of(c) is :figure }
+  claim any word in words_of(before + number + after) {
+    word.is_number and any at in 0..=word.text.size { appears_at(word.text, bytes_of(number), at) }
+  }
+
+  read_in_turn(before, number, after)
+  read_soundly(nothing_read(), before)
+  start = nothing_read().after(before)
+  read_number(start, number)
+  reading = start.after(number)
+  word_is_only_extended(reading, reading.words.size, reading.text, after)
+  word = reading.after(after).ended().words[reading.words.size]
+  prove appears_at(word.text, bytes_of(number), reading.text.size - bytes_of(number).size)
+}
+
+spec fn is_number_part(c: Char) -> Bool { c == '-' or kind_of(c) is :figure | :other | :dash }
 
 // The laws above speak of kinds, so this says which kinds the commonest characters have.
 pub proof fn common_characters(c: Char) {

@@ -61,3 +61,109 @@ proof fn read_to_letter(text: [Char]) {
   prove text == rest + [last]
   read_one_more(nothing_read(), rest, last)
 }
+
+proof fn read_soundly(reading: Reading, text: [Char]) {
+  require reading.is_sound()
+  claim reading.after(text).is_sound()
+  decreases text.size
+
+  if not text.is_empty() { read_soundly(reading.next(text[0]), text[1..]) }
+}
+
+spec fn Reading.wording(self) -> [u8] {
+  without_hyphens(@words) + @text.filter(byte => byte != '-')
+}
+
+proof fn ending_keeps_wording(reading: Reading) {
+  claim without_hyphens(reading.ended().words) == reading.wording()
+  claim reading.ended().wording() == reading.wording()
+}
+
+proof fn read_wording(text: [Char]) {
+  claim nothing_read().after(text).wording() == bytes_of(text.filter(c => is_wording(c)))
+  decreases text.size
+
+  last = text.last() else return
+  rest = text[..text.size - 1]
+  read_wording(rest)
+  prove text == rest + [last]
+  read_one_more(nothing_read(), rest, last)
+  read_soundly(nothing_read(), rest)
+  next_keeps_wording(nothing_read().after(rest), last)
+}
+
+proof fn next_keeps_wording(reading: Reading, c: Char) {
+  require reading.is_sound()
+  claim reading.next(c).wording()
+    == reading.wording() + if is_wording(c) { "{c}".bytes } else { [] }
+
+  prove is_wording(c) == (kind_of(c) is not :space | :invisible | :soft_hyphen | :hyphen)
+
+  ending_keeps_wording(reading)
+  if is_wording(c) {
+    prove every byte in "{c}".bytes { byte != '-' }
+    continuing_keeps_wording(reading, c, kind_of(c))
+    continuing_keeps_wording(reading.ended(), c, kind_of(c))
+  }
+}
+
+proof fn continuing_keeps_wording(reading: Reading, c: Char, kind: Kind) {
+  require reading.is_sound() and every byte in "{c}".bytes { byte != '-' }
+  claim reading.continued(c, kind).wording() == reading.wording() + "{c}".bytes
+
+  if reading.ending is :letter_and_hyphen {
+    prove reading.text == reading.text[..reading.text.size - 1] + ['-']
+  }
+}
+
+proof fn read_number(start: Reading, number: [Char]) {
+  require not number.is_empty() and every c in number { is_number_part(c) }
+
+  spec reading = start.after(number)
+  spec size = bytes_of(number).size
+  claim 0 < size <= reading.text.size
+    and reading.text[reading.text.size - size..] == bytes_of(number)
+  claim reading.gap is :no_space | :held and reading.ending is not :letter
+  claim if (any c in number { kind_of(c) is :figure }) {
+    reading.is_number and reading.ending is :other
+  }
+
+  decreases number.size
+
+  last = number[number.size - 1]
+  rest = number[..number.size - 1]
+  prove number == rest + [last]
+  read_one_more(start, rest, last)
+  prove bytes_of(number) == bytes_of(rest) + "{last}".bytes
+  if not rest.is_empty() {
+    read_number(start, rest)
+    prove reading.text == start.after(rest).text + "{last}".bytes
+  }
+}
+
+// The word at this index is a number, and starts with `text`, of which no hyphen can be dropped.
+spec fn Reading.has_number(self, index: Int, text: [u8]) -> Bool {
+  if 0 <= index < @words.size {
+    return @words[index].is_number and text.is_prefix_of(@words[index].text)
+  }
+
+  index == @words.size
+    and @is_number
+    and not text.is_empty()
+    and text.is_prefix_of(@text)
+    and (@ending is not :letter_and_hyphen or text.size < @text.size)
+}
+
+proof fn word_is_only_extended(reading: Reading, index: Int, text: [u8], after: [Char]) {
+  require reading.has_number(index, text)
+
+  spec words = reading.after(after).ended().words
+  claim 0 <= index < words.size and words[index].is_number and text.is_prefix_of(words[index].text)
+
+  decreases after.size
+
+  if after.is_empty() { return }
+  prove reading.ended().has_number(index, text)
+  prove reading.continued(after[0], kind_of(after[0])).has_number(index, text)
+  word_is_only_extended(reading.next(after[0]), index, text, after[1..])
+}
