@@ -18,6 +18,7 @@ fn step(sum: u32, next: u32) -> u32 { sum *% multiplier +% next }
 
 pub fn NumberSum.add(edit self, number: [u8]) {
   claim @sum == step(old @sum, crc.crc32c_of(0, number))
+  claim @count == old @count + 1
 
   @sum = step(@sum, crc.crc32c(0, number))
   @count += 1

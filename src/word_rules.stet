@@ -1,8 +1,8 @@
 // The word rules, a character at a time, for the proofs. Splitter is proved to follow them.
 part of words
 
-// A word as it's spelled in the ruling, before `normal_form`.
-spec data Spelling { text: List<u8>, is_number: Bool }
+// A word without its lines. In a Reading it's spelled as in the ruling, before `normal_form`.
+pub spec data Spelling { text: List<u8>, is_number: Bool }
 
 // The words that have ended, and the one that hasn't yet.
 spec data Reading {
