@@ -1,4 +1,8 @@
 // Leaves out the page headers and footers that were declared. A form feed ends a page.
+must only panic explicitly
+
+part page_laws
+
 import ./patterns { Pattern }
 
 // `top` and `bottom` are in the order of their lines, and each takes at most one line from a page.
@@ -14,9 +18,15 @@ pub type Filter {
   next_top: Size = 0,            // The first top pattern that can still match on this page.
   held: List<(Text, Int)> = [],  // Lines that may turn out to be this page's footer.
   pub readonly skipped: Size = 0,
+  pub readonly passed: ProofOnly<List<(Text, Int)>> = proof_only([]),  // All that `emit` was given.
 }
+  claim @next_top <= @headers.top.size
 
-pub fn Filter.new(take headers: Headers) -> Filter { Filter { headers } }
+pub fn Filter.new(take headers: Headers) -> Filter {
+  claim result.is_at_new_page() and result.passed.is_empty()
+
+  Filter { headers }
+}
 
 // Calls `emit` with each line of wording and its number, in order, though perhaps in a later call.
 pub fn Filter.add_line(edit self, text: Str, line: Int, emit: fn(Str, Int)) {
@@ -32,7 +42,16 @@ pub fn Filter.add_line(edit self, text: Str, line: Int, emit: fn(Str, Int)) {
 
 // Call this after the last line too.
 pub fn Filter.end_page(edit self, emit: fn(Str, Int)) {
-  for pattern in reverse @headers.bottom {
+  claim @is_at_new_page() and @headers == old @headers
+  claim if ends_with_footer(old @held, @headers.bottom) {
+    @passed == old @passed + (old @held)[..old @held.size - @headers.bottom.size]
+  }
+
+  for at, pattern in reverse @headers.bottom {
+    invariant if ends_with_footer(old @held, @headers.bottom) {
+      @held == (old @held)[..old @held.size - (@headers.bottom.size - at)]
+    }
+
     if @held.last() is some((text, _)) and pattern.matches(text) {
       @held.truncate(@held.size - 1)
       @skipped += 1
@@ -44,7 +63,7 @@ pub fn Filter.end_page(edit self, emit: fn(Str, Int)) {
 }
 
 fn Filter.add_part(edit self, text: Str, line: Int, emit: fn(Str, Int)) {
-  if text.chars.all(c => c.is_space()) { return }
+  if is_blank(text) { return }
   if @headers.top[@next_top..].find_where(pattern => pattern.matches(text)) is some(at) {
     @next_top += at + 1
     @skipped += 1
@@ -56,12 +75,32 @@ fn Filter.add_part(edit self, text: Str, line: Int, emit: fn(Str, Int)) {
       @held.push((text, line))
     } else {
       @release(emit)
-      emit(text, line)
+      pass_on(text, line, edit @passed, emit)
     }
   }
 }
 
+fn is_blank(text: Str) -> Bool { text.chars.all(c => c.is_space()) }
+
 fn Filter.release(edit self, emit: fn(Str, Int)) {
-  for (text, line) in @held { emit(text, line) }
+  claim @passed == old @passed + old @held and @held.is_empty()
+
+  for at, (text, line) in @held {
+    invariant @passed == old @passed + @held[..at]
+
+    pass_on(text, line, edit @passed, emit)
+  }
+
   @held.clear()
+}
+
+// A claim can't see the calls of `emit`, so they're all made here, and recorded for the proofs.
+inline fn pass_on(
+  text: Str,
+  line: Int,
+  edit passed: ProofOnly<List<(Text, Int)>>,
+  emit: fn(Str, Int),
+) {
+  emit(text, line)
+  passed = proof_only(passed + [(text, line)])
 }

@@ -2,6 +2,8 @@
 //
 // A pattern has to match a whole line. `#` stands for a whole run of digits, `*` for any text, and
 // a space for any run of spaces. A backslash makes the next character stand for itself.
+must only panic explicitly
+
 import unicode
 
 const spaces = ascii_set(" \t\u{b}")
@@ -40,10 +42,17 @@ pub fn Pattern.matches(self, line: Str) -> Bool {
 
 // Only the latest `*` ever has to take more text, so the work is at most quadratic.
 fn Pattern.matches_bytes(self, padded: [u8]) -> Bool {
+  claim never panics
+  claim terminates
+
   line = padded.trim_chars(spaces)
   var next = 0, at = 0
   var star: (Int, Int)? = none  // The piece after the latest `*`, and where that `*` ends.
   loop {
+    invariant 0 <= next <= @pieces.size and 0 <= at <= line.size
+    invariant if star is some((piece, end)) { 0 <= piece <= next and 0 <= end <= at }
+    decreases (line.size - (star?.1 else 0), @pieces.size - next)
+
     if next == @pieces.size {
       if at == line.size { return true }
     } else if end_of(@pieces[next], line, at) is some(end) {
@@ -63,6 +72,9 @@ fn Pattern.matches_bytes(self, padded: [u8]) -> Bool {
 
 // Returns where a piece that starts at `at` ends, or none if it doesn't match there.
 fn end_of(piece: Piece, line: [u8], at: Int) -> Int? {
+  require 0 <= at <= line.size
+  claim if result is some(end) { at <= end <= line.size }
+
   end = match piece {
     :anything => return at
     :byte(byte) => if line.get(at) == byte { at + 1 } else { at }
