@@ -74,7 +74,7 @@ pub fn Cutter.add(edit self, word: Word, emit: fn(Passage, [u8])) {
 
 // Passes on the passage so far, if there is one. Call it after the last word.
 pub fn Cutter.end_passage(edit self, emit: fn(Passage, [u8])) {
-  claim @added == old @added and @added == @passed.flat_map(words => words)
+  claim @added == old @added and @has_passed_on(@added)
 
   if @draft.word_count > 0 { @draft.pass_on(edit @passed, emit) }
 }
@@ -115,6 +115,10 @@ inline fn passage_of(sums: Sums, lines: Lines, words: ProofOnly<List<Spelling>>)
     and sums.wording == crc.crc32c_of(0, spaced(words)[..spaced(words).size - 1])
 
   Passage { sums, lines }
+}
+
+pub spec fn Cutter.has_passed_on(self, all: [Spelling]) -> Bool {
+  @passed.flat_map(words => words) == all
 }
 
 spec fn Draft.has_its_words(self) -> Bool {

@@ -3,7 +3,7 @@
 // Rewrapping is a series of the changes in the first five, and none of them changes the words.
 part of words
 
-spec fn words_of(text: [Char]) -> [Spelling] { nothing_read().after(text).ended().words }
+pub spec fn words_of(text: [Char]) -> [Spelling] { nothing_read().after(text).ended().words }
 
 spec fn is_blank(text: [Char]) -> Bool {
   every c in text { c.is_space() }

@@ -21,6 +21,9 @@ spec fn Splitter.reading(self) -> Reading {
   Reading { words: @passed, text: @text.bytes, is_number: @is_number, ending: @ending, gap: @gap }
 }
 
+// This holds from the start until `end_word` is called from outside.
+pub spec fn Splitter.is_reading(self) -> Bool { @reading() == nothing_read().after(@input) }
+
 spec fn Reading.is_sound(self) -> Bool {
   if @text.is_empty() {
     not @is_number and @ending is :other
@@ -66,7 +69,7 @@ spec fn Reading.after(self, chars: [Char]) -> Reading {
   if chars.is_empty() { self } else { @next(chars[0]).after(chars[1..]) }
 }
 
-spec fn chars_of(text: [u8]) -> [Char] {
+pub spec fn chars_of(text: [u8]) -> [Char] {
   decreases text.size
 
   (c, size) = text.decode_char(0) else return []
@@ -77,6 +80,10 @@ spec fn chars_of(text: [u8]) -> [Char] {
 spec fn normal_form(spelled: [u8]) -> [u8] {
   if (every byte in spelled { byte < 128 }) { return spelled }
   unicode.nfc_spec(utf8_chars(spelled).flat_map(code => without_ligature(code)))
+}
+
+pub spec fn normalized(words: [Spelling]) -> [Spelling] {
+  words.map(word => Spelling { ..word, text: normal_form(word.text) })
 }
 
 spec fn without_ligature(code: Int) -> [u8] {

@@ -98,12 +98,16 @@ pub type Splitter {
   is_number: Bool = false,
   ending: Ending = :other,
   gap: Gap = :no_space,
-  passed: ProofOnly<List<Spelling>> = proof_only([]),  // Each word that `emit` has been given.
+  pub readonly input: ProofOnly<List<Char>> = proof_only([]),        // All the lines so far.
+  // Each word that `emit` has been given.
+  passed: ProofOnly<List<Spelling>> = proof_only([]),                // The words that have ended.
+  pub readonly emitted: ProofOnly<List<Spelling>> = proof_only([]),  // What `emit` got for them.
 }
   claim @reading().is_sound()
+  claim @emitted == normalized(@passed)
 
 pub fn Splitter.new() -> Splitter {
-  claim result.reading() == nothing_read()
+  claim result.is_reading() and result.input.is_empty() and result.emitted.is_empty()
 
   Splitter {}
 }
@@ -111,6 +115,8 @@ pub fn Splitter.new() -> Splitter {
 pub fn Splitter.add_line(edit self, text: Str, line: Int, emit: fn(Word)) {
   // It follows the word rules, and the end of a line is a space.
   claim @reading() == (old self).reading().after(chars_of(text)).next('\n')
+  claim @input == old @input + (chars_of(text) + ['\n'])
+  claim if (old self).is_reading() { @is_reading() }
 
   var rest = text.bytes
   while not rest.is_empty() {
@@ -119,13 +125,19 @@ pub fn Splitter.add_line(edit self, text: Str, line: Int, emit: fn(Word)) {
     decreases rest.size
 
     if @gap is :space and rest[0] != ' ' { rest = rest[@add_plain_words(rest, line, emit)..] }
+    prove @reading().after(chars_of(rest)) == (old self).reading().after(chars_of(text))
+    spec before = @reading()
     (c, size) = rest.decode_char(0) else never
     proof utf8_rest(rest)
+    prove before.after(chars_of(rest)) == before.next(c).after(chars_of(rest[size..]))
     @add_char(c, line, emit)
+    prove @reading() == before.next(c)
     rest = rest[size..]
   }
 
   @add_space()
+  proof read_line(@input, chars_of(text))
+  @input = proof_only(@input + (chars_of(text) + ['\n']))
 }
 
 // Most words are ASCII, with no dash in or beside them. This passes on those at the start of `text`
@@ -148,7 +160,7 @@ inline fn Splitter.add_plain_words(edit self, text: [u8], line: Int, emit: fn(Wo
     }
 
     invariant every k in 0..64 { has_bit(ends, k) == (k > from and ends_plain_word(text, k)) }
-    invariant @gap is :space and @text.is_empty()
+    invariant @gap is :space and @text.is_empty() and @emitted == normalized(@passed)
     invariant @reading().after(chars_of(text[from..])) == (old self).reading().after(chars_of(text))
 
     start = masks.first_set_bit(starts)
@@ -162,7 +174,7 @@ inline fn Splitter.add_plain_words(edit self, text: [u8], line: Int, emit: fn(Wo
     is_number = has_bit_between(figures, start, end)
     proof plain_word_is_read_whole(@reading(), text, start, end, next, is_number)
     word = Word { text: text[start..end], lines: Lines { first: line, last: line }, is_number }
-    pass_on(word, edit @passed, proof_only(word.text), emit)
+    pass_on(word, edit @passed, edit @emitted, proof_only(word.text), emit)
     spec from = next
   }
 }
@@ -200,15 +212,16 @@ simd fn find_plain_words(text: [u8]) -> (u64, u64, u64) {
 // Passes on the word so far, if there is one. Call it after the last line.
 pub fn Splitter.end_word(edit self, emit: fn(Word)) {
   claim @reading() == (old self).reading().ended()
+  claim if (old self).is_reading() { @emitted == normalized(words_of(@input)) }
 
   if @text.is_empty() { return }
   if @text.is_ascii() {
     word = Word { text: @text.bytes, lines: @lines, is_number: @is_number }
-    pass_on(word, edit @passed, proof_only(@text.bytes), emit)
+    pass_on(word, edit @passed, edit @emitted, proof_only(@text.bytes), emit)
   } else {
     text = normalize(@text)
     word = Word { text: text.bytes, lines: @lines, is_number: @is_number }
-    pass_on(word, edit @passed, proof_only(@text.bytes), emit)
+    pass_on(word, edit @passed, edit @emitted, proof_only(@text.bytes), emit)
   }
 
   @text.clear()
@@ -220,14 +233,17 @@ pub fn Splitter.end_word(edit self, emit: fn(Word)) {
 inline fn pass_on(
   word: Word,
   edit passed: ProofOnly<List<Spelling>>,
+  edit emitted: ProofOnly<List<Spelling>>,
   spelled: ProofOnly<List<u8>>,
   emit: fn(Word),
 ) {
-  proved require word.text == normal_form(spelled)
+  proved require word.text == normal_form(spelled) and emitted == normalized(passed)
+  claim emitted == normalized(passed)
   claim passed == old passed + [Spelling { text: spelled, is_number: word.is_number }]
 
-  passed = proof_only(passed + [Spelling { text: spelled, is_number: word.is_number }])
   emit(word)
+  emitted = proof_only(emitted + [Spelling { text: word.text, is_number: word.is_number }])
+  passed = proof_only(passed + [Spelling { text: spelled, is_number: word.is_number }])
 }
 
 fn Splitter.add_space(edit self) {

@@ -24,6 +24,14 @@ proof fn read_in_turn(first: [Char], second: [Char], third: [Char]) {
   read_both(nothing_read(), first, second)
 }
 
+proof fn read_line(before: [Char], line: [Char]) {
+  claim nothing_read().after(before + (line + ['\n']))
+    == nothing_read().after(before).after(line).next('\n')
+
+  read_both(nothing_read(), before, line + ['\n'])
+  read_one_more(nothing_read().after(before), line, '\n')
+}
+
 proof fn read_blank(reading: Reading, space: [Char]) {
   require is_blank(space)
   claim reading.after(space) == if space.is_empty() { reading } else { reading.next(' ') }
