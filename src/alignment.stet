@@ -1,6 +1,4 @@
 // Works out which of a copy's passages correspond to which of the sheet's, from their sums alone.
-must only panic explicitly
-
 part proofs/alignment
 
 import diff
@@ -441,6 +439,7 @@ fn even_cut(left: [Sums], right: [Sums], from_end: Bool) -> (Size, Size)? {
 
   var left_count: Size = 0, right_count: Size = 0, extra_words = 0, extra_numbers = 0
   loop {
+    invariant left_count <= left.size and right_count <= right.size
     decreases left.size + right.size - left_count - right_count
 
     if extra_words <= 0 {

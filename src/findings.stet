@@ -1,6 +1,4 @@
 // Says what each difference is and where it is in the copy, in the order that a clerk should look.
-must only panic explicitly
-
 import ./alignment { Difference, Span }
 import ./passages { Passage }
 import ./sums { NumberSum, Sums }

@@ -1,4 +1,6 @@
 // The command line of rulingsum.
+must only panic explicitly
+
 import cli
 import io
 import printf

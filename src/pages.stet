@@ -1,6 +1,4 @@
 // Leaves out the page headers and footers that were declared. A form feed ends a page.
-must only panic explicitly
-
 part page_laws
 
 import ./patterns { Pattern }

@@ -4,8 +4,6 @@
 // the cuts soon fall where they did before, and the passages that follow keep their sums.
 //
 // Every sheet depends on the constants and hashes here. Changing one needs a new sheet version.
-must only panic explicitly
-
 import crc
 import splitmix
 import ./sums { NumberSum, Sums }

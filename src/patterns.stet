@@ -2,8 +2,6 @@
 //
 // A pattern has to match a whole line. `#` stands for a whole run of digits, `*` for any text, and
 // a space for any run of spaces. A backslash makes the next character stand for itself.
-must only panic explicitly
-
 import unicode
 
 const spaces = ascii_set(" \t\u{b}")

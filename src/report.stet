@@ -46,5 +46,7 @@ fn count_changes(expected: Total, found: Total) -> Text {
 }
 
 fn count_change(change: Int, one: Str, several: Str) -> Text {
+  require change > Int.min_value()
+
   "{change.abs().with_noun(one, several)} {if change < 0 { "fewer" } else { "more" }}"
 }

@@ -1,6 +1,4 @@
 // Passes a copy of a ruling through each stage, a line at a time: pages, words and then passages.
-must only panic explicitly
-
 import ./pages { Filter, Headers }
 import ./passages { Cutter, Passage }
 import ./words { Splitter }

@@ -5,8 +5,6 @@
 // - Space beside a dash or a slash is dropped, as is space after a soft hyphen.
 // - A hyphen between two letters is dropped, since a typesetter may have put it there.
 // - In a script that's written without spaces, such as Chinese or Thai, each letter is a word.
-must only panic explicitly
-
 part word_rules, word_laws, proofs/words, proofs/word_laws
 
 import masks
