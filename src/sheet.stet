@@ -50,8 +50,19 @@ pub fn write(entries: [Sums]) -> Text {
 pub fn parse(sheet: [u8]) -> List<Sums> fails Damaged {
   claim never panics
 
+  // It only gives sums that add up to a code which is on the sheet.
+  claim if succeeds {
+    any line in lines_of(sheet) { is_code_line(line, code_of(result)) }
+  }
+
   var entries = List<Sums>(), has_title = false, has_code = false
-  for index, padded in (sheet.strip_prefix("\u{feff}") else sheet).lines() {
+  for index, padded in lines_of(sheet) {
+    invariant if has_code {
+      any each in lines_of(sheet) { is_code_line(each, code_of(entries)) }
+    }
+
+    invariant if has_code { has_title }
+
     line = padded.trim()
     if line.is_empty() { continue }
     if not has_title {
@@ -70,6 +81,12 @@ pub fn parse(sheet: [u8]) -> List<Sums> fails Damaged {
   if not has_title { fail :no_title }
   if not has_code { fail :cut_short }
   entries
+}
+
+fn lines_of(sheet: [u8]) -> List<[u8]> { (sheet.strip_prefix("\u{feff}") else sheet).lines() }
+
+spec fn is_code_line(line: [u8], code: [u8]) -> Bool {
+  line.trim().strip_prefix("code ") is some(written) and written.equals_no_case_ascii(code)
 }
 
 fn parse_entry(line: [u8]) -> Sums? {

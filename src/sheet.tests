@@ -39,6 +39,39 @@ test "no change of one byte makes a sheet say something else" {
   }
 }
 
+type Damage =
+  | lose_line(u8)
+  | repeat_line(u8)
+  | swap_lines(u8, u8)
+  | lose_byte(u16)
+  | add_byte(u16, u8)
+  | swap_bytes(u16)
+
+test "no series of accidents makes a sheet say something else" (accidents: List<Damage>) {
+  entries = List.filled_by(6, at => Sums { ..sample[at % 2], wording: u32(at) })
+  var text = copy write(entries).bytes
+  for accident in accidents.first_items(4) {
+    var lines = text.split('\n').map(line => copy line)
+    match accident {
+      :lose_line(at) => _ = lines.remove(at % lines.size)
+      :repeat_line(at) => lines.insert(at % lines.size, lines[at % lines.size])
+      :swap_lines(a, b) => lines.swap(a % lines.size, b % lines.size)
+      else => {}
+    }
+
+    text = lines.join("\n")
+    match accident {
+      :lose_byte(at) => _ = text.remove(at % text.size)
+      :add_byte(at, byte) => text.insert(at % text.size, byte)
+      :swap_bytes(at) => text.swap(at % text.size, (Int(at) + 1) % text.size)
+      else => {}
+    }
+
+    read_back = parse(text) catch _ { continue }
+    expect read_back == entries
+  }
+}
+
 test "a sheet that's cut short is refused" {
   good = write(sample)
   for size in 0..good.size - 1 { expect parse(good.bytes[..size]) fails _ }
