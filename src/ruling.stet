@@ -37,7 +37,9 @@ pub fn Scanner.finish(take self, emit: fn(Passage, [u8])) -> Size {
     add_wording(wording, line, edit splitter, edit cutter, emit)
   })
 
-  splitter.end_word(word => cutter.add(word, emit))
+  // This step keeps the search short.
+  prove are_in_step(filter.passed, splitter, cutter)
+  add_last_word(edit splitter, edit cutter, emit)
   cutter.end_passage(emit)
   claim_complete(filter, cutter)
   filter.skipped
@@ -65,6 +67,14 @@ fn add_wording(
 
     cutter.add(word, emit)
   })
+}
+
+fn add_last_word(edit splitter: Splitter, edit cutter: Cutter, emit: fn(Passage, [u8])) {
+  claim if (old splitter).is_reading() and old cutter.added == old splitter.emitted {
+    cutter.added == words.normalized(words.words_of(old splitter.input))
+  }
+
+  splitter.end_word(word => cutter.add(word, emit))
 }
 
 // Each stage has been given just what the one before it passed on.
