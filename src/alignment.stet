@@ -176,7 +176,6 @@ fn moves(copy_twins: [Twin?], sheet_twins: ProofOnly<List<Twin?>>) -> List<Diffe
 
   var found = List<Difference>()
   for at, maybe in copy_twins {
-    invariant every each in found { each.fits(sheet_twins.size, at) and each.follows(copy_twins) }
     invariant every i: Int {
       covering(found, :in_copy, i) == one_if(i < at and has_moved(copy_twins, i))
     }
@@ -332,7 +331,6 @@ fn pair_gaps(
     }
 
     invariant every at: Int { covering(paired, :in_copy, at) == 0 }
-    invariant every each in paired { each.fits(sizes.0, sizes.1) and not each.is_moved }
 
     gap = maybe else continue
     paired.push(Difference { in_sheet: gap.span, in_copy: gap.place() })
@@ -342,12 +340,6 @@ fn pair_gaps(
     invariant every at: Int {
       covering(paired, :in_sheet, at) == holding(free, at) + holding(partners[..index], at)
     }
-
-    invariant every at: Int {
-      covering(paired, :in_copy, at) == copy_gaps[..index].count(each => each.span.has(at))
-    }
-
-    invariant every each in paired { each.fits(sizes.0, sizes.1) and not each.is_moved }
 
     paired.push(Difference { in_sheet: partners[index]?.span else gap.place(), in_copy: gap.span })
   }
@@ -415,14 +407,6 @@ fn Difference.cut_pieces(
 
   var pieces = List<Difference>()
   loop {
-    invariant @is_within(old self) and every piece in pieces { piece.is_within(old self) }
-    invariant every side: Side {
-      every at: Int {
-        covering(pieces, side, at) + one_if(@span(side).has(at))
-          == one_if((old self).span(side).has(at))
-      }
-    }
-
     decreases @in_sheet.size()
 
     left = expected[@in_sheet.start..@in_sheet.end]

@@ -86,7 +86,6 @@ pub fn compare(entries: [Sums], checked: [Passage]) -> List<Finding> {
   spec unsorted = findings
   findings.sort_by(finding => (not finding.numbers_differ(), finding.lines?.first else 0))
   prove unsorted.map(finding => finding.difference()) == differences
-  proof permutation_map(findings, unsorted, finding => finding.difference())
   proof alignment.order_is_ignored(
     differences,
     findings.map(finding => finding.difference()),
@@ -100,12 +99,7 @@ fn total_of(stretch: [Sums]) -> Total {
   claim result.is_total(stretch)
 
   var numbers = NumberSum {}
-  for at, each in stretch {
-    invariant numbers.count <= passages.max_words * at
-    invariant numbers.sum == sums.joined_sum(stretch[..at])
-
-    numbers.append(each.numbers)
-  }
+  for each in stretch { numbers.append(each.numbers) }
 
   Total { word_count: sums.count_words(stretch), numbers }
 }

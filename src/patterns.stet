@@ -47,7 +47,10 @@ fn Pattern.matches_bytes(self, padded: [u8]) -> Bool {
   var next = 0, at = 0
   var star: (Int, Int)? = none  // The piece after the latest `*`, and where that `*` ends.
   loop {
+    // It ends, since each pass matches a piece or gives the latest `*` one more byte.
     invariant 0 <= next <= @pieces.size and 0 <= at <= line.size
+
+    // Going back to the `*` never moves forward in the pattern.
     invariant if star is some((piece, end)) { 0 <= piece <= next and 0 <= end <= at }
     decreases (line.size - (star?.1 else 0), @pieces.size - next)
 

@@ -32,8 +32,6 @@ pub fn Scanner.add_lines(edit self, bytes: [u8], emit: fn(Passage, [u8])) {
 pub fn Scanner.finish(take self, emit: fn(Passage, [u8])) -> Size {
   var filter = take @filter, splitter = take @splitter, cutter = take @cutter
   filter.end_page((wording, line) => {
-    invariant are_in_step(filter.passed, splitter, cutter)
-
     add_wording(wording, line, edit splitter, edit cutter, emit)
   })
 

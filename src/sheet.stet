@@ -61,8 +61,6 @@ pub fn parse(sheet: [u8]) -> List<Sums> fails Damaged {
       any each in lines_of(sheet) { is_code_line(each, code_of(entries)) }
     }
 
-    invariant if has_code { has_title }
-
     line = padded.trim()
     if line.is_empty() { continue }
     if not has_title {

@@ -44,6 +44,7 @@ pub fn count_words(stretch: [Sums]) -> Size {
 
   var count: Size = 0
   for at, sums in stretch {
+    // This is why it can't overflow.
     invariant count <= passages.max_words * at
 
     count += sums.word_count

@@ -23,7 +23,6 @@ pub proof fn spaces_are_alike(before: [Char], space: [Char], other: [Char], afte
   read_in_turn(before, space, after)
   read_in_turn(before, other, after)
   read_blank(nothing_read().after(before), space)
-  read_blank(nothing_read().after(before), other)
 }
 
 // So can the space at the start and the end of a ruling.
@@ -32,7 +31,6 @@ pub proof fn outer_space_is_ignored(start: [Char], text: [Char], end: [Char]) {
   claim words_of(start + text + end) == words_of(text)
 
   read_in_turn(start, text, end)
-  read_blank(nothing_read(), start)
   read_blank(nothing_read().after(start).after(text), end)
   first_gap_is_ignored(nothing_read().after(start).gap, :no_space, text)
 }
@@ -50,7 +48,6 @@ pub proof fn may_break_at_dash(
   claim words_of(before + (left + [dash] + right) + after) == words_of(before + [dash] + after)
 
   reading = nothing_read().after(before)
-  read_in_turn(before, left + [dash] + right, after)
   read_in_turn(before, [dash], after)
   read_both(reading, left + [dash], right)
   read_one_more(reading, left, dash)
@@ -86,7 +83,6 @@ pub proof fn may_break_at_unspaced(before: [Char], space: [Char], next: Char, af
   reading = nothing_read().after(before)
   read_to_letter(before)
   read_in_turn(before, space + [next], after)
-  read_in_turn(before, [next], after)
   read_one_more(reading, space, next)
   read_blank(reading, space)
   prove reading.after(space).next(next) == reading.next(next)
@@ -109,7 +105,6 @@ pub proof fn wording_is_kept(text: [Char]) {
   claim without_hyphens(words_of(text)) == bytes_of(text.filter(c => is_wording(c)))
 
   read_wording(text)
-  ending_keeps_wording(nothing_read().after(text))
 }
 
 // Figures and the punctuation among them, such as "$1,250.00" or "2019-20", are kept whole and

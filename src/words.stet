@@ -203,7 +203,6 @@ simd fn find_plain_words(text: [u8]) -> (u64, u64, u64) {
   prove masks.first_set_bit(special) == plain_size(text)
   proof bits_below_first(special)
   prove every k in 0..64 { has_bit(in_words, k) == is_in_plain_word(text, k) }
-  proof edges_of_runs(in_words)
   (in_words & ~(in_words <<% 1), ~in_words & (in_words <<% 1), figures)
 }
 

@@ -92,7 +92,7 @@ proof fn nothing_covered(passages: [Sums], count: Int) {
 }
 
 // The passages that stay are the same on both sides, up to any two places that no pair of them
-// crosses. The last of each can only be the other's twin.
+// crosses.
 proof fn same_uncovered(
   expected: [Sums],
   found: [Sums],
@@ -123,8 +123,8 @@ proof fn same_uncovered(
   } else if in_copy > 0 and not stays(copy_twins, in_copy - 1) {
     same_uncovered(expected, found, sheet_twins, copy_twins, all, in_sheet, in_copy - 1)
   } else if in_sheet > 0 or in_copy > 0 {
-    prove in_sheet > 0 and in_copy > 0
-    prove sheet_twins[in_sheet - 1] is some(twin) and twin.index == in_copy - 1
+    // Both last passages stay, so any other twins of theirs would cross.
+    prove sheet_twins.get(in_sheet - 1) is some(some(twin)) and twin.index == in_copy - 1
     same_uncovered(expected, found, sheet_twins, copy_twins, all, in_sheet - 1, in_copy - 1)
   }
 }
@@ -137,20 +137,4 @@ pub proof fn order_is_ignored(
 ) {
   require account_for(all, expected, found), is_permutation(sorted, all)
   claim account_for(sorted, expected, found)
-
-  same_covering(all, sorted, expected, :in_sheet, expected.size)
-  same_covering(all, sorted, found, :in_copy, found.size)
-}
-
-proof fn same_covering(
-  all: [Difference],
-  sorted: [Difference],
-  passages: [Sums],
-  side: Side,
-  count: Int,
-) {
-  require is_permutation(sorted, all)
-  claim uncovered(passages, sorted, side, count) == uncovered(passages, all, side, count)
-
-  if count > 0 { same_covering(all, sorted, passages, side, count - 1) }
 }

@@ -7,13 +7,10 @@ proof fn read_both(reading: Reading, first: [Char], second: [Char]) {
 
   if first.is_empty() { return }
   read_both(reading.next(first[0]), first[1..], second)
-  prove (first + second)[1..] == first[1..] + second
 }
 
 proof fn read_one_more(reading: Reading, text: [Char], c: Char) {
   claim reading.after(text + [c]) == reading.after(text).next(c)
-
-  read_both(reading, text, [c])
 }
 
 proof fn read_in_turn(first: [Char], second: [Char], third: [Char]) {
@@ -21,7 +18,6 @@ proof fn read_in_turn(first: [Char], second: [Char], third: [Char]) {
     == nothing_read().after(first).after(second).after(third)
 
   read_both(nothing_read(), first + second, third)
-  read_both(nothing_read(), first, second)
 }
 
 proof fn read_line(before: [Char], line: [Char]) {
@@ -51,8 +47,6 @@ proof fn first_gap_is_ignored(gap: Gap, other: Gap, text: [Char]) {
   two = Reading { ..nothing_read(), gap: other }.next(text[0])
   if kind_of(text[0]) is :space | :invisible | :soft_hyphen {
     first_gap_is_ignored(one.gap, two.gap, text[1..])
-  } else {
-    prove one == two
   }
 }
 
@@ -66,7 +60,6 @@ proof fn read_to_letter(text: [Char]) {
   last = text.last() else return
   rest = text[..text.size - 1]
   read_to_letter(rest)
-  prove text == rest + [last]
   read_one_more(nothing_read(), rest, last)
 }
 
@@ -94,7 +87,6 @@ proof fn read_wording(text: [Char]) {
   last = text.last() else return
   rest = text[..text.size - 1]
   read_wording(rest)
-  prove text == rest + [last]
   read_one_more(nothing_read(), rest, last)
   read_soundly(nothing_read(), rest)
   next_keeps_wording(nothing_read().after(rest), last)
@@ -108,20 +100,12 @@ proof fn next_keeps_wording(reading: Reading, c: Char) {
   prove is_wording(c) == (kind_of(c) is not :space | :invisible | :soft_hyphen | :hyphen)
 
   ending_keeps_wording(reading)
-  if is_wording(c) {
-    prove every byte in "{c}".bytes { byte != '-' }
-    continuing_keeps_wording(reading, c, kind_of(c))
-    continuing_keeps_wording(reading.ended(), c, kind_of(c))
-  }
+  if is_wording(c) { continuing_keeps_wording(reading, c, kind_of(c)) }
 }
 
 proof fn continuing_keeps_wording(reading: Reading, c: Char, kind: Kind) {
   require reading.is_sound() and every byte in "{c}".bytes { byte != '-' }
   claim reading.continued(c, kind).wording() == reading.wording() + "{c}".bytes
-
-  if reading.ending is :letter_and_hyphen {
-    prove reading.text == reading.text[..reading.text.size - 1] + ['-']
-  }
 }
 
 proof fn read_number(start: Reading, number: [Char]) {
@@ -171,7 +155,5 @@ proof fn word_is_only_extended(reading: Reading, index: Int, text: [u8], after: 
   decreases after.size
 
   if after.is_empty() { return }
-  prove reading.ended().has_number(index, text)
-  prove reading.continued(after[0], kind_of(after[0])).has_number(index, text)
   word_is_only_extended(reading.next(after[0]), index, text, after[1..])
 }

@@ -31,16 +31,6 @@ proof fn bits_below_first(mask: u64) {
   }
 }
 
-proof fn edges_of_runs(mask: u64) {
-  claim every k in 0..64 {
-    has_bit(mask & ~(mask <<% 1), k) == (has_bit(mask, k) and not has_bit(mask, k - 1))
-  }
-
-  claim every k in 0..64 {
-    has_bit(~mask & (mask <<% 1), k) == (has_bit(mask, k - 1) and not has_bit(mask, k))
-  }
-}
-
 // Between one word's start and the next, there's just that word and then spaces.
 proof fn one_plain_word(text: [u8], start: Int, end: Int, next: Int) {
   require starts_plain_word(text, start) and starts_plain_word(text, next) and start < next
@@ -52,8 +42,6 @@ proof fn one_plain_word(text: [u8], start: Int, end: Int, next: Int) {
   claim every k in end..next { not is_in_plain_word(text, k) }
 
   prove every k in start..end { is_in_plain_word(text, k) }
-  prove end < next
-  prove every k in end..next { not is_in_plain_word(text, k) }
 }
 
 proof fn kind_of_plain(byte: u8) {
@@ -74,7 +62,6 @@ proof fn plain_byte_ends_word(reading: Reading, text: [u8]) {
   require reading.gap is :space and not text.is_empty() and is_plain(text[0]) and text[0] != ' '
   claim reading.ended().after(chars_of(text)) == reading.after(chars_of(text))
 
-  ascii_is_one_char(text, 0)
   kind_of_plain(text[0])
 }
 
@@ -141,6 +128,5 @@ proof fn spaces_are_read(reading: Reading, text: [u8], start: Int, end: Int) {
   decreases end
 
   ascii_is_one_char(text, end - 1)
-  kind_of_plain(' ')
   if end > start + 1 { spaces_are_read(reading, text, start, end - 1) }
 }
