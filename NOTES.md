@@ -27,13 +27,20 @@
 
 ## Other rules
 - A number is any word with a figure in it: a numeral of any script, a currency sign, %, ‰ or §. All
-  of that word is in the number sum, even a comma after it. "Seven" is only wording.
+  of that word is in the number sum, even a comma after it. "Seven" and "七" are only wording.
 - Words that a dash or a slash joins count as one word, so "10 -5" is the same as "10-5".
 - Straight and curly quotes differ, as do hyphens, en dashes and em dashes.
 - In Chinese, Japanese, Thai and other scripts without spaces, each letter counts as a word.
+  A hyphen beside such a letter counts.
+- A soft hyphen that follows a word joins it to the next, across any space, except after a letter of
+  a script without spaces.
+- A number can't be broken across lines except at a dash, a slash, a soft hyphen or Chinese or
+  Japanese punctuation.
 - LF, CR LF and a lone CR each end a line. A form feed doesn't add to the line count.
 - Blank lines don't count as a page's first or last. For a header of several lines, repeat `--top`
   or `--bottom` in the order of the lines.
+- A line that matches both `--top` and `--header` counts as the page's top line, if it's in that
+  place. One that matches both `--bottom` and `--header` doesn't count as its last line.
 - A stretch is "missing" if the copy has none of it or at least six words fewer, and "added" if it's
   the other way round. What remains of it may be altered too.
 - Text that's wholly missing is placed on the lines from the word before it to the word after it.

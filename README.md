@@ -60,17 +60,51 @@ and line numbers. It takes about half a second for 100 MB of English. A changed 
 one chance in four billion of keeping its checksum.
 
 ## What's proved, and what's tested
-**Proved:**
-- Among the findings, those whose number sums differ come first. Printing them is only tested.
-- Unless the copy is empty, each finding begins and ends on the first or last line of one of the
-  copy's passages. That those are counted correctly, and that it's the right passage, is only tested.
-- Replacing one byte of one number, such as a digit or a decimal point, changes the sum of a series
-  of numbers. Picking out the numbers, and joining the sums of several passages, is only tested.
-- Reading a sheet never crashes, whatever is in it.
+Each of these is proved for every input, and is followed by where its proof stops.
 
-**Checked on every run:** there are no findings only if the copy has the sheet's sums, in order.
+**Rewrapping never changes the words** (src/word_laws.stet). That covers changing any space or line
+break between words, breaking a line beside a dash or a slash, hyphenating between two letters, and
+breaking beside a letter of a script without spaces. The code is proved to follow those rules, in
+its fast path too. Which characters are letters, dashes or figures is proved only for the commonest
+ones. The rest of that, and that an accent's encoding and ligatures don't matter, is only tested.
 
-**Only tested:** that rewrapping, hyphenation and declared headers don't change the codes (on
-made-up rulings in random layouts, and against a plain version of the word rules); that accents,
-digits and punctuation in numbers are kept; that altered, missing and moved passages are told apart;
-and that a damaged sheet is refused.
+**Nothing but spaces, hyphens and invisible characters is discarded** from the words, or reordered.
+A run of figures and punctuation, hyphens included, stays whole, in a word that counts as a number.
+Each word is then put in Unicode's form NFC, and that this keeps its accents is only tested.
+
+**A page that has all its declared header and footer lines yields just its body**
+(src/page_laws.stet), even if the body has lines that look like them. Lines that match `--header`
+are left out too. Matching a pattern, finding the form feeds, pages that lack some of those lines,
+and lines that match both `--header` and another option are only tested.
+
+**The codes depend on those words alone.** The passages hold each word of the lines that aren't
+headers, once and in order. Where they're cut, and their sums, don't depend on any line number.
+Dividing the file into lines, and writing the sums on the sheet, are only tested.
+
+**Replacing one byte of one number changes the number sum** of a series of numbers. A passage's
+number sum is that of just its numbers, and a stretch's is that of all its passages' numbers. Other
+changes can keep a sum by chance.
+
+**No changed passage is left out** (`compare` in src/findings.stet). There are no findings exactly
+when the copy has the sheet's sums, in order. No passage is in two findings, those in none are the
+same on both sides and in the same order, and what's said to have moved has the sheet's sums. That
+findings are small, that intact passages stay out of them, and that altered, missing and added text
+are told apart, is only tested.
+
+**Findings whose number sums differ come first,** and those sums are the totals of the passages that
+the finding names. Printing them, and the exit code, are only tested.
+
+**A finding's lines are those of the passages that it names in the copy,** or of the words on each
+side if it names none there. If the passages' own lines are in order, a finding's first line is never
+after its last, and both are within the copy. That they're in order and counted right is only tested.
+
+**A sheet is only accepted if its sums add up to a code that's on it,** and reading one never
+crashes. That a good sheet reads back, and that damage changes the code, is only tested.
+
+**No index, range or arithmetic in this program's own code can crash it,** apart from counters that
+would need over 2^56 steps to overflow. That leaves out running out of memory, and the libraries,
+such as the one that proposes which passages to pair. Its pairs are checked on every run.
+
+The tests compare the words and their lines with a plain version of the rules, and check made-up
+rulings in random layouts, with headers of several lines, and with several slips in and beside moved
+text. `stet prove --list-claims` prints the claims themselves.

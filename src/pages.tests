@@ -28,6 +28,11 @@ test "wording that looks like a header or a footer is kept" {
   expect wording("1984|a|12|13||1|^1985|2", bottom: ["#"]) == "1:1984 2:a 3:12 4:13 7:1985"
 }
 
+test "a line may be declared both for any place and for one" {
+  expect wording("DRAFT|A|a", anywhere: ["DRAFT"], top: ["*"]) == "2:A 3:a"
+  expect wording("a|A|DRAFT", anywhere: ["DRAFT"], bottom: ["*"]) == "1:a"
+}
+
 test "a header may have several lines, and a page may lack some" {
   expect wording("A|B|a^B|A|b^c|A", top: ["A", "B"]) == "3:a 4:A 5:b 5:c 6:A"
   expect wording("a|A|B^b|A^c|B|A^", bottom: ["A", "B"]) == "1:a 3:b 4:c 5:B"
