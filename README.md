@@ -69,7 +69,7 @@ its fast path too. Which characters are letters, dashes or figures is proved onl
 ones. The rest of that, and that an accent's encoding and ligatures don't matter, is only tested.
 
 **Nothing but spaces, hyphens and invisible characters is discarded** from the words, or reordered.
-A run of figures and punctuation, hyphens included, stays whole, in a word that counts as a number.
+A run of figures and punctuation, `-` included, stays whole, in a word that counts as a number.
 Each word is then put in Unicode's form NFC, and that this keeps its accents is only tested.
 
 **A page that has all its declared header and footer lines yields just its body**
@@ -95,8 +95,9 @@ are told apart, is only tested.
 the finding names. Printing them, and the exit code, are only tested.
 
 **A finding's lines are those of the passages that it names in the copy,** or of the words on each
-side if it names none there. If the passages' own lines are in order, a finding's first line is never
-after its last, and both are within the copy. That they're in order and counted right is only tested.
+side if it names none there. If the passages' own lines are in order, a finding's first line is
+never after its last, and both are within the copy. That they're in order, and counted correctly, is
+only tested.
 
 **A sheet is only accepted if its sums add up to a code that's on it,** and reading one never
 crashes. That a good sheet reads back, and that damage changes the code, is only tested.
