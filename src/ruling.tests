@@ -119,6 +119,26 @@ test "a long stretch that has moved is reported where it is now" {
   expect listed.any(finding => finding.kind() == :moved and is_on(finding, line))
 }
 
+test "slips in and beside a repeated sentence are only altered wording" {
+  fine = "The court imposes a fine of $500 on this count."
+  right: List<Text> = [
+    "Count two concerns the cheque that was drawn on Tuesday.",
+    fine,
+    "Count three concerns the cheque that was drawn on Wednesday.",
+    fine,
+    "Count four concerns the cheque that was drawn on Thursday.",
+    fine,
+  ]
+  var wrong = copy right
+  wrong[1] = right[1].replace("imposes", "impose")
+  wrong[2] = right[2].replace("cheque", "check")
+  checked = scan(wrong, Headers { anywhere: [], top: [], bottom: [] })
+  listed = findings.compare(sums_of(right), checked)
+  expect listed.map(finding => finding.kind()) == [:altered, :altered]
+  expect is_on(listed[0], 2) and is_on(listed[1], 3)
+  expect listed.all(finding => not finding.numbers_differ())
+}
+
 // Where a slip is made in a ruling whose middle stretch is moved to its end.
 table Place {
   before_hole
