@@ -1,3 +1,4 @@
+import random
 import ./sums { NumberSum }
 
 // Each letter is a passage. A capital has as many words as its small letter, and no other has.
@@ -64,4 +65,32 @@ fn unreported(passages: [Sums], counts: [Int]) -> List<Sums> {
   }
 
   kept
+}
+
+// A ruling may use a few stock sentences many times. Up to five slips add or drop a word.
+test "miscopied passages are reported where they are, however often they're repeated" (seed: u32) {
+  var rng = random.new(seed), resized = 0
+  choices = passages_of("abcd"[..rng.between(1, 4)])
+  var expected = List.filled_by(rng.below(40), _ => choices[rng.below(choices.size)])
+  var found = copy expected
+  for edit sums in found {
+    if rng.chance(0.7) { continue }
+    change = if resized < 5 { rng.between(-1, 1) } else { 0 }
+    resized += change.abs()
+    sums = Sums { ..sums, wording: 1000 + sums.wording, word_count: sums.word_count + change }
+  }
+
+  // Text that's lost or added further on mustn't affect them.
+  count = expected.size
+  expected.append(passages_of(["", "xyz", "xz"][rng.below(3)]))
+  found.append(passages_of(if expected.size == count { "" } else { "xwwz" }))
+
+  var is_reported = List.filled(count, false)
+  for each in differences(expected, found) {
+    if each.in_sheet.start > count and each.in_copy.start > count { continue }
+    expect each.in_sheet == each.in_copy and not each.is_moved
+    for at in each.in_copy.start..each.in_copy.end { is_reported[at] = true }
+  }
+
+  expect is_reported == List.filled_by(count, at => expected[at] != found[at])
 }
