@@ -1,7 +1,7 @@
 // Works out which of a copy's passages correspond to which of the sheet's, from their sums alone.
 part proofs/alignment
 
-import diff
+import ./pairing
 import ./sums { Sums }
 
 // The passages from index `start` up to, but not including, `end`.
@@ -115,14 +115,14 @@ fn find_twins(expected: [Sums], found: [Sums]) -> (List<Twin?>, List<Twin?>) {
   var sheet_twins = List<Twin?>.filled(expected.size, none)
   var copy_twins = List<Twin?>.filled(found.size, none)
   var next_in_sheet: Size = 0, next_in_copy: Size = 0
-  for change in diff.items(expected, found) {
+  for pair in pairing.propose(expected, found) {
     invariant are_twins(sheet_twins, expected, found) and are_twins(copy_twins, found, expected)
     invariant are_mutual(sheet_twins, copy_twins) and are_mutual(copy_twins, sheet_twins)
     invariant are_in_order(sheet_twins)
     invariant point_below(sheet_twins, next_in_copy) and point_below(copy_twins, next_in_sheet)
 
-    // Nothing is proved about the diff, so it only proposes pairs.
-    :same(in_sheet, in_copy) = change else continue
+    // Nothing is proved about the proposed pairs, so each is checked.
+    pairing.Pair { in_sheet, in_copy } = pair
     if next_in_sheet <= in_sheet < expected.size
         and next_in_copy <= in_copy < found.size
         and expected[in_sheet] == found[in_copy] {
