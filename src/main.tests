@@ -49,6 +49,22 @@ test "declared headers don't change the sheet, even inside a word" with scenario
   })
 }
 
+test "a header is found despite a ligature or a character that can't be seen" with scenarios {
+  header = each(
+    "Oﬃcial Reports 2-1",
+    "Official Reports 2\u{2011}1",
+    "Offi\u{ad}cial Reports 2-1",
+    "\u{feff}Official Reports 2-1",
+    "\u{200b}\nOfficial Reports 2-1",
+  )
+  with_tool(() => {
+    plain = run_command("sheet -", input: "Appeal dismissed.").stdout
+    paged = "Appeal\n\u{c}{header}\ndismissed."
+    expect run_command("sheet - --top 'Official Reports #-#'", input: paged)
+      == CommandResult { stdout: plain, stderr: "rulingsum: skipped 1 header line\n" }
+  })
+}
+
 test "a copy in any layout matches, once its headers are declared" (seed: u32) with scenarios {
   var rng = random.new(seed)
   spellings = mixed_words(edit rng, rng.between(1, 150))
