@@ -1,4 +1,5 @@
 import random
+import unicode
 import ./findings { Finding }
 import ./patterns { Pattern }
 import ./printer { Printing, lay_out, made_up_words, mixed_words }
@@ -37,6 +38,34 @@ test "no layout changes the sums" (seed: u32, count: u8) {
   var rng = random.new(seed)
   spellings = mixed_words(edit rng, count)
   expect scan_pages(lay_out(edit rng, spellings)).map(each => each.sums) == sums_of(spellings)
+}
+
+test "a character that's only layout in the wording is only layout in a header" {
+  var missed = List<Text>()
+  for code in 0..0x10000 {
+    c = Char.of(u32(code)) else continue
+    if c is '\n' | '\r' | '\u{c}' { continue }
+    as_wording = sums_of(["1{c}2"])
+    for plain in ["", " ", "-", unicode.nfkd("{c}")] {
+      if plain == "{c}" or sums_of(["1{plain}2"]) != as_wording { continue }
+      if not is_all_header(["1{c}2"], "1{plain}2") or not is_all_header(["1{plain}2"], "1{c}2") {
+        missed.push_unique(code.hex(4))
+      }
+    }
+
+    // A line with no wording is blank, so it isn't the page's first or last.
+    if sums_of(["{c}"]).is_empty() and not is_all_header(["{c}", "Page 1", "{c}"], "Page #") {
+      missed.push_unique(code.hex(4))
+    }
+  }
+
+  expect missed == []
+}
+
+fn is_all_header(lines: [Text], pattern: Str) -> Bool {
+  declared = parsed([pattern])
+  scan(lines, Headers { anywhere: [], top: declared, bottom: [] }).is_empty()
+    and scan(lines, Headers { anywhere: [], top: [], bottom: declared }).is_empty()
 }
 
 test "passages are in order, and each begins and ends on its own words' lines" (seed: u32) {
