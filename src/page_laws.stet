@@ -15,7 +15,7 @@ fn try_to_match(pattern: Pattern, text: Str) -> Bool? { pattern.matches(text) }
 spec fn is_match(pattern: Pattern, text: Str) -> Bool { try_to_match(pattern, text) == true }
 
 spec fn Headers.ignore(self, text: Str) -> Bool {
-  is_blank(text) or any pattern in @anywhere { is_match(pattern, text) }
+  is_blank_line(text) or any pattern in @anywhere { is_match(pattern, text) }
 }
 
 // A page that has its declared header and footer yields its body and nothing else, whatever the
@@ -30,7 +30,7 @@ pub fn Filter.keeps_only_body(
   proved require @is_at_new_page()
   proved require header.size == @headers.top.size and footer.size == @headers.bottom.size
   proved require every at, (text, _) in header {
-    is_match(@headers.top[at], text) and not is_blank(text)
+    is_match(@headers.top[at], text) and not is_blank_line(text)
   }
 
   proved require every at, (text, _) in footer {
@@ -73,7 +73,7 @@ pub fn Filter.keeps_only_body(
 // Blank lines, and those that are declared for any place, may also come in a header or a footer.
 pub fn Filter.ignores_anywhere(edit self, text: Str, line: Int) {
   proved require @headers.ignore(text)
-    and (is_blank(text) or not any pattern in @headers.top { is_match(pattern, text) })
+    and (is_blank_line(text) or not any pattern in @headers.top { is_match(pattern, text) })
   claim @passed == old @passed and @held == old @held and @next_top == old @next_top
 
   @add_part(text, line, (_, _) => {})

@@ -2,6 +2,7 @@
 part page_laws
 
 import ./patterns { Pattern }
+import ./words { is_blank_line }
 
 // `top` and `bottom` are in the order of their lines, and each takes at most one line from a page.
 // So as long as a page has its header, wording that looks just like one is kept.
@@ -61,7 +62,7 @@ pub fn Filter.end_page(edit self, emit: fn(Str, Int)) {
 }
 
 fn Filter.add_part(edit self, text: Str, line: Int, emit: fn(Str, Int)) {
-  if is_blank(text) { return }
+  if is_blank_line(text) { return }
   if @headers.top[@next_top..].find_where(pattern => pattern.matches(text)) is some(at) {
     @next_top += at + 1
     @skipped += 1
@@ -77,8 +78,6 @@ fn Filter.add_part(edit self, text: Str, line: Int, emit: fn(Str, Int)) {
     }
   }
 }
-
-fn is_blank(text: Str) -> Bool { text.chars.all(c => c.is_space()) }
 
 fn Filter.release(edit self, emit: fn(Str, Int)) {
   claim @passed == old @passed + old @held and @held.is_empty()

@@ -2,7 +2,7 @@
 //
 // A pattern has to match a whole line. `#` stands for a whole run of digits, `*` for any text, and
 // a space for any run of spaces. A backslash makes the next character stand for itself.
-import unicode
+import ./words
 
 const spaces = ascii_set(" \t\u{b}")
 const digits = ascii_set("0123456789")
@@ -14,7 +14,7 @@ pub type Pattern { pieces: List<Piece> }
 // Returns none if the pattern is blank, or ends with a backslash that has nothing to escape.
 pub fn Pattern.parse(text: Str) -> Pattern? {
   var pieces = List<Piece>(), is_escaped = false
-  for byte in normalize(text).trim().bytes {
+  for byte in words.plain_spelling(text).trim().bytes {
     if byte == '\\' and not is_escaped {
       is_escaped = true
       continue
@@ -35,7 +35,7 @@ pub fn Pattern.parse(text: Str) -> Pattern? {
 }
 
 pub fn Pattern.matches(self, line: Str) -> Bool {
-  if line.is_ascii() { @matches_bytes(line) } else { @matches_bytes(normalize(line)) }
+  if line.is_ascii() { @matches_bytes(line) } else { @matches_bytes(words.plain_spelling(line)) }
 }
 
 // Only the latest `*` ever has to take more text, so the work is at most quadratic.
@@ -84,13 +84,4 @@ fn end_of(piece: Piece, line: [u8], at: Int) -> Int? {
   }
 
   if end > at { end } else { none }
-}
-
-fn normalize(text: Str) -> Text {
-  var plain = ""
-  for c in text.chars {
-    plain.push_char(if c.is_space() { ' ' } else { c })
-  }
-
-  unicode.nfc(plain)
 }

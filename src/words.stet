@@ -293,6 +293,28 @@ fn append(c: Char, line: Int, edit text: Text, edit lines: Lines) {
   text.push_char(c)
 }
 
+// Whether the line has nothing that would be part of a word.
+pub fn is_blank_line(line: Str) -> Bool {
+  claim result == line.chars.all(c => not is_wording(c) and kind_of(c) is not :hyphen)
+
+  line.chars.all(c => look_up_kind(c) is :space | :invisible | :soft_hyphen)
+}
+
+// Spells a whole line as its words would be spelled, but keeps each space and hyphen, in ASCII.
+pub fn plain_spelling(line: Str) -> Text {
+  var plain = ""
+  for c in line.chars {
+    match look_up_kind(c) {
+      :space => plain.push(' ')
+      :hyphen => plain.push('-')
+      :invisible | :soft_hyphen => {}
+      else => plain.push_char(c)
+    }
+  }
+
+  normalize(plain)
+}
+
 // Gives each accented letter one spelling, and undoes ligatures such as "ﬁ", which hyphenation can
 // split. NFKC isn't used for the rest, because it would turn 10² into 102.
 fn normalize(word: Str) -> Text {
