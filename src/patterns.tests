@@ -18,6 +18,12 @@ test matches {
   "Arrêt #", "Arret 4"                => false
 }
 
+test "a page number may be in any script" {
+  digits = each("１２", "٣", "๓๔", "१२", "1２")
+  expect matches("- # -", "- {digits} -") and matches("* #", "a {digits}")
+  expect not matches("- # -", "- {digits}é -") and not matches("- 12 -", "- {digits} -")
+}
+
 expect Pattern.parse(each("", " \t", "a\\")) is none
 
 table Symbol | text: Str {
