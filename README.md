@@ -42,10 +42,10 @@ Headers belong to a copy, so declare each copy's own. Each option can be repeate
 | `--bottom PATTERN` | the last line of each page, if it matches |
 | `--header PATTERN` | every line that matches, for a copy that has no form feeds |
 
-A pattern matches a whole line. `#` is a run of digits, `*` is any text, a space is any run of
-spaces, and `\` makes the next character literal. Ligatures, soft hyphens and the kind of space or
-hyphen don't matter. Prefer `--top` and `--bottom`, since `--header` also skips wording that happens
-to fill a line and look like a header.
+A pattern matches a whole line. `#` is a run of digits in any script, `*` is any text, a space is
+any run of spaces, and `\` makes the next character literal. Ligatures, soft hyphens and the kind of
+space or hyphen don't matter. Prefer `--top` and `--bottom`, since `--header` also skips wording
+that happens to fill a line and look like a header.
 
 ### What counts as wording
 Letters, case, accents, digits and punctuation all count. These are layout, and don't:

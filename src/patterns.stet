@@ -2,10 +2,10 @@
 //
 // A pattern has to match a whole line. `#` stands for a whole run of digits, `*` for any text, and
 // a space for any run of spaces. A backslash makes the next character stand for itself.
+import unicode
 import ./words
 
 const spaces = ascii_set(" \t\u{b}")
-const digits = ascii_set("0123456789")
 
 type Piece = byte(u8) | spaces | digits | anything
 
@@ -80,8 +80,22 @@ fn end_of(piece: Piece, line: [u8], at: Int) -> Int? {
     :anything => return at
     :byte(byte) => if line.get(at) == byte { at + 1 } else { at }
     :spaces => line.skip(at, spaces)
-    :digits => line.skip(at, digits)
+    :digits => skip_digits(line, at)
   }
 
   if end > at { end } else { none }
+}
+
+fn skip_digits(line: [u8], from: Int) -> Int {
+  require 0 <= from <= line.size
+  claim from <= result <= line.size
+
+  var at = from
+  while line.decode_char(at) is some((c, size)) and unicode.is_digit(c) {
+    decreases line.size - at
+
+    at += size
+  }
+
+  at
 }
