@@ -25,3 +25,9 @@ END
 
 "$PROGRAM" passages "$samples/original.txt" --bottom '- # -' > out
 grep -A1 '^passage 20, lines 34-35: ' out | grep -qF '$18,250.00'
+
+# Output that can't be written is trouble like any other.
+code=0
+"$PROGRAM" passages "$samples/original.txt" >&- 2> err || code=$?
+[ "$code" = 2 ] || { echo "passages lost its output, and exited with $code"; exit 1; }
+grep -q '^rulingsum: standard output: ' err
