@@ -96,6 +96,9 @@ fn list_passages(file: cli.FileOrDash, headers: Headers) {
 
 // Returns the exit code.
 fn run(options: Options) -> u8 {
+  // Any other way to print would choose its own exit code if the output were lost.
+  claim never uses Stdout except [io.write_stdout]
+
   headers = Headers {
     anywhere: parse_patterns(options.header),
     top: parse_patterns(options.top),
