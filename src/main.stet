@@ -86,12 +86,14 @@ fn check_copy(sheet_file: cli.File, file: cli.FileOrDash, headers: Headers) -> B
 }
 
 fn list_passages(file: cli.FileOrDash, headers: Headers) {
-  var number = 0
+  var listing = "", number = 0
   each_passage(file, headers, (passage, text) => {
     number += 1
-    Console.print("passage {number}, {passage.lines.text()}: {passage.sums.text()}")
-    Console.print("  {printf.replace_control_chars(text.utf8_lossy())}")
+    listing.add("passage {number}, {passage.lines.text()}: {passage.sums.text()}\n")
+    listing.add("  {printf.replace_control_chars(text.utf8_lossy())}\n")
   })
+
+  io.write_stdout(listing)
 }
 
 // Returns the exit code.
@@ -119,6 +121,7 @@ fn main() -> u8 {
   run(options) catch e {
     message = match e {
       Refused(refused) => refused.message
+      io.Error { reason: :closed, .. } => return 2  // It was piped to a command such as `head`.
       io.Error(reason) => reason.unquoted()
     }
 
