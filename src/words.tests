@@ -33,6 +33,8 @@ test "hyphenation is undone" {
   expect reduce("oﬃce") == reduce("of-\nﬁce")
 }
 
+test "Armenian hyphenation is undone" { expect reduce("դատա֊\nրան") == "դատարան" }
+
 test "a line may break beside a dash or a slash" {
   expect reduce("court—\nwhich court\n—which") == "court—which court—which"
   expect reduce("court--\nwhich court\n--which") == "court--which court--which"
