@@ -35,6 +35,18 @@ test "hyphenation is undone" {
 
 test "Armenian hyphenation is undone" { expect reduce("դատա֊\nրան") == "դատարան" }
 
+// The wide ones are Chinese and Japanese punctuation, which never hyphenates a word.
+test "any hyphen that Unicode lists may hyphenate a word, and is kept in a number" {
+  ranges = unicode.property_ranges("Hyphen") else panic("Unicode has that property")
+  for range in ranges.chunks(2) {
+    for code in range[0]..=min(range[1], 0x2fff) {
+      hyphen = Char.of(u32(code)) else panic("it's a character")
+      expect reduce("juris{hyphen}\ndiction") == "jurisdiction"
+      if hyphen != '\u{ad}' { expect reduce("2019{hyphen}\n20") == "[2019-20]" }
+    }
+  }
+}
+
 test "a line may break beside a dash or a slash" {
   expect reduce("court—\nwhich court\n—which") == "court—which court—which"
   expect reduce("court--\nwhich court\n--which") == "court--which court--which"
