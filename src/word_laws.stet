@@ -9,6 +9,10 @@ spec fn is_blank(text: [Char]) -> Bool {
   every c in text { c.is_space() }
 }
 
+spec fn is_hyphen(c: Char) -> Bool {
+  c is '-' | '\u{58a}' | '\u{1806}' | '\u{2010}' | '\u{2011}' | '\u{2e17}'
+}
+
 // Whether the text ends with a character of this kind, and any accents that it has.
 spec fn ends_with(text: [Char], kind: Kind) -> Bool {
   last = text.last() else return false
@@ -58,7 +62,7 @@ pub proof fn may_break_at_dash(
 // A word may be hyphenated between any two letters, with a hyphen or a soft one.
 pub proof fn may_hyphenate(before: [Char], mark: Char, space: [Char], letter: Char, after: [Char]) {
   require ends_with(before, :letter) and kind_of(letter) is :letter
-  require mark is '-' | '\u{2010}' | '\u{2011}' | '\u{ad}' and is_blank(space)
+  require (is_hyphen(mark) or mark == '\u{ad}') and is_blank(space)
   claim words_of(before + ([mark] + space + [letter]) + after)
     == words_of(before + [letter] + after)
 
@@ -90,8 +94,7 @@ pub proof fn may_break_at_unspaced(before: [Char], space: [Char], next: Char, af
 
 // Everything but spaces, hyphens and three characters that can't be seen.
 spec fn is_wording(c: Char) -> Bool {
-  not c.is_space()
-    and c is not '\u{200b}' | '\u{2060}' | '\u{feff}' | '\u{ad}' | '-' | '\u{2010}' | '\u{2011}'
+  not c.is_space() and not is_hyphen(c) and c is not '\u{200b}' | '\u{2060}' | '\u{feff}' | '\u{ad}'
 }
 
 spec fn bytes_of(text: [Char]) -> [u8] { text.flat_map(c => "{c}".bytes) }

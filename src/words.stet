@@ -52,6 +52,7 @@ fn kind_of(c: Char) -> Kind {
     '\u{2060}' | '\u{feff}' => :invisible
     '\u{ad}' => :soft_hyphen
     '-' | '\u{2010}' | '\u{2011}' => :hyphen
+    '\u{58a}' | '\u{1806}' | '\u{2e17}' => :hyphen  // These are Armenian, Mongolian and Fraktur.
     '/' | '\u{2212}' => :dash
     '%' | '‰' | '§' => :figure
     else => match kind_of_category(unicode.category(c)) {
@@ -295,7 +296,7 @@ fn append(c: Char, line: Int, edit text: Text, edit lines: Lines) {
 
 // Whether the line has nothing that would be part of a word.
 pub fn is_blank_line(line: Str) -> Bool {
-  claim result == line.chars.all(c => not is_wording(c) and kind_of(c) is not :hyphen)
+  claim result == line.chars.all(c => not is_wording(c) and not is_hyphen(c))
 
   line.chars.all(c => look_up_kind(c) is :space | :invisible | :soft_hyphen)
 }
