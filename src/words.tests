@@ -83,6 +83,12 @@ test "that holds for the letters that Unicode shares among Japanese scripts too"
   expect reduce("A\n{letter}\n1\n名") == "A {letter} [1] 名"
 }
 
+test "Chinese may be broken after a quotation mark, or within a year" {
+  expect reduce("使用“甲”\n“乙”商标") == reduce("使用“甲”“乙”商标")
+  expect reduce("称：“同意。”\n2026年") == reduce("称：“同意。”2026年")
+  expect reduce("二〇\n〇六年") == reduce("二〇〇六年")
+}
+
 // The two old angle brackets decompose to Chinese ones, which is no matter of accents.
 test "decomposing a character never changes the words around it" {
   for code in 0..0x30000 {
