@@ -89,6 +89,23 @@ test "Chinese may be broken after a quotation mark, or within a year" {
   expect reduce("二〇\n〇六年") == reduce("二〇〇六年")
 }
 
+// Western letters and figures stay on one line with the marks that follow them.
+test "Chinese and Japanese may be broken anywhere else" (seed: u32) {
+  var rng = random.new(seed), whole = "罰", broken = "罰", is_western = false
+  own = "罰 か か\u{3099} ー 。 、 （ ） 「 」 ：".words().list()
+  marks = "“ ” ‘ ’ … ‥ × ※ ○ □ △ ☆".words().list()
+  for _ in 0..30 {
+    piece = [own, marks, marks, ["〇"], ["12", "AB", "4.5%"]][rng.below(5)]
+    next = piece[rng.below(piece.size)]
+    if (own.has(next) or not is_western) and rng.chance(0.5) { broken.add("\n  ") }
+    if not marks.has(next) { is_western = next.is_ascii() }
+    whole.add(next)
+    broken.add(next)
+  }
+
+  expect reduce(broken) == reduce(whole)
+}
+
 // The two old angle brackets decompose to Chinese ones, which is no matter of accents.
 test "decomposing a character never changes the words around it" {
   for code in 0..0x30000 {
