@@ -50,6 +50,7 @@ that happens to fill a line and look like a header.
 ### What counts as wording
 Letters, case, accents, digits and punctuation all count. These are layout, and don't:
 - The kind and amount of space between words, and any space beside a dash or a slash.
+- In Chinese and Japanese, space after a quotation mark, an ellipsis, 〇 or a sign such as × or ○.
 - A hyphen between two letters, so "re-sign" is the same as "resign". In "2019-20" it counts.
 - Soft hyphens, ligatures such as "ﬁ", and which way Unicode encodes an accent.
 

@@ -18,6 +18,8 @@ pub table Symbol | text: Str  | class: Class {
   dollar         | "$"        | :figure
   superscript    | "²"        | :figure
   comma          | ","        | :other
+  zero           | "〇"       | :figure
+  quote          | "”"        | :other
   hyphen         | "-"        | :hyphen
   true_hyphen    | "\u{2010}" | :hyphen
   slash          | "/"        | :dash
@@ -34,7 +36,7 @@ pub table Symbol | text: Str  | class: Class {
 pub data PlainWord { text: Text, first: Int, last: Int, is_number: Bool }
 
 // A symbol that can be seen, and the spaces and soft hyphens before it.
-data Mark { symbol: Symbol, line: Int, filler: List<Class> }
+data Mark { symbol: Symbol, line: Int, filler: List<Class>, is_tight: Bool }
 
 pub fn plainly_split(symbols: [Symbol]) -> List<PlainWord> {
   var groups = List<List<Mark>>()
@@ -62,13 +64,21 @@ fn marks_of(symbols: [Symbol]) -> List<Mark> {
     match symbol.class {
       :hidden => {}
       :space | :soft => filler.push(symbol.class)
-      else => marks.push(Mark { symbol, line, filler: replace(edit filler, []) })
+      else => {
+        is_tight = symbol is :zero or (symbol is :quote and ends_in_cjk(marks))
+        marks.push(Mark { symbol, line, filler: replace(edit filler, []), is_tight })
+      }
     }
 
     if symbol is :newline { line += 1 }
   }
 
   marks
+}
+
+fn ends_in_cjk(marks: [Mark]) -> Bool {
+  marks.last_where(mark => mark.symbol is not :quote | :acute | :voicing)?.symbol
+    is some(:han | :kana | :long_vowel | :wide_stop | :zero)
 }
 
 // The class of the last mark that isn't an accent.
@@ -82,7 +92,7 @@ fn continues(group: [Mark], next: Mark) -> Bool {
     true
   } else if base_of(group) is some(:unspaced) {
     class is :accent and not next.filler.has(:space)
-  } else if next.filler.is_empty() {
+  } else if next.filler.is_empty() or group[group.size - 1].is_tight {
     class is not :unspaced
   } else {
     next.filler[0] is :soft

@@ -1,6 +1,6 @@
 // What the word rules promise, for any text. A line break is a space here, as it is to Splitter.
 //
-// Rewrapping is a series of the changes in the first five, and none of them changes the words.
+// Rewrapping is a series of the changes in the first six, and none of them changes the words.
 part of words
 
 pub spec fn words_of(text: [Char]) -> [Spelling] { nothing_read().after(text).ended().words }
@@ -90,6 +90,30 @@ pub proof fn may_break_at_unspaced(before: [Char], space: [Char], next: Char, af
   read_one_more(reading, space, next)
   read_blank(reading, space)
   prove reading.after(space).next(next) == reading.next(next)
+}
+
+// Whether the text ends with a Chinese or Japanese letter or punctuation, and any tight marks.
+spec fn ends_in_cjk(text: [Char]) -> Bool {
+  last = text.last() else return false
+  (is_cjk(last) and kind_of(last) is :unspaced_letter | :dash)
+    or (is_cjk_mark(last) and ends_in_cjk(text[..text.size - 1]))
+}
+
+spec fn is_cjk_mark(c: Char) -> Bool { c is '‘' | '’' | '“' | '”' | '…' | '×' | '○' | '〇' }
+
+// In Chinese and Japanese, a line may break after a quotation mark, an ellipsis, a sign for a
+// withheld name, or the zero.
+pub proof fn may_break_after_cjk_mark(before: [Char], mark: Char, space: [Char], after: [Char]) {
+  require ends_in_cjk(before) and is_cjk_mark(mark) and is_blank(space)
+  claim words_of(before + ([mark] + space) + after) == words_of(before + [mark] + after)
+
+  reading = nothing_read().after(before)
+  read_to_cjk(before)
+  read_in_turn(before, [mark] + space, after)
+  read_in_turn(before, [mark], after)
+  read_both(reading, [mark], space)
+  cjk_mark_is_tight(reading, mark)
+  read_blank(reading.next(mark), space)
 }
 
 // Everything but spaces, hyphens and three characters that can't be seen.

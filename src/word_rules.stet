@@ -40,28 +40,33 @@ spec fn Reading.ended(self) -> Reading {
 
 spec fn Reading.next(self, c: Char) -> Reading {
   match kind_of(c) {
-    :space => if @gap is :held { self } else { Reading { ..self, gap: :space } }
+    :space => if @gap is :held | :tight { self } else { Reading { ..self, gap: :space } }
     :invisible => self
     :soft_hyphen => if @gap is :no_space { Reading { ..self, gap: :held } } else { self }
     :hyphen => {
       ending: Ending = if @ending is :letter { :letter_and_hyphen } else { :other }
       Reading { ..self, text: @text + ['-'], ending, gap: :held }
     }
-    :dash => Reading { ..self, text: @text + "{c}".bytes, ending: :other, gap: :held }
-    kind => (if starts_word(@gap, kind) { @ended() } else { self }).continued(c, kind)
+    :dash => {
+      ending: Ending = if is_cjk(c) { :cjk } else { :other }
+      Reading { ..self, text: @text + "{c}".bytes, ending, gap: :held }
+    }
+    kind => (if starts_word(@gap, kind) { @ended() } else { self }).continued(c, kind, @ending)
   }
 }
 
-spec fn Reading.continued(self, c: Char, kind: Kind) -> Reading {
+// `before` is the ending of the text, even if its last word has just ended.
+spec fn Reading.continued(self, c: Char, kind: Kind, before: Ending) -> Reading {
   drops_hyphen = kind is :letter and @ending is :letter_and_hyphen and not @text.is_empty()
   is_letter = kind is :letter or (kind is :accent and @ending is :letter)
   is_unspaced = kind is :unspaced_letter or (kind is :accent and @gap is :implied)
+  is_in_cjk = if kind is :accent { before is :cjk } else { is_cjk(c) or is_tight(c, before) }
   Reading {
     words: @words,
     text: (if drops_hyphen { @text[..@text.size - 1] } else { @text }) + "{c}".bytes,
     is_number: @is_number or kind is :figure,
-    ending: if is_letter { :letter } else { :other },
-    gap: if is_unspaced { :implied } else { :no_space },
+    ending: if is_letter { :letter } else if is_in_cjk { :cjk } else { :other },
+    gap: if is_unspaced { :implied } else if is_tight(c, before) { :tight } else { :no_space },
   }
 }
 

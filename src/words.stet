@@ -1,10 +1,11 @@
 // Reduces lines of text to a stream of words that doesn't depend on where the lines were broken.
 //
 // A line break is treated exactly as a space is, so turning one into the other changes nothing.
-// Lines are also broken where there was no space, and three more rules undo that:
+// Lines are also broken where there was no space, and four more rules undo that:
 // - Space beside a dash or a slash is dropped, as is space after a soft hyphen.
 // - A hyphen between two letters is dropped, since a typesetter may have put it there.
 // - In a script that's written without spaces, such as Chinese or Thai, each letter is a word.
+// - In Chinese and Japanese, space after a quotation mark or a similar sign is dropped.
 part word_rules, word_laws, proofs/words, proofs/word_laws
 
 import masks
@@ -83,12 +84,27 @@ fn kind_of_category(category: unicode.Category) -> Kind {
   }
 }
 
-// How the word so far ends, which decides whether a hyphen is dropped.
-type Ending = letter | letter_and_hyphen | other
+// Whether it's in one of the blocks of Chinese and Japanese letters and punctuation.
+fn is_cjk(c: Char) -> Bool {
+  c is '\u{3001}'..='\u{9fff}' | '\u{f900}'..='\u{faff}' | '\u{ff01}'..='\u{ff9f}'
+    | '\u{20000}'..='\u{3ffff}'
+}
+
+// Chinese and Japanese share these marks with English, but put no space after them. The shapes
+// stand for names that are withheld. Their zero is like them, since it's a figure and not a letter.
+fn is_tight(c: Char, ending: Ending) -> Bool {
+  c == '〇'
+    or (ending is :cjk
+      and c is '‘' | '’' | '“' | '”' | '‥' | '…' | '※' | '×' | '■'..='◿' | '★' | '☆')
+}
+
+// How the text so far ends, which decides whether a hyphen is dropped and whether a mark is tight.
+type Ending = letter | letter_and_hyphen | cjk | other
 
 // What the next character does to the word so far. A word is `held` open across any space.
-// After an unspaced letter, there's an `implied` space before anything but an accent.
-type Gap = no_space | space | implied | held
+// After an unspaced letter, there's an `implied` space before anything but an accent. After a
+// `tight` mark, the word goes on as if there were no space.
+type Gap = no_space | space | implied | held | tight
 
 // A word is only passed on once the next one starts, since a dash could still continue it.
 pub type Splitter {
@@ -245,7 +261,7 @@ inline fn pass_on(
 }
 
 fn Splitter.add_space(edit self) {
-  if @gap is not :held { @gap = :space }
+  if @gap is not :held | :tight { @gap = :space }
 }
 
 fn Splitter.add_char(edit self, c: Char, line: Int, emit: fn(Word)) {
@@ -263,29 +279,37 @@ fn Splitter.add_char(edit self, c: Char, line: Int, emit: fn(Word)) {
     }
     :dash => {
       append(c, line, edit @text, edit @lines)
-      @ending = :other
+      @ending = if is_cjk(c) { :cjk } else { :other }
       @gap = :held
     }
     :letter | :unspaced_letter | :accent | :figure | :other => {
+      before = @ending
       if starts_word(@gap, kind) { @end_word(emit) }
       if kind is :letter and @ending is :letter_and_hyphen { @text.truncate(@text.size - 1) }
       append(c, line, edit @text, edit @lines)
       if kind is :figure { @is_number = true }
       is_letter = kind is :letter or (kind is :accent and @ending is :letter)
-      @ending = if is_letter { :letter } else { :other }
+      is_in_cjk = if kind is :accent { before is :cjk } else { is_cjk(c) or is_tight(c, before) }
+      @ending = if is_letter { :letter } else if is_in_cjk { :cjk } else { :other }
       has_implied_space = kind is :unspaced_letter or (kind is :accent and @gap is :implied)
-      @gap = if has_implied_space { :implied } else { :no_space }
+      @gap = if has_implied_space {
+        :implied
+      } else if is_tight(c, before) {
+        :tight
+      } else {
+        :no_space
+      }
     }
   }
 }
 
 table starts_word(gap: Gap, next: Kind) -> Bool {
-  :held     | _                => false
-  :space    | _                => true
-  :implied  | :accent          => false
-  :implied  | _                => true
-  :no_space | :unspaced_letter => true
-  :no_space | _                => false
+  :held               | _                => false
+  :space              | _                => true
+  :implied            | :accent          => false
+  :implied            | _                => true
+  :no_space or :tight | :unspaced_letter => true
+  :no_space or :tight | _                => false
 }
 
 fn append(c: Char, line: Int, edit text: Text, edit lines: Lines) {

@@ -50,6 +50,10 @@ proof fn first_gap_is_ignored(gap: Gap, other: Gap, text: [Char]) {
   }
 }
 
+proof fn letters_are_not_tight(c: Char) {
+  claim if is_tight(c, :cjk) { kind_of(c) is :other | :figure }
+}
+
 proof fn read_to_letter(text: [Char]) {
   spec reading = nothing_read().after(text)
   claim if ends_with(text, :letter) { reading.ending is :letter and reading.gap is :no_space }
@@ -60,7 +64,30 @@ proof fn read_to_letter(text: [Char]) {
   last = text.last() else return
   rest = text[..text.size - 1]
   read_to_letter(rest)
+  letters_are_not_tight(last)
   read_one_more(nothing_read(), rest, last)
+}
+
+proof fn cjk_mark_is_tight(reading: Reading, mark: Char) {
+  require reading.ending is :cjk and is_cjk_mark(mark)
+  claim reading.next(mark).gap is :tight and reading.next(mark).ending is :cjk
+
+  prove kind_of(mark) is :other | :figure
+}
+
+proof fn read_to_cjk(text: [Char]) {
+  require ends_in_cjk(text)
+  claim nothing_read().after(text).ending is :cjk
+  decreases text.size
+
+  last = text[text.size - 1]
+  rest = text[..text.size - 1]
+  prove text == rest + [last]
+  read_one_more(nothing_read(), rest, last)
+  if is_cjk_mark(last) and ends_in_cjk(rest) {
+    read_to_cjk(rest)
+    cjk_mark_is_tight(nothing_read().after(rest), last)
+  }
 }
 
 proof fn read_soundly(reading: Reading, text: [Char]) {
@@ -100,12 +127,14 @@ proof fn next_keeps_wording(reading: Reading, c: Char) {
   prove is_wording(c) == (kind_of(c) is not :space | :invisible | :soft_hyphen | :hyphen)
 
   ending_keeps_wording(reading)
-  if is_wording(c) { continuing_keeps_wording(reading, c, kind_of(c)) }
+  if is_wording(c) {
+    continuing_keeps_wording(reading, c, kind_of(c), reading.ending)
+  }
 }
 
-proof fn continuing_keeps_wording(reading: Reading, c: Char, kind: Kind) {
+proof fn continuing_keeps_wording(reading: Reading, c: Char, kind: Kind, before: Ending) {
   require reading.is_sound() and every byte in "{c}".bytes { byte != '-' }
-  claim reading.continued(c, kind).wording() == reading.wording() + "{c}".bytes
+  claim reading.continued(c, kind, before).wording() == reading.wording() + "{c}".bytes
 }
 
 proof fn read_number(start: Reading, number: [Char]) {
@@ -115,9 +144,9 @@ proof fn read_number(start: Reading, number: [Char]) {
   spec size = bytes_of(number).size
   claim 0 < size <= reading.text.size
     and reading.text[reading.text.size - size..] == bytes_of(number)
-  claim reading.gap is :no_space | :held and reading.ending is not :letter
+  claim reading.gap is :no_space | :held | :tight and reading.ending is not :letter
   claim if (any c in number { kind_of(c) is :figure }) {
-    reading.is_number and reading.ending is :other
+    reading.is_number and reading.ending is :cjk | :other
   }
 
   decreases number.size

@@ -121,7 +121,7 @@ proof fn word_is_read(reading: Reading, text: [u8], start: Int, end: Int) {
 }
 
 proof fn spaces_are_read(reading: Reading, text: [u8], start: Int, end: Int) {
-  require reading.gap is not :held and 0 <= start < end <= text.size
+  require reading.gap is not :held | :tight and 0 <= start < end <= text.size
   require every k in start..end { text[k] == ' ' }
   claim reading.after(chars_of(text[start..]))
     == Reading { ..reading, gap: :space }.after(chars_of(text[end..]))
