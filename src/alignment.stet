@@ -308,7 +308,6 @@ fn pair_gaps(
   var free: List<Gap?> = sheet_gaps.map(gap => some(gap))
   var partners = List<Gap?>.filled(copy_gaps.size, none)
   for each in candidates_among(sheet_gaps, copy_gaps) {
-    invariant free.size == sheet_gaps.size and partners.size == copy_gaps.size
     invariant every maybe in free {
       if maybe is some(gap) { gap.fits(sizes.0, sizes.1) }
     }

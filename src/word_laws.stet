@@ -111,7 +111,6 @@ pub proof fn may_break_after_cjk_mark(before: [Char], mark: Char, space: [Char],
   read_to_cjk(before)
   read_in_turn(before, [mark] + space, after)
   read_in_turn(before, [mark], after)
-  read_both(reading, [mark], space)
   cjk_mark_is_tight(reading, mark)
   read_blank(reading.next(mark), space)
 }
@@ -144,7 +143,6 @@ pub proof fn number_is_kept_whole(before: [Char], number: [Char], after: [Char])
   }
 
   read_in_turn(before, number, after)
-  read_soundly(nothing_read(), before)
   start = nothing_read().after(before)
   read_number(start, number)
   reading = start.after(number)

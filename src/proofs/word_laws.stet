@@ -71,8 +71,6 @@ proof fn read_to_letter(text: [Char]) {
 proof fn cjk_mark_is_tight(reading: Reading, mark: Char) {
   require reading.ending is :cjk and is_cjk_mark(mark)
   claim reading.next(mark).gap is :tight and reading.next(mark).ending is :cjk
-
-  prove kind_of(mark) is :other | :figure
 }
 
 proof fn read_to_cjk(text: [Char]) {
@@ -82,7 +80,6 @@ proof fn read_to_cjk(text: [Char]) {
 
   last = text[text.size - 1]
   rest = text[..text.size - 1]
-  prove text == rest + [last]
   read_one_more(nothing_read(), rest, last)
   if is_cjk_mark(last) and ends_in_cjk(rest) {
     read_to_cjk(rest)
