@@ -168,6 +168,23 @@ test "slips in and beside a repeated sentence are only altered wording" {
   expect listed.all(finding => not finding.numbers_differ())
 }
 
+test "two fines that trade places are changed numbers, and not moved text" {
+  right: List<Text> = [
+    "Count one concerns the cheque that was drawn on Monday.",
+    "The court imposes a fine of $500 on this count.",
+    "Count two concerns the cheque that was drawn on Tuesday.",
+    "The court imposes a fine of $900 on this count.",
+    "Count three concerns the cheque that was drawn on Wednesday.",
+  ]
+  var wrong = copy right
+  wrong.swap(1, 3)
+  checked = scan(wrong, Headers { anywhere: [], top: [], bottom: [] })
+  listed = findings.compare(sums_of(right), checked)
+  expect listed.map(finding => finding.kind()) == [:altered, :altered]
+  expect is_on(listed[0], 2) and is_on(listed[1], 4)
+  expect listed.all(finding => finding.numbers_differ())
+}
+
 // Where a slip is made in a ruling whose middle stretch is moved to its end.
 table Place {
   before_hole
