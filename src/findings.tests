@@ -1,3 +1,4 @@
+import random
 import ./report
 
 fn sums_of(wording: u32, word_count: Size, numbers: [Text] = []) -> Sums {
@@ -58,4 +59,28 @@ test "a stretch is missing or added once it's a passage shorter or longer" {
 test "a moved passage is reported where it is now" {
   expect check([b, a, c, d], [a, c, d, b])[..2]
     == ["Wording or order differs:", "  lines 40-42: moved, passage 1"]
+}
+
+// Each count has a passage of its own, and then a stock one that has only its fine to tell it
+// apart.
+test "wrong numbers come first in their own places, even if they're right elsewhere" (seed: u32) {
+  var rng = random.new(seed), entries = List<Sums>(), checked = List<Passage>(), wrong = List<Int>()
+  fine_count = rng.between(2, 9)
+  for count in 0..rng.below(12) {
+    right = rng.below(fine_count)
+    copied = if rng.chance(0.5) { right } else { rng.below(fine_count) }
+    own = sums_of(u32(100 + count), rng.between(6, 20))
+    entries.extend([own, sums_of(u32(right), 10, ["{right}"])])
+    for sums in [own, sums_of(u32(copied), 10, ["{copied}"])] {
+      line = checked.size + 1
+      checked.push(Passage { sums, lines: Lines { first: line, last: line } })
+    }
+
+    if copied != right { wrong.push(checked.size) }
+  }
+
+  listed = compare(entries, checked)
+  expect listed.map(finding => finding.lines)
+    == wrong.map(at => some(Lines { first: at, last: at }))
+  expect listed.all(finding => finding.numbers_differ() and finding.in_sheet == finding.in_copy)
 }
