@@ -115,7 +115,8 @@ fn find_twins(expected: [Sums], found: [Sums]) -> (List<Twin?>, List<Twin?>) {
   var sheet_twins = List<Twin?>.filled(expected.size, none)
   var copy_twins = List<Twin?>.filled(found.size, none)
   var next_in_sheet: Size = 0, next_in_copy: Size = 0
-  for pair in pairing.propose(expected, found) {
+  in_place = pairing.in_place(expected, found)
+  for pair in in_place {
     invariant are_twins(sheet_twins, expected, found) and are_twins(copy_twins, found, expected)
     invariant are_mutual(sheet_twins, copy_twins) and are_mutual(copy_twins, sheet_twins)
     invariant are_in_order(sheet_twins)
@@ -132,27 +133,18 @@ fn find_twins(expected: [Sums], found: [Sums]) -> (List<Twin?>, List<Twin?>) {
     }
   }
 
-  var unpaired = Map<Sums, List<Size>>()
-  for in_sheet, sums in reverse expected {
-    invariant every key, indexes in unpaired { are_free(indexes, key, expected, sheet_twins) }
-    invariant every _, indexes in unpaired {
-      every index in indexes { index >= in_sheet }
-    }
-
-    if sheet_twins[in_sheet] is none { unpaired.get_or_insert(sums, []).push(in_sheet) }
-  }
-
-  for in_copy, sums in found {
+  for pair in pairing.moved(expected, found, in_place) {
+    invariant are_twins(sheet_twins, expected, found) and are_twins(copy_twins, found, expected)
     invariant are_mutual(sheet_twins, copy_twins) and are_mutual(copy_twins, sheet_twins)
     invariant are_in_order(sheet_twins)
-    invariant are_twins(sheet_twins, expected, found) and are_twins(copy_twins, found, expected)
-    invariant every key, indexes in unpaired { are_free(indexes, key, expected, sheet_twins) }
 
-    if copy_twins[in_copy] is not none { continue }
-    edit candidates = unpaired.get(sums) else continue
-    in_sheet = candidates.pop() else continue
-    sheet_twins[in_sheet] = Twin { index: in_copy, is_moved: true }
-    copy_twins[in_copy] = Twin { index: in_sheet, is_moved: true }
+    pairing.Pair { in_sheet, in_copy } = pair
+    if sheet_twins.get(in_sheet) is some(none)
+        and copy_twins.get(in_copy) is some(none)
+        and expected[in_sheet] == found[in_copy] {
+      sheet_twins[in_sheet] = Twin { index: in_copy, is_moved: true }
+      copy_twins[in_copy] = Twin { index: in_sheet, is_moved: true }
+    }
   }
 
   (sheet_twins, copy_twins)

@@ -84,3 +84,16 @@ test "wrong numbers come first in their own places, even if they're right elsewh
     == wrong.map(at => some(Lines { first: at, last: at }))
   expect listed.all(finding => finding.numbers_differ() and finding.in_sheet == finding.in_copy)
 }
+
+// The passages are much alike, so by its sums alone, one could be another with the wrong number.
+test "two paragraphs that trade places have only moved, whatever their numbers" (seed: u32) {
+  var rng = random.new(seed)
+  entries = List.filled_by(30, at => sums_of(u32(at), rng.between(10, 12), ["{at}"]))
+  first_end = rng.between(2, 6)
+  second_start = entries.size - rng.between(2, 6)
+  traded = entries[second_start..] + entries[first_end..second_start] + entries[..first_end]
+  printed = check(entries, traded)
+  expect printed.size == 4 and printed[0] == "Wording or order differs:"
+  expect printed[1].ends_with(": moved, passages {second_start + 1}-30")
+  expect printed[2].ends_with(": moved, passages 1-{first_end}")
+}

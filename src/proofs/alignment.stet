@@ -69,14 +69,6 @@ spec fn Difference.is_within(self, outer: Difference) -> Bool {
     and @in_copy.end <= outer.in_copy.end
 }
 
-// These are different passages of the sheet, which have these sums and no twins yet.
-spec fn are_free(indexes: [Size], sums: Sums, expected: [Sums], twins: [Twin?]) -> Bool {
-  (every index in indexes { expected.get(index) == sums and is_alone(twins, index) })
-    and every later in 0..indexes.size {
-      every earlier in 0..later { indexes[later] < indexes[earlier] }
-    }
-}
-
 // Its passages in the copy are the twins of those in the sheet, one for one.
 spec fn Difference.follows(self, copy_twins: [Twin?]) -> Bool {
   @in_sheet.size() == @in_copy.size() and every at in @in_copy.start..@in_copy.end {
