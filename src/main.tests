@@ -107,3 +107,20 @@ test "a check exits with 0 for a match, 1 for a difference and 2 for a bad sheet
       == CommandResult { exit_code: 2, stderr: "rulingsum: {message}\n" }
   })
 }
+
+test "a copy whose numbers are all right exits with 1 for any other difference" with scenarios {
+  first = "Count one concerns the cheque that was drawn on Monday.\n"
+  second = "Count two concerns the cheque that was drawn on Tuesday.\n"
+  (kind, miscopied) = each(
+    ("altered", first + second.replace("cheque", "chèque")),
+    ("missing", copy first),
+    ("added", first + second + second),
+    ("moved", second + first),
+  )
+  with_tool(() => {
+    write_file("sheet", run_command("sheet -", input: first + second).stdout)
+    checked = run_command("check sheet -", input: miscopied)
+    expect checked.exit_code == 1 and checked.stdout.starts_with("Wording or order differs:\n")
+    expect checked.stdout.contains(": {kind}, ") and checked.stdout.contains("\n1 difference.")
+  })
+}

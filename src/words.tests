@@ -59,6 +59,7 @@ test "numbers keep their punctuation" {
   expect reduce("2019-\n2020 12-\nmonth A-\n7 3/\n4") == "[2019-2020] [12-month] [A-7] [3/4]"
   expect reduce("12\n34 1,\n000") == "[12] [34] [1,] [000]"
   expect reduce("10² ½ ٣ Ⅳ") == "[10²] [½] [٣] [Ⅳ]"
+  expect reduce("5 ‰ of 40 €") == "[5] [‰] of [40] [€]"
 }
 
 test "accents and case are kept, however an accent is encoded" {
