@@ -90,6 +90,10 @@ test "Chinese may be broken after a quotation mark, or within a year" {
   expect reduce("二〇\n〇六年") == reduce("二〇〇六年")
 }
 
+test "Chinese may be broken after an angle bracket, in its older encoding too" {
+  expect reduce("附件\u{2329}甲\u{232a}\n3份") == reduce("附件\u{2329}甲\u{232a}3份")
+}
+
 // Western letters and figures stay on one line with the marks that follow them.
 test "Chinese and Japanese may be broken anywhere else" (seed: u32) {
   var rng = random.new(seed), whole = "罰", broken = "罰", is_western = false
