@@ -111,13 +111,12 @@ test "Chinese and Japanese may be broken anywhere else" (seed: u32) {
   expect reduce(broken) == reduce(whole)
 }
 
-// The two old angle brackets decompose to Chinese ones, which is no matter of accents.
 test "decomposing a character never changes the words around it" {
   for code in 0..0x30000 {
     c = Char.of(u32(code)) else continue
     decomposed = unicode.nfd("{c}")
-    if decomposed == "{c}" or c is '\u{2329}' | '\u{232a}' { continue }
-    for (before, after) in [("a", "-\nb"), ("a-\n", " b"), ("罰", "1"), ("1 ", " 2")] {
+    if decomposed == "{c}" { continue }
+    for (before, after) in [("a", "-\nb"), ("a-\n", " b"), ("罰", "1"), ("1 ", " 2"), ("", "” 1")] {
       expect reduce("{before}{c}{after}") == reduce("{before}{decomposed}{after}")
     }
   }
