@@ -55,6 +55,7 @@ fn kind_of(c: Char) -> Kind {
     '-' | '\u{2010}' | '\u{2011}' => :hyphen
     '\u{58a}' | '\u{1806}' | '\u{2e17}' => :hyphen  // These are Armenian, Mongolian and Fraktur.
     '/' | '\u{2212}' => :dash
+    '\u{2329}' | '\u{232a}' => :dash  // These are an older encoding of the Chinese angle brackets.
     '%' | '‰' | '§' => :figure
     else => match kind_of_category(unicode.category(c)) {
       :letter if is_unspaced(c) => :unspaced_letter
@@ -87,7 +88,7 @@ fn kind_of_category(category: unicode.Category) -> Kind {
 // Whether it's in one of the blocks of Chinese and Japanese letters and punctuation.
 fn is_cjk(c: Char) -> Bool {
   c is '\u{3001}'..='\u{9fff}' | '\u{f900}'..='\u{faff}' | '\u{ff01}'..='\u{ff9f}'
-    | '\u{20000}'..='\u{3ffff}'
+    | '\u{20000}'..='\u{3ffff}' | '\u{2329}' | '\u{232a}'
 }
 
 // Chinese and Japanese share these marks with English, but put no space after them. The shapes
