@@ -10,9 +10,21 @@
   even in a word that also has figures, such as "12-member" or "12a-b".
 - **May a typesetter hyphenate a number?** Punctuation within numbers is never discarded, so
   "1,000,-" followed by "000" is reported as a changed number.
-- **Do sheets that were printed before ー counted as a word need a new version?** A line break beside
-  ー, ｰ, ﾞ, ﾟ, 〆, 〼 or 〱 to 〵 used to change the codes, where it touched a figure, a Latin letter
-  or Western punctuation, as in "ユーザー1名". An older sheet of such a ruling now shows that passage
+- **May a line break inside a word, with no hyphen?** Korean is often broken between syllables,
+  Amharic after ፡, and a web address after a dot. Each counts as a new space, and changes the codes.
+  Allowing them would hide a lost space there, and change every Korean and Amharic sheet.
+- **Are marks that a typesetter adds layout?** A hyphen that's repeated on the next line, as in
+  Portuguese, counts as wording, and so do direction marks and zero-width joiners and non-joiners.
+  Each can also be real: "--" is a dash, and the others can reorder a number or spell a word.
+- **Should a moved passage that has numbers be listed first?** Its sums are intact, so it isn't. But
+  where neighboring sentences differ only in their numbers, miscopying those can look just like
+  moving, adding or losing a sentence, and may be reported so, on another of those lines.
+- **Is a line that matches both `--header` and another option the page's first or last?** It counts
+  as the first, but not as the last. So `--bottom '*' --header 'Page #'` skips the line above
+  "Page 1" too, even if that's wording, and `--top '*' --header DRAFT` keeps a header below "DRAFT".
+- **Do older sheets need a new version?** The word rules have been corrected for ー, ｰ, ﾞ, ﾟ, 〆, 〼
+  and 〱 to 〵, for the Armenian, Mongolian and Fraktur hyphens, for U+2329 and U+232A, and for space
+  after a mark such as ” in Chinese or Japanese. An older sheet may show a passage with one of those
   as altered, and has to be made again. A new version would refuse all other sheets too, so it's
   still 1.
 
@@ -34,19 +46,21 @@
   A hyphen beside such a letter counts.
 - A soft hyphen that follows a word joins it to the next, across any space, except after a letter of
   a script without spaces.
-- A number can't be broken across lines except at a dash, a slash, a soft hyphen or Chinese or
+- A number can't be broken across lines except at a dash, a slash, a soft hyphen, 〇, or Chinese or
   Japanese punctuation.
 - LF, CR LF and a lone CR each end a line. A form feed doesn't add to the line count.
 - Blank lines don't count as a page's first or last. For a header of several lines, repeat `--top`
   or `--bottom` in the order of the lines.
-- A line that matches both `--top` and `--header` counts as the page's top line, if it's in that
-  place. One that matches both `--bottom` and `--header` doesn't count as its last line.
 - A stretch is "missing" if the copy has none of it or at least six words fewer, and "added" if it's
   the other way round. What remains of it may be altered too.
 - Text that's wholly missing is placed on the lines from the word before it to the word after it.
 - A missing or added stretch that has numbers is listed with those whose numbers differ.
 - If moved text doesn't begin and end at cuts, its ends are reported as altered, missing or added.
-  When two stretches trade places, the one with fewer passages is the one that moved.
+  When two neighboring stretches trade places, the one with fewer passages is the one that moved.
+- A single passage hasn't moved if its old or new place is that of one with as many words and
+  numbers, but other numbers. So two fines that trade places are listed as changed numbers.
+- Text that only repeats a word or two may be cut every 80 words. A word that's added to it or lost
+  then shows all the rest of that text as altered.
 - A ruling that isn't UTF-8 is refused. One with no words gets no sheet, and as a copy it's all
   missing.
 - A sheet may gain blank lines, indentation and CR LF. Any other change to what it says is refused.

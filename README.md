@@ -65,10 +65,12 @@ one chance in four billion of keeping its checksum.
 Each of these is proved for every input, and is followed by where its proof stops.
 
 **Rewrapping never changes the words** (src/word_laws.stet). That covers changing any space or line
-break between words, breaking a line beside a dash or a slash, hyphenating between two letters, and
-breaking beside a letter of a script without spaces. The code is proved to follow those rules, in
-its fast path too. Which characters are letters, dashes or figures is proved only for the commonest
-ones. The rest of that, and that an accent's encoding and ligatures don't matter, is only tested.
+break between words, breaking a line beside a dash or a slash, hyphenating between two letters,
+breaking beside a letter of a script without spaces, and breaking after a quotation mark, …, ×, ○ or
+〇 that follows Chinese or Japanese. The code is proved to follow those rules, in its fast path too.
+Which characters are letters, dashes or figures is proved only for the commonest ones. The rest of
+that, and that an accent's encoding and ligatures don't matter, is only tested. NOTES.md lists some
+ways to break a line that do change the words.
 
 **Nothing but spaces, hyphens and invisible characters is discarded** from the words, or reordered.
 A run of figures and punctuation, `-` included, stays whole, in a word that counts as a number.
@@ -90,8 +92,8 @@ changes can keep a sum by chance.
 **No changed passage is left out** (`compare` in src/findings.stet). There are no findings exactly
 when the copy has the sheet's sums, in order. No passage is in two findings, those in none are the
 same on both sides and in the same order, and what's said to have moved has the sheet's sums. That
-findings are small, that intact passages stay out of them, and that altered, missing and added text
-are told apart, is only tested.
+findings are small, that intact passages stay out of them, and that altered, missing, added and
+moved text are told apart, is only tested.
 
 **Findings whose number sums differ come first,** and those sums are the totals of the passages that
 the finding names. Printing them, and the exit code, are only tested.
@@ -105,8 +107,8 @@ only tested.
 crashes. That a good sheet reads back, and that damage changes the code, is only tested.
 
 **No index, range or arithmetic in this program's own code can crash it,** apart from counters that
-would need over 2^56 steps to overflow. That leaves out running out of memory, and the libraries,
-such as the one that proposes which passages to pair. Its pairs are checked on every run.
+would need over 2^56 steps to overflow. That leaves out running out of memory, the libraries, and
+that the pairs of passages which src/pairing.stet proposes are in range. Each run checks that.
 
 The tests compare the words and their lines with a plain version of the rules, and check made-up
 rulings in random layouts, with headers of several lines, and with several slips in and beside moved
