@@ -117,9 +117,7 @@ fn find_twins(expected: [Sums], found: [Sums]) -> (List<Twin?>, List<Twin?>) {
   var next_in_sheet: Size = 0, next_in_copy: Size = 0
   in_place = pairing.in_place(expected, found)
   for pair in in_place {
-    invariant are_twins(sheet_twins, expected, found) and are_twins(copy_twins, found, expected)
     invariant are_mutual(sheet_twins, copy_twins) and are_mutual(copy_twins, sheet_twins)
-    invariant are_in_order(sheet_twins)
     invariant point_below(sheet_twins, next_in_copy) and point_below(copy_twins, next_in_sheet)
 
     // Nothing is proved about the proposed pairs, so each is checked.
@@ -134,10 +132,6 @@ fn find_twins(expected: [Sums], found: [Sums]) -> (List<Twin?>, List<Twin?>) {
   }
 
   for pair in pairing.moved(expected, found, in_place) {
-    invariant are_twins(sheet_twins, expected, found) and are_twins(copy_twins, found, expected)
-    invariant are_mutual(sheet_twins, copy_twins) and are_mutual(copy_twins, sheet_twins)
-    invariant are_in_order(sheet_twins)
-
     pairing.Pair { in_sheet, in_copy } = pair
     if sheet_twins.get(in_sheet) is some(none)
         and copy_twins.get(in_copy) is some(none)

@@ -110,7 +110,6 @@ pub proof fn may_break_after_cjk_mark(before: [Char], mark: Char, space: [Char],
   reading = nothing_read().after(before)
   read_to_cjk(before)
   read_in_turn(before, [mark] + space, after)
-  read_in_turn(before, [mark], after)
   cjk_mark_is_tight(reading, mark)
   read_blank(reading.next(mark), space)
 }
