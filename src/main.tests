@@ -124,3 +124,18 @@ test "a copy whose numbers are all right exits with 1 for any other difference" 
     expect checked.stdout.contains(": {kind}, ") and checked.stdout.contains("\n1 difference.")
   })
 }
+
+test "a wrong fine is found above a footer that's declared twice" with scenarios {
+  with_tool(() => {
+    options = "--bottom '*' --header 'Page #'"
+    right = "The appeal is dismissed.\nThe fine is $500.\nPage 1\n"
+    write_file("sheet", run_command("sheet - {options}", input: right).stdout)
+    expect run_command("check sheet - {options}", input: right.replace("$500", "$900"))
+      == CommandResult {
+        exit_code: 1,
+        stdout: "Numbers differ:\n  lines 1-2: altered, passage 1\n1 difference. "
+          + "The sheet's code is 8f62-7160-30af-cec1, and the copy's is 464f-a2d3-f200-4d7c.\n",
+        stderr: "rulingsum: skipped 1 header line\n",
+      }
+  })
+}

@@ -30,7 +30,13 @@ test "wording that looks like a header or a footer is kept" {
 
 test "a line may be declared both for any place and for one" {
   expect wording("DRAFT|A|a", anywhere: ["DRAFT"], top: ["*"]) == "2:A 3:a"
-  expect wording("a|A|DRAFT", anywhere: ["DRAFT"], bottom: ["*"]) == "1:a"
+  expect wording("a|A|DRAFT", anywhere: ["DRAFT"], bottom: ["*"]) == "1:a 2:A"
+  expect wording("a|b|A|Page 1", anywhere: ["Page #"], bottom: ["*", "*"]) == "1:a 2:b"
+}
+
+test "a line that's only declared for any place isn't a page's first or last" {
+  expect wording("DRAFT|- 1 -|a", anywhere: ["DRAFT"], top: ["- # -"]) == "3:a"
+  expect wording("a|- 1 -|DRAFT", anywhere: ["DRAFT"], bottom: ["- # -"]) == "1:a"
 }
 
 test "a header may have several lines, and a page may lack some" {
