@@ -34,7 +34,7 @@ pub fn Filter.keeps_only_body(
   }
 
   proved require every at, (text, _) in footer {
-    is_match(@headers.bottom[at], text) and not @headers.ignore(text)
+    is_match(@headers.bottom[at], text) and not is_blank_line(text)
   }
 
   spec headers = old @headers

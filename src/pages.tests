@@ -1,18 +1,29 @@
+import random
+
 fn parsed(texts: [Text]) -> List<Pattern> {
   texts.map(text => Pattern.parse(text) else panic("the pattern is valid"))
+}
+
+fn kept_lines(lines: [Text], anywhere: [Text], top: [Text], bottom: [Text]) -> List<(Text, Int)> {
+  headers = Headers { anywhere: parsed(anywhere), top: parsed(top), bottom: parsed(bottom) }
+  var filter = Filter.new(headers), kept = List<(Text, Int)>()
+  for index, line in lines {
+    filter.add_line(line, index + 1, (part, number) => kept.push((part, number)))
+  }
+
+  filter.end_page((part, number) => kept.push((part, number)))
+
+  // The clerk is told how many lines were skipped, so each counts once.
+  printed = lines.sum(line => line.split('\u{c}').filter(part => not part.is_blank()).size)
+  expect filter.skipped == printed - kept.size
+  kept
 }
 
 // Returns the lines of wording, each after its number. In `text`, | is a line break and ^ a form
 // feed.
 fn wording(text: Str, anywhere: [Text] = [], top: [Text] = [], bottom: [Text] = []) -> Text {
-  headers = Headers { anywhere: parsed(anywhere), top: parsed(top), bottom: parsed(bottom) }
-  var filter = Filter.new(headers), kept = List<Text>()
-  for index, line in text.replace("^", "\u{c}").split('|').list() {
-    filter.add_line(line, index + 1, (part, number) => kept.push("{number}:{part}"))
-  }
-
-  filter.end_page((part, number) => kept.push("{number}:{part}"))
-  kept.join(" ")
+  lines = text.split('|').map(line => line.replace("^", "\u{c}"))
+  kept_lines(lines, anywhere, top, bottom).map(((part, number)) => "{number}:{part}").join(" ")
 }
 
 test "nothing is left out unless it's declared" {
@@ -42,4 +53,58 @@ test "a line that's only declared for any place isn't a page's first or last" {
 test "a header may have several lines, and a page may lack some" {
   expect wording("A|B|a^B|A|b^c|A", top: ["A", "B"]) == "3:a 4:A 5:b 5:c 6:A"
   expect wording("a|A|B^b|A^c|B|A^", bottom: ["A", "B"]) == "1:a 3:b 4:c 5:B"
+}
+
+// No two lines of wording are the same, so each can be declared by itself.
+fn draw_page(edit rng: random.Rng) -> List<Text> {
+  List.filled_by(rng.below(7), at => ["{at}", "Page {at}", "DRAFT {at}", ""][rng.below(4)])
+}
+
+// Most lines match several of these.
+fn draw_patterns(edit rng: random.Rng) -> List<Text> {
+  List.filled_by(rng.below(4), _ => copy ["*", "* #", "#", "Page #", "DRAFT #"][rng.below(5)])
+}
+
+fn body_of(
+  page: [Text],
+  anywhere: [Text] = [],
+  top: [Text] = [],
+  bottom: [Text] = [],
+) -> List<Text> {
+  kept_lines(page, anywhere, top, bottom).map(each => each.0)
+}
+
+test "the foot of a page works as its top does" (seed: u32) {
+  var rng = random.new(seed)
+  page = draw_page(edit rng)
+  anywhere = draw_patterns(edit rng)
+  edge = draw_patterns(edit rng)
+  expect body_of(page, anywhere, bottom: edge)
+    == body_of(page.reversed(), anywhere, top: edge.reversed()).reversed()
+}
+
+test "each pattern for an edge takes at most one line, at that edge" (seed: u32) {
+  var rng = random.new(seed)
+  page = draw_page(edit rng)
+  anywhere = draw_patterns(edit rng)
+  top = draw_patterns(edit rng)
+  bottom = draw_patterns(edit rng)
+  whole = body_of(page, anywhere)
+  body = body_of(page, anywhere, top, bottom)
+  expect any above in 0..=top.size {
+    any below in 0..=bottom.size {
+      above + below <= whole.size and body == whole[above..whole.size - below]
+    }
+  }
+}
+
+test "declaring lines that are already skipped changes nothing" (seed: u32) {
+  var rng = random.new(seed)
+  page = draw_page(edit rng)
+  anywhere = draw_patterns(edit rng)
+  top = draw_patterns(edit rng)
+  bottom = draw_patterns(edit rng)
+  body = body_of(page, anywhere, top, bottom)
+  again = page.filter(line => not line.is_empty() and not body.has(line) and rng.chance(0.7))
+  expect body_of(page, anywhere + again, top, bottom) == body
 }
