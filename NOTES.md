@@ -19,9 +19,6 @@
 - **Should a moved passage that has numbers be listed first?** Its sums are intact, so it isn't. But
   where neighboring sentences differ only in their numbers, miscopying those can look just like
   moving, adding or losing a sentence, and may be reported so, on another of those lines.
-- **Is a line that matches both `--header` and another option the page's first or last?** It counts
-  as the first, but not as the last. So `--bottom '*' --header 'Page #'` skips the line above
-  "Page 1" too, even if that's wording, and `--top '*' --header DRAFT` keeps a header below "DRAFT".
 - **Do older sheets need a new version?** The word rules have been corrected for ー, ｰ, ﾞ, ﾟ, 〆, 〼
   and 〱 to 〵, for the Armenian, Mongolian and Fraktur hyphens, for U+2329 and U+232A, and for space
   after a mark such as ” in Chinese or Japanese. An older sheet may show a passage with one of those
@@ -36,6 +33,8 @@
 5. Passages whose number sums differ are listed first.
 6. Each reported line is a line of the copy that I'm checking.
 7. A damaged sheet is refused, so that its damage is never blamed on my copy.
+8. Each `--top` or `--bottom` takes at most one line of a page, at that edge. Adding a `--header`
+   for a line that they already skip never makes them skip another.
 
 ## Other rules
 - A number is any word with a figure in it: a numeral of any script, a currency sign, %, ‰ or §. All
@@ -51,6 +50,8 @@
 - LF, CR LF and a lone CR each end a line. A form feed doesn't add to the line count.
 - Blank lines don't count as a page's first or last. For a header of several lines, repeat `--top`
   or `--bottom` in the order of the lines.
+- A page may lack some of those lines. Counting in from the edge, a line takes the first unused
+  pattern that it matches, and uses up any that it passed over.
 - A stretch is "missing" if the copy has none of it or at least six words fewer, and "added" if it's
   the other way round. What remains of it may be altered too.
 - Text that's wholly missing is placed on the lines from the word before it to the word after it.

@@ -47,6 +47,10 @@ any run of spaces, and `\` makes the next character literal. Ligatures, soft hyp
 space or hyphen don't matter. Prefer `--top` and `--bottom`, since `--header` also skips wording
 that happens to fill a line and look like a header.
 
+A line that matches `--header`, and also the `--top` or `--bottom` pattern for its place, uses up
+that place. One that matches only `--header` uses up none, so `--bottom '- # -' --header DRAFT`
+skips "- 1 -" above "DRAFT".
+
 ### What counts as wording
 Letters, case, accents, digits and punctuation all count. These are layout, and don't:
 - The kind and amount of space between words, and any space beside a dash or a slash.

@@ -4,9 +4,13 @@ part of pages
 
 spec fn Filter.is_at_new_page(self) -> Bool { @next_top == 0 and @held.is_empty() }
 
-spec fn ends_with_footer(lines: [(Text, Int)], bottom: [Pattern]) -> Bool {
+spec fn ends_with_footer(lines: [HeldLine], bottom: [Pattern]) -> Bool {
   bottom.size <= lines.size
-    and every at, pattern in bottom { is_match(pattern, lines[lines.size - bottom.size + at].0) }
+    and every at, pattern in bottom { is_match(pattern, lines[lines.size - bottom.size + at].text) }
+}
+
+spec fn wording_in(lines: [HeldLine]) -> [(Text, Int)] {
+  lines.filter(held => held.is_wording).map(held => (held.text, held.line))
 }
 
 // To a proof, this is none for a call that doesn't return, as when memory runs out.
@@ -52,7 +56,8 @@ pub fn Filter.keeps_only_body(
 
   for at, (text, line) in body {
     invariant @next_top == header.size and @headers == headers
-    invariant @passed + @held == old @passed + body[..at].filter(each => not headers.ignore(each.0))
+    invariant @passed + wording_in(@held)
+      == old @passed + body[..at].filter(each => not headers.ignore(each.0))
 
     @add_part(text, line, (_, _) => {})
   }
@@ -61,7 +66,8 @@ pub fn Filter.keeps_only_body(
   spec passed = @passed
   for at, (text, line) in footer {
     invariant @next_top == header.size and @headers == headers
-    invariant @held == held + footer[..at] and @passed == passed
+    invariant @held.size == held.size + at and @held[..held.size] == held and @passed == passed
+    invariant every k in 0..at { @held[held.size + k].text == footer[k].0 }
 
     @add_part(text, line, (_, _) => {})
   }
@@ -74,7 +80,13 @@ pub fn Filter.keeps_only_body(
 pub fn Filter.ignores_anywhere(edit self, text: Str, line: Int) {
   proved require @headers.ignore(text)
     and (is_blank_line(text) or not any pattern in @headers.top { is_match(pattern, text) })
-  claim @passed == old @passed and @held == old @held and @next_top == old @next_top
+  claim @passed == old @passed and @next_top == old @next_top
+  claim wording_in(@held) == wording_in(old @held)
+
+  // Such a line can only use up a place in the footer if it matches a pattern for one.
+  claim if is_blank_line(text) or not (any pattern in @headers.bottom { is_match(pattern, text) }) {
+    @held == old @held
+  }
 
   @add_part(text, line, (_, _) => {})
 }

@@ -5,17 +5,21 @@ import ./patterns { Pattern }
 import ./words { is_blank_line }
 
 // `top` and `bottom` are in the order of their lines, and each takes at most one line from a page.
-// So as long as a page has its header, wording that looks just like one is kept.
+// So as long as a page has its header, wording that looks just like one is kept. A line uses up
+// its place there even if it also matches `anywhere`. One that only matches `anywhere` uses none.
 pub data Headers { anywhere: List<Pattern>, top: List<Pattern>, bottom: List<Pattern> }
 
 pub fn Headers.is_empty(self) -> Bool {
   @anywhere.is_empty() and @top.is_empty() and @bottom.is_empty()
 }
 
+// One that isn't wording is declared for any place, so it's skipped even if it's not in the footer.
+data HeldLine { text: Text, line: Int, is_wording: Bool }
+
 pub type Filter {
   headers: Headers,
-  next_top: Size = 0,            // The first top pattern that can still match on this page.
-  held: List<(Text, Int)> = [],  // Lines that may turn out to be this page's footer.
+  next_top: Size = 0,         // The first top pattern that can still match on this page.
+  held: List<HeldLine> = [],  // Lines that may turn out to be this page's footer.
   pub readonly skipped: Size = 0,
   pub readonly passed: ProofOnly<List<(Text, Int)>> = proof_only([]),  // All that `emit` was given.
 }
@@ -43,18 +47,26 @@ pub fn Filter.add_line(edit self, text: Str, line: Int, emit: fn(Str, Int)) {
 pub fn Filter.end_page(edit self, emit: fn(Str, Int)) {
   claim @is_at_new_page() and @headers == old @headers
   claim if ends_with_footer(old @held, @headers.bottom) {
-    @passed == old @passed + (old @held)[..old @held.size - @headers.bottom.size]
+    @passed == old @passed + wording_in((old @held)[..old @held.size - @headers.bottom.size])
   }
 
-  for at, pattern in reverse @headers.bottom {
+  // This mirrors what `add_part` does at the top, from the last line up.
+  var places = @headers.bottom.size
+  while places > 0 and @held.last() is some(last) {
+    invariant 0 <= places <= @headers.bottom.size
     invariant if ends_with_footer(old @held, @headers.bottom) {
-      @held == (old @held)[..old @held.size - (@headers.bottom.size - at)]
+      @held == (old @held)[..old @held.size - (@headers.bottom.size - places)]
     }
 
-    if @held.last() is some((text, _)) and pattern.matches(text) {
-      @held.truncate(@held.size - 1)
-      @skipped += 1
+    unused = @headers.bottom[..places]
+    if unused.find_last_where(pattern => pattern.matches(last.text)) is some(at) {
+      places = at
+    } else if last.is_wording {
+      break
     }
+
+    @held.truncate(@held.size - 1)
+    @skipped += 1
   }
 
   @release(emit)
@@ -66,26 +78,28 @@ fn Filter.add_part(edit self, text: Str, line: Int, emit: fn(Str, Int)) {
   if @headers.top[@next_top..].find_where(pattern => pattern.matches(text)) is some(at) {
     @next_top += at + 1
     @skipped += 1
-  } else if @headers.anywhere.any(pattern => pattern.matches(text)) {
-    @skipped += 1
+    return
+  }
+
+  is_wording = not @headers.anywhere.any(pattern => pattern.matches(text))
+  if is_wording { @next_top = @headers.top.size }
+  if @headers.bottom.any(pattern => pattern.matches(text)) {
+    @held.push(HeldLine { text, line, is_wording })
+  } else if is_wording {
+    @release(emit)
+    pass_on(text, line, edit @passed, emit)
   } else {
-    @next_top = @headers.top.size
-    if @headers.bottom.any(pattern => pattern.matches(text)) {
-      @held.push((text, line))
-    } else {
-      @release(emit)
-      pass_on(text, line, edit @passed, emit)
-    }
+    @skipped += 1
   }
 }
 
 fn Filter.release(edit self, emit: fn(Str, Int)) {
-  claim @passed == old @passed + old @held and @held.is_empty()
+  claim @passed == old @passed + wording_in(old @held) and @held.is_empty()
 
-  for at, (text, line) in @held {
-    invariant @passed == old @passed + @held[..at]
+  for at, held in @held {
+    invariant @passed == old @passed + wording_in(@held[..at])
 
-    pass_on(text, line, edit @passed, emit)
+    if held.is_wording { pass_on(held.text, held.line, edit @passed, emit) } else { @skipped += 1 }
   }
 
   @held.clear()

@@ -50,6 +50,11 @@ test "a line that's only declared for any place isn't a page's first or last" {
   expect wording("a|- 1 -|DRAFT", anywhere: ["DRAFT"], bottom: ["- # -"]) == "1:a"
 }
 
+test "nor is one whose place has been used up" {
+  expect wording("B|B|A|a", anywhere: ["B"], top: ["B", "A"]) == "4:a"
+  expect wording("a|A|B|B", anywhere: ["B"], bottom: ["A", "B"]) == "1:a"
+}
+
 test "a header may have several lines, and a page may lack some" {
   expect wording("A|B|a^B|A|b^c|A", top: ["A", "B"]) == "3:a 4:A 5:b 5:c 6:A"
   expect wording("a|A|B^b|A^c|B|A^", bottom: ["A", "B"]) == "1:a 3:b 4:c 5:B"
