@@ -139,3 +139,43 @@ test "a wrong fine is found above a footer that's declared twice" with scenarios
       }
   })
 }
+
+test "a citation may be broken between its brackets, even at a page's end" with scenarios {
+  with_tool(() => {
+    right = "The motion under Rule 12(b)(6) is denied.\n"
+    write_file("sheet", run_command("sheet -", input: right).stdout)
+    paged = "Page 1\nThe motion under Rule 12(b)\n\u{c}Page 2\n(6) is denied.\n"
+    expect run_command("check sheet - --top 'Page #'", input: paged) == CommandResult {
+      stdout: "The copy matches the sheet. Its code is e848-3695-658d-0ad9.\n",
+      stderr: "rulingsum: skipped 2 header lines\n",
+    }
+
+    expect run_command("passages -", input: "See CPLR 3211[a]\n[7] and Roe (1999) (per curiam).\n")
+      == CommandResult {
+        stdout: "passage 1, lines 1-2: 4fb9065b/7 99e530ff/2\n"
+          + "  See CPLR 3211[a][7] and Roe (1999)(per curiam).\n",
+      }
+  })
+}
+
+test "a citation with a wrong part, or with other space in it, is a changed number" with scenarios {
+  (right, wrong, report) = each(
+    (
+      "The claim under section 1681(a)(2)(A) fails.\n",
+      "The claim under section 1681(a)(2)\n(B) fails.\n",
+      "lines 1-2: altered, passage 1\n1 difference. "
+        + "The sheet's code is 4c82-9a0a-7460-9ac3, and the copy's is f3ef-19e9-3a3c-7ea9.\n",
+    ),
+    (
+      "The motion under Rule 12(b)(6) is denied.\n",
+      "The motion under Rule 12 (b)(6) is denied.\n",
+      "line 1: altered, passage 1 (1 word more, 1 number more)\n1 difference. "
+        + "The sheet's code is e848-3695-658d-0ad9, and the copy's is 9d8d-656e-6f77-c57b.\n",
+    ),
+  )
+  with_tool(() => {
+    write_file("sheet", run_command("sheet -", input: right).stdout)
+    expect run_command("check sheet -", input: wrong)
+      == CommandResult { exit_code: 1, stdout: "Numbers differ:\n  {report}" }
+  })
+}
