@@ -18,6 +18,10 @@ pub table Symbol | text: Str  | class: Class {
   dollar         | "$"        | :figure
   superscript    | "²"        | :figure
   comma          | ","        | :other
+  open_round     | "("        | :other
+  close_round    | ")"        | :other
+  open_square    | "["        | :other
+  close_square   | "]"        | :other
   zero           | "〇"       | :figure
   quote          | "”"        | :other
   hyphen         | "-"        | :hyphen
@@ -88,11 +92,15 @@ fn base_of(marks: [Mark]) -> Class? {
 
 fn continues(group: [Mark], next: Mark) -> Bool {
   class = next.symbol.class
-  if class is :hyphen | :dash or group[group.size - 1].symbol.class is :hyphen | :dash {
+  last = group[group.size - 1]
+  if class is :hyphen | :dash or last.symbol.class is :hyphen | :dash {
+    true
+  } else if last.symbol is :close_round | :close_square
+      and next.symbol is :open_round | :open_square {
     true
   } else if base_of(group) is some(:unspaced) {
     class is :accent and not next.filler.has(:space)
-  } else if next.filler.is_empty() or group[group.size - 1].is_tight {
+  } else if next.filler.is_empty() or last.is_tight {
     class is not :unspaced
   } else {
     next.filler[0] is :soft

@@ -32,8 +32,8 @@ pub fn mixed_words(edit rng: random.Rng, count: Size) -> List<Text> {
 
 fn is_unspaced(c: Char) -> Bool { unicode.is_letter(c) and c is '\u{e00}'..='\u{9fff}' }
 
-// A line may be broken at a space, beside a dash or an unspaced letter, or with a hyphen between
-// two other letters.
+// A line may be broken at a space, beside a dash or an unspaced letter, between two brackets, or
+// with a hyphen between two other letters.
 fn wrap(edit rng: random.Rng, spellings: [Text], width: Size) -> List<Text> {
   var lines = List<Text>(), line = ""
   for spelling in spellings {
@@ -44,7 +44,10 @@ fn wrap(edit rng: random.Rng, spellings: [Text], width: Size) -> List<Text> {
         if is_in_letters { line.add(["-", "\u{2010}", "\u{ad}"][rng.below(3)]) }
         is_at_dash = previous is '-' | '–' | '—' | '/' | '。' | '\u{ad}' or c == '—'
         is_unspaced_break = is_unspaced(c) or (is_unspaced(previous) and c is '0'..='9' | '１')
-        if is_in_letters or is_at_dash or is_unspaced_break { lines.push(replace(edit line, "")) }
+        is_in_citation = previous == ')' and c == '('
+        if is_in_letters or is_at_dash or is_unspaced_break or is_in_citation {
+          lines.push(replace(edit line, ""))
+        }
       }
 
       line.push_char(c)

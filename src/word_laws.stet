@@ -1,6 +1,6 @@
 // What the word rules promise, for any text. A line break is a space here, as it is to Splitter.
 //
-// Rewrapping is a series of the changes in the first six, and none of them changes the words.
+// Rewrapping is a series of the changes in the first seven, and none of them changes the words.
 part of words
 
 pub spec fn words_of(text: [Char]) -> [Spelling] { nothing_read().after(text).ended().words }
@@ -57,6 +57,28 @@ pub proof fn may_break_at_dash(
   read_one_more(reading, left, dash)
   read_blank(reading, left)
   read_blank(reading.next(dash), right)
+}
+
+// A line may break between a closing bracket and an opening one, as in "12(b)(6)".
+pub proof fn may_break_between_brackets(
+  before: [Char],
+  closing: Char,
+  space: [Char],
+  opening: Char,
+  after: [Char],
+) {
+  require closing is ')' | ']' and opening is '(' | '[' and is_blank(space)
+  claim words_of(before + ([closing] + space + [opening]) + after)
+    == words_of(before + [closing, opening] + after)
+
+  reading = nothing_read().after(before)
+  read_in_turn(before, [closing] + space + [opening], after)
+  read_in_turn(before, [closing, opening], after)
+  read_one_more(reading, [closing] + space, opening)
+  read_one_more(reading, [closing], opening)
+  read_both(reading, [closing], space)
+  read_blank(reading.next(closing), space)
+  prove reading.next(closing).next(' ').next(opening) == reading.next(closing).next(opening)
 }
 
 // A word may be hyphenated between any two letters, with a hyphen or a soft one.

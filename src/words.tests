@@ -53,6 +53,12 @@ test "a line may break beside a dash or a slash" {
   expect reduce("and/\nor") == "and/or"
 }
 
+test "space beside a bracket counts, unless it's between a closing one and an opening one" {
+  expect reduce("see (a) (b)\t[c] \n\n [d]\u{200b}\u{2060}(e) here") == "see (a)(b)[c][d](e) here"
+  spaced = each("a (b)", "(a) b", "( (a) )", "(a), (b)", "(a) “(b)”", "\{a} (b) \{c}")
+  expect reduce(spaced) == spaced
+}
+
 test "numbers keep their punctuation" {
   expect reduce("$1,250.00 -5 and .5 % of § 12(b)(6)")
     == "[$1,250.00-5] and [.5] [%] of [§] [12(b)(6)]"
@@ -161,6 +167,27 @@ test "they are in long lines of ordinary words too" (seed: u32) {
       Symbol.letter
     }
   })
+
+  expect split(symbols) == plainly_split(symbols)
+}
+
+test "they are for any two symbols between two brackets" {
+  for first in Symbol.all {
+    for second in Symbol.all {
+      symbols: List<Symbol> = [:digit, :close_round, first, second, :open_square, :letter]
+      expect split(symbols) == plainly_split(symbols)
+    }
+  }
+}
+
+test "they are in long lines of citations too" (seed: u32) {
+  var rng = random.new(seed), symbols = List<Symbol>()
+  marks: List<Symbol> = [:open_round, :close_round, :open_square, :close_square, :letter, :digit]
+  for _ in 0..60 {
+    symbols.push(marks[rng.below(marks.size)])
+    symbols.grow_by(rng.below(if rng.chance(0.1) { 70 } else { 2 }), :space)
+    if rng.chance(0.05) { symbols.push(:newline) }
+  }
 
   expect split(symbols) == plainly_split(symbols)
 }
