@@ -35,6 +35,7 @@
 7. A damaged sheet is refused, so that its damage is never blamed on my copy.
 8. Each `--top` or `--bottom` takes at most one line of a page, at that edge. Adding a `--header`
    for a line that they already skip never makes them skip another.
+9. Breaking a line between a closing bracket and an opening one never changes my codes.
 
 ## Other rules
 - A number is any word with a figure in it: a numeral of any script, a currency sign, %, ‰ or §. All
@@ -46,7 +47,7 @@
 - A soft hyphen that follows a word joins it to the next, across any space, except after a letter of
   a script without spaces.
 - A number can't be broken across lines except at a dash, a slash, a soft hyphen, 〇, or Chinese or
-  Japanese punctuation.
+  Japanese punctuation, or between a closing bracket and an opening one.
 - LF, CR LF and a lone CR each end a line. A form feed doesn't add to the line count.
 - Blank lines don't count as a page's first or last. For a header of several lines, repeat `--top`
   or `--bottom` in the order of the lines.

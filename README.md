@@ -54,6 +54,8 @@ skips "- 1 -" above "DRAFT".
 ### What counts as wording
 Letters, case, accents, digits and punctuation all count. These are layout, and don't:
 - The kind and amount of space between words, and any space beside a dash or a slash.
+- Space between a closing bracket, `)` or `]`, and an opening one, `(` or `[`. So "12(b) (6)" is
+  the one word "12(b)(6)". Other space beside a bracket counts: "12 (b)" differs from "12(b)".
 - In Chinese and Japanese, space after a quotation mark, an ellipsis, 〇 or a sign such as × or ○.
 - A hyphen between two letters, so "re-sign" is the same as "resign". In "2019-20" it counts.
 - Soft hyphens, ligatures such as "ﬁ", and which way Unicode encodes an accent.
@@ -69,9 +71,10 @@ one chance in four billion of keeping its checksum.
 Each of these is proved for every input, and is followed by where its proof stops.
 
 **Rewrapping never changes the words** (src/word_laws.stet). That covers changing any space or line
-break between words, breaking a line beside a dash or a slash, hyphenating between two letters,
-breaking beside a letter of a script without spaces, and breaking after a quotation mark, …, ×, ○ or
-〇 that follows Chinese or Japanese. The code is proved to follow those rules, in its fast path too.
+break between words, breaking a line beside a dash or a slash or between a closing bracket and an
+opening one, hyphenating between two letters, breaking beside a letter of a script without spaces,
+and breaking after a quotation mark, …, ×, ○ or 〇 that follows Chinese or Japanese. The code is
+proved to follow those rules, in its fast path too. That other space still counts is only tested.
 Which characters are letters, dashes or figures is proved only for the commonest ones. The rest of
 that, and that an accent's encoding and ligatures don't matter, is only tested. NOTES.md lists some
 ways to break a line that do change the words.

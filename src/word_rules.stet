@@ -51,7 +51,10 @@ spec fn Reading.next(self, c: Char) -> Reading {
       ending: Ending = if is_cjk(c) { :cjk } else { :other }
       Reading { ..self, text: @text + "{c}".bytes, ending, gap: :held }
     }
-    kind => (if starts_word(@gap, kind) { @ended() } else { self }).continued(c, kind, @ending)
+    kind => {
+      is_new_word = starts_word(@gap, kind) and not joins_brackets(@ending, c)
+      (if is_new_word { @ended() } else { self }).continued(c, kind, @ending)
+    }
   }
 }
 
@@ -65,7 +68,7 @@ spec fn Reading.continued(self, c: Char, kind: Kind, before: Ending) -> Reading 
     words: @words,
     text: (if drops_hyphen { @text[..@text.size - 1] } else { @text }) + "{c}".bytes,
     is_number: @is_number or kind is :figure,
-    ending: if is_letter { :letter } else if is_in_cjk { :cjk } else { :other },
+    ending: if is_letter { :letter } else if is_in_cjk { :cjk } else { ending_of_sign(c) },
     gap: if is_unspaced { :implied } else if is_tight(c, before) { :tight } else { :no_space },
   }
 }

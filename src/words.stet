@@ -1,8 +1,9 @@
 // Reduces lines of text to a stream of words that doesn't depend on where the lines were broken.
 //
 // A line break is treated exactly as a space is, so turning one into the other changes nothing.
-// Lines are also broken where there was no space, and four more rules undo that:
+// Lines are also broken where there was no space, and five more rules undo that:
 // - Space beside a dash or a slash is dropped, as is space after a soft hyphen.
+// - Space between a closing bracket and an opening one is dropped, as in "12(b) (6)".
 // - A hyphen between two letters is dropped, since a typesetter may have put it there.
 // - In a script that's written without spaces, such as Chinese or Thai, each letter is a word.
 // - In Chinese and Japanese, space after a quotation mark or a similar sign is dropped.
@@ -99,15 +100,24 @@ fn is_tight(c: Char, ending: Ending) -> Bool {
       and c is '‘' | '’' | '“' | '”' | '‥' | '…' | '※' | '×' | '■'..='◿' | '★' | '☆')
 }
 
-// How the text so far ends, which decides whether a hyphen is dropped and whether a mark is tight.
-type Ending = letter | letter_and_hyphen | cjk | other
+fn joins_brackets(ending: Ending, next: Char) -> Bool {
+  ending is :closing_bracket and next is '(' | '['
+}
+
+// How the text so far ends, which decides whether a hyphen or a space after it is dropped.
+type Ending = letter | letter_and_hyphen | cjk | closing_bracket | other
+
+// How the text ends after `c`, unless that's a letter or is in Chinese or Japanese.
+fn ending_of_sign(c: Char) -> Ending {
+  if c is ')' | ']' { :closing_bracket } else { :other }
+}
 
 // What the next character does to the word so far. A word is `held` open across any space.
 // After an unspaced letter, there's an `implied` space before anything but an accent. After a
 // `tight` mark, the word goes on as if there were no space.
 type Gap = no_space | space | implied | held | tight
 
-// A word is only passed on once the next one starts, since a dash could still continue it.
+// A word is only passed on once the next one starts, since a dash or a bracket may continue it.
 pub type Splitter {
   text: Text = "",
   lines: Lines = Lines { first: 0, last: 0 },
@@ -158,14 +168,14 @@ pub fn Splitter.add_line(edit self, text: Str, line: Int, emit: fn(Word)) {
 
 // Most words are ASCII, with no dash in or beside them. This passes on those at the start of `text`
 // without copying them, and returns how many bytes it used. It always leaves the last one, since a
-// dash may come next.
+// dash may come next, and it stops at one that brackets join to another.
 inline fn Splitter.add_plain_words(edit self, text: [u8], line: Int, emit: fn(Word)) -> Int {
   proved require @gap is :space and not text.is_empty() and text[0] != ' '
   claim 0 <= result < text.size and every at in 0..result { text[at] < 128 }
   claim @reading().after(chars_of(text[result..])) == (old self).reading().after(chars_of(text))
 
   var (starts, ends, figures) = find_plain_words(text)
-  if starts == 0 { return 0 }
+  if starts == 0 or joins_brackets(@ending, Char(text[0])) { return 0 }
   proof plain_byte_ends_word(@reading(), text)
   @end_word(emit)
   spec var from = 0
@@ -184,8 +194,9 @@ inline fn Splitter.add_plain_words(edit self, text: [u8], line: Int, emit: fn(Wo
     starts = masks.clear_first_set_bit(starts)
     if starts == 0 { return start }
     end = masks.first_set_bit(ends)
-    spec next = masks.first_set_bit(starts)
+    next = masks.first_set_bit(starts)
     proof one_plain_word(text, start, end, next)
+    if joins_brackets(ending_of_sign(Char(text[end - 1])), Char(text[next])) { return start }
     ends = masks.clear_first_set_bit(ends)
     is_number = has_bit_between(figures, start, end)
     proof plain_word_is_read_whole(@reading(), text, start, end, next, is_number)
@@ -285,13 +296,13 @@ fn Splitter.add_char(edit self, c: Char, line: Int, emit: fn(Word)) {
     }
     :letter | :unspaced_letter | :accent | :figure | :other => {
       before = @ending
-      if starts_word(@gap, kind) { @end_word(emit) }
+      if starts_word(@gap, kind) and not joins_brackets(before, c) { @end_word(emit) }
       if kind is :letter and @ending is :letter_and_hyphen { @text.truncate(@text.size - 1) }
       append(c, line, edit @text, edit @lines)
       if kind is :figure { @is_number = true }
       is_letter = kind is :letter or (kind is :accent and @ending is :letter)
       is_in_cjk = if kind is :accent { before is :cjk } else { is_cjk(c) or is_tight(c, before) }
-      @ending = if is_letter { :letter } else if is_in_cjk { :cjk } else { :other }
+      @ending = if is_letter { :letter } else if is_in_cjk { :cjk } else { ending_of_sign(c) }
       has_implied_space = kind is :unspaced_letter or (kind is :accent and @gap is :implied)
       @gap = if has_implied_space {
         :implied

@@ -143,7 +143,7 @@ proof fn read_number(start: Reading, number: [Char]) {
     and reading.text[reading.text.size - size..] == bytes_of(number)
   claim reading.gap is :no_space | :held | :tight and reading.ending is not :letter
   claim if (any c in number { kind_of(c) is :figure }) {
-    reading.is_number and reading.ending is :cjk | :other
+    reading.is_number and reading.ending is :cjk | :closing_bracket | :other
   }
 
   decreases number.size

@@ -60,6 +60,7 @@ proof fn ascii_is_one_char(text: [u8], at: Int) {
 // After a space, it makes no difference whether the word so far is ended now or by the next byte.
 proof fn plain_byte_ends_word(reading: Reading, text: [u8]) {
   require reading.gap is :space and not text.is_empty() and is_plain(text[0]) and text[0] != ' '
+  require not joins_brackets(reading.ending, Char(text[0]))
   claim reading.ended().after(chars_of(text)) == reading.after(chars_of(text))
 
   kind_of_plain(text[0])
@@ -76,6 +77,7 @@ proof fn plain_word_is_read_whole(
   require reading.is_sound() and reading.gap is :space and reading.text.is_empty()
   require 0 <= start < end < next < text.size
   require every k in start..=next { is_plain(text[k]) and (text[k] == ' ') == (end <= k < next) }
+  require not joins_brackets(ending_of_sign(Char(text[end - 1])), Char(text[next]))
   require is_number == any k in start..end { is_plain_figure(text[k]) }
   claim reading.after(chars_of(text[start..]))
     == Reading {
@@ -92,11 +94,12 @@ proof fn plain_word_is_read_whole(
 spec fn reading_of_word(reading: Reading, text: [u8], start: Int, end: Int) -> Reading {
   require 0 <= start < end <= text.size and text[end - 1] < 128
 
+  last = Char(text[end - 1])
   Reading {
     words: reading.words,
     text: text[start..end],
     is_number: any k in start..end { is_plain_figure(text[k]) },
-    ending: if kind_of(Char(text[end - 1])) is :letter { :letter } else { :other },
+    ending: if kind_of(last) is :letter { :letter } else { ending_of_sign(last) },
     gap: :no_space,
   }
 }
