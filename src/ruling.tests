@@ -2,6 +2,7 @@ import random
 import unicode
 import ./findings { Finding }
 import ./patterns { Pattern }
+import ./plain_words { Symbol }
 import ./printer { Printing, lay_out, made_up_words, mixed_words }
 import ./sheet
 import ./sums { Sums }
@@ -267,8 +268,54 @@ test "a changed number is listed before any amount of changed wording" (seed: u3
   expect listed[1..].all(finding => not finding.numbers_differ())
 }
 
-// Sheets are kept for years. If this fails, sheets that were already printed no longer match.
-test "the codes of version 1 never change" {
+fn title_and_code(found: [Passage]) -> Text {
+  entries = found.map(each => each.sums)
+  "{sheet.write(entries).cut('\n').0}: {sheet.code_of(entries)}"
+}
+
+fn scan_unpaged(lines: [Text]) -> List<Passage> {
+  scan(lines, Headers { anywhere: [], top: [], bottom: [] })
+}
+
+// Sheets are kept for years. If a code in the next four tests changes, sheets that were already
+// printed no longer match. So never change one without giving sheets a new version.
+test "the version fixes the codes of ordinary text" {
   var rng = random.new(1)
-  expect sheet.code_of(sums_of(made_up_words(edit rng, 2000))) == "bb51-3fd0-1ad2-9b25"
+  expect title_and_code(scan_unpaged([made_up_words(edit rng, 2000).join(" ")]))
+    == "rulingsum sheet 2: bb51-3fd0-1ad2-9b25"
+}
+
+test "the version fixes how each character is read" {
+  var lines = List<Text>()
+  for code in 0..0x20000 {
+    c = Char.of(u32(code)) else continue
+    lines.push("a{c} b a-{c}b 罰{c} 1 (a) {c} (b)")
+  }
+
+  expect title_and_code(scan_unpaged(lines)) == "rulingsum sheet 2: b93c-e293-16a8-69f9"
+}
+
+test "the version fixes how any three symbols are read together" {
+  var text = ""
+  for first in Symbol.all {
+    for second in Symbol.all {
+      for third in Symbol.all { text.add("a{first.text}{second.text}{third.text}a\n") }
+    }
+  }
+
+  expect title_and_code(scan_unpaged(text.lines().map(line => copy line)))
+    == "rulingsum sheet 2: 523a-f4aa-2621-f551"
+}
+
+test "the version fixes which lines of a page are skipped" {
+  var rng = random.new(1)
+  lines: List<Text> =
+    List.filled_by(2000, _ => ["a", "7", "Page 7", "DRAFT", "", "\u{c}"][rng.below(6)])
+  headers = Headers {
+    anywhere: parsed(["DRAFT", "Page #"]),
+    top: parsed(["Page #", "*#"]),
+    bottom: parsed(["*#", "Page #"]),
+  }
+
+  expect title_and_code(scan(lines, headers)) == "rulingsum sheet 2: 4ba3-9ba4-c604-c827"
 }

@@ -55,10 +55,19 @@ pub fn parse(sheet: [u8]) -> List<Sums> fails Damaged {
     any line in lines_of(sheet) { is_code_line(line, code_of(result)) }
   }
 
+  // It only takes a sheet that was made under today's rules.
+  claim if succeeds { begins_with(lines_of(sheet), "rulingsum sheet 2") }
+
   var entries = List<Sums>(), has_title = false, has_code = false
   for index, padded in lines_of(sheet) {
     invariant if has_code {
       any each in lines_of(sheet) { is_code_line(each, code_of(entries)) }
+    }
+
+    invariant if has_title {
+      begins_with(lines_of(sheet), title)
+    } else {
+      every at in 0..index { lines_of(sheet)[at].trim().is_empty() }
     }
 
     line = padded.trim()
@@ -82,6 +91,11 @@ pub fn parse(sheet: [u8]) -> List<Sums> fails Damaged {
 }
 
 fn lines_of(sheet: [u8]) -> List<[u8]> { (sheet.strip_prefix("\u{feff}") else sheet).lines() }
+
+// Whether this is the first line that isn't blank.
+spec fn begins_with(lines: [[u8]], first: [u8]) -> Bool {
+  lines.find_where(line => not line.trim().is_empty()) is some(at) and lines[at].trim() == first
+}
 
 spec fn is_code_line(line: [u8], code: [u8]) -> Bool {
   line.trim().strip_prefix("code ") is some(written) and written.equals_no_case_ascii(code)
