@@ -19,11 +19,6 @@
 - **Should a moved passage that has numbers be listed first?** Its sums are intact, so it isn't. But
   where neighboring sentences differ only in their numbers, miscopying those can look just like
   moving, adding or losing a sentence, and may be reported so, on another of those lines.
-- **Do older sheets need a new version?** The word rules have been corrected for ー, ｰ, ﾞ, ﾟ, 〆, 〼
-  and 〱 to 〵, for the Armenian, Mongolian and Fraktur hyphens, for U+2329 and U+232A, and for space
-  after a mark such as ” in Chinese or Japanese. An older sheet may show a passage with one of those
-  as altered, and has to be made again. A new version would refuse all other sheets too, so it's
-  still 1.
 
 ## Rules that must always hold
 1. Rewrapping my ruling's lines, with or without hyphenation, never changes its codes.
@@ -36,6 +31,7 @@
 8. Each `--top` or `--bottom` takes at most one line of a page, at that edge. Adding a `--header`
    for a line that they already skip never makes them skip another.
 9. Breaking a line between a closing bracket and an opening one never changes my codes.
+10. A sheet made under older rules is refused, and never blamed on my copy.
 
 ## Other rules
 - A number is any word with a figure in it: a numeral of any script, a currency sign, %, ‰ or §. All

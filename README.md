@@ -33,6 +33,9 @@ passage 20 should say, and where it is in the original:
 A ruling is UTF-8 text, and `-` reads it from standard input. The exit code is 0 for success or a
 match, 1 if the copy differs, and 2 for any trouble, such as a damaged sheet.
 
+A sheet begins with "rulingsum sheet 2". One that begins with "rulingsum sheet 1" was made under
+older rules, so `check` refuses it. Make it again from the copy that you trust.
+
 ### Declaring headers
 Headers belong to a copy, so declare each copy's own. Each option can be repeated.
 
@@ -110,8 +113,9 @@ side if it names none there. If the passages' own lines are in order, a finding'
 never after its last, and both are within the copy. That they're in order, and counted correctly, is
 only tested.
 
-**A sheet is only accepted if its sums add up to a code that's on it,** and reading one never
-crashes. That a good sheet reads back, and that damage changes the code, is only tested.
+**A sheet is only accepted if it's of version 2, and its sums add up to a code that's on it.** One
+of version 1 is refused as older, and reading a sheet never crashes. That a good sheet reads back,
+that damage changes the code, and that the rules stay the same within a version, is only tested.
 
 **No index, range or arithmetic in this program's own code can crash it,** apart from counters that
 would need over 2^56 steps to overflow. That leaves out running out of memory, the libraries, and

@@ -73,8 +73,8 @@ fn print_sheet(file: cli.FileOrDash, headers: Headers) {
 
 // Returns whether the copy matches. It's read once, and only its passages' sums and lines are kept.
 fn check_copy(sheet_file: cli.File, file: cli.FileOrDash, headers: Headers) -> Bool {
-  entries = sheet.parse(io.reader(sheet_file.path()).read_all()) catch sheet.Damaged(damage) {
-    fail Refused { message: "{sheet_file.text()} can't be used as a sheet: {damage}" }
+  entries = sheet.parse(io.reader(sheet_file.path()).read_all()) catch sheet.Unusable(reason) {
+    fail Refused { message: "{sheet_file.text()} can't be used as a sheet: {reason}" }
   }
 
   var checked = List<Passage>()

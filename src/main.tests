@@ -22,7 +22,7 @@ test "another encoding is refused, since its accents would be lost" with scenari
 test "two layouts have the same sheet, and two wordings don't" with scenarios {
   with_tool(() => {
     first = run_command("sheet -", input: "The appellant shall pay $1,250.\n")
-    expect first.exit_code == 0 and first.stdout.starts_with("rulingsum sheet 1\n")
+    expect first.exit_code == 0 and first.stdout.starts_with("rulingsum sheet 2\n")
     expect run_command("sheet -", input: "  The appel-\nlant shall\npay  $1,250.") == first
     expect run_command("sheet -", input: "The appellant shall pay $1.250.\n").stdout != first.stdout
   })

@@ -1,6 +1,6 @@
 // A sheet is the list of a ruling's sums, as text:
 //
-//   rulingsum sheet 1
+//   rulingsum sheet 2
 //   5e1c07aa/21                 a passage's wording sum, and how many words it has
 //   b3d94f10/14 0c4471aa/2      the same, and then its number sum and how many numbers it has
 //   code 7f3a-91c2-77b0-e3d4    a sum of all the above
@@ -10,14 +10,17 @@ import crc
 import ./passages
 import ./sums { NumberSum, Sums }
 
-const title = "rulingsum sheet 1"
+// Any change to the rules for words, pages or passages needs a new version.
+const title = "rulingsum sheet 2"
+const older_title = "rulingsum sheet 1"
 
-pub type Damaged = no_title | bad_line(Size) | cut_short | wrong_code
+pub type Unusable = no_title | older_rules | bad_line(Size) | cut_short | wrong_code
 
-pub Damaged is Shown {
+pub Unusable is Shown {
   fn text(self) -> Text {
     match self {
       :no_title => "it doesn't begin with \"{title}\""
+      :older_rules => "it was made under older rules and must be made again"
       :bad_line(line) => "its line {line} can't be read"
       :cut_short => "its last line, which has the code, is missing"
       :wrong_code => "its sums don't add up to its code, so it has been damaged"
@@ -47,7 +50,7 @@ pub fn write(entries: [Sums]) -> Text {
 }
 
 // Sheets get mailed and pasted, so blank lines, indentation and CR LF are allowed.
-pub fn parse(sheet: [u8]) -> List<Sums> fails Damaged {
+pub fn parse(sheet: [u8]) -> List<Sums> fails Unusable {
   claim never panics
 
   // It only gives sums that add up to a code which is on the sheet.
@@ -55,8 +58,9 @@ pub fn parse(sheet: [u8]) -> List<Sums> fails Damaged {
     any line in lines_of(sheet) { is_code_line(line, code_of(result)) }
   }
 
-  // It only takes a sheet that was made under today's rules.
+  // It only takes a sheet that was made under today's rules, and says why it refuses an older one.
   claim if succeeds { begins_with(lines_of(sheet), "rulingsum sheet 2") }
+  claim if begins_with(lines_of(sheet), "rulingsum sheet 1") { fails :older_rules }
 
   var entries = List<Sums>(), has_title = false, has_code = false
   for index, padded in lines_of(sheet) {
@@ -73,6 +77,7 @@ pub fn parse(sheet: [u8]) -> List<Sums> fails Damaged {
     line = padded.trim()
     if line.is_empty() { continue }
     if not has_title {
+      if line == older_title.bytes { fail :older_rules }
       if line != title.bytes { fail :no_title }
       has_title = true
     } else if has_code {
