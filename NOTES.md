@@ -1,24 +1,7 @@
 # Notes
 
 ## Open questions
-- **What if a line of wording looks just like a declared header?** Rewrapping can leave "1984" or
-  "Page 12" alone on a line, and nothing in that line tells it from a header. `--top` and `--bottom`
-  go by where the line is on its page, so they keep it, but they need form feeds. `--header` needs
-  none, and skips it.
-- **Is a hyphen between two letters wording?** At the end of a line, "re-sign" can't be told from a
-  hyphenated "resign". Rewrapping must never change the codes, so such a hyphen never counts,
-  even in a word that also has figures, such as "12-member" or "12a-b".
-- **May a typesetter hyphenate a number?** Punctuation within numbers is never discarded, so
-  "1,000,-" followed by "000" is reported as a changed number.
-- **May a line break inside a word, with no hyphen?** Korean is often broken between syllables,
-  Amharic after ፡, and a web address after a dot. Each counts as a new space, and changes the codes.
-  Allowing them would hide a lost space there, and change every Korean and Amharic sheet.
-- **Are marks that a typesetter adds layout?** A hyphen that's repeated on the next line, as in
-  Portuguese, counts as wording, and so do direction marks and zero-width joiners and non-joiners.
-  Each can also be real: "--" is a dash, and the others can reorder a number or spell a word.
-- **Should a moved passage that has numbers be listed first?** Its sums are intact, so it isn't. But
-  where neighboring sentences differ only in their numbers, miscopying those can look just like
-  moving, adding or losing a sentence, and may be reported so, on another of those lines.
+None.
 
 ## Rules that must always hold
 1. Rewrapping my ruling's lines, with or without hyphenation, never changes its codes.
@@ -36,7 +19,7 @@
 ## Other rules
 - A number is any word with a figure in it: a numeral of any script, a currency sign, %, ‰ or §. All
   of that word is in the number sum, even a comma after it. "Seven" and "七" are only wording.
-- Words that a dash or a slash joins count as one word, so "10 -5" is the same as "10-5".
+- Words that a dash or a slash joins count as one word.
 - Straight and curly quotes differ, as do hyphens, en dashes and em dashes.
 - In Chinese, Japanese, Thai and other scripts without spaces, each letter counts as a word.
   A hyphen beside such a letter counts.
@@ -49,6 +32,8 @@
   or `--bottom` in the order of the lines.
 - A page may lack some of those lines. Counting in from the edge, a line takes the first unused
   pattern that it matches, and uses up any that it passed over.
+- `--header` skips every line that it matches. If that includes one which `--top` or `--bottom`
+  would have kept, the line beyond it is the next to be tried for an unused place.
 - A stretch is "missing" if the copy has none of it or at least six words fewer, and "added" if it's
   the other way round. What remains of it may be altered too.
 - Text that's wholly missing is placed on the lines from the word before it to the word after it.

@@ -63,6 +63,17 @@ Letters, case, accents, digits and punctuation all count. These are layout, and 
 - A hyphen between two letters, so "re-sign" is the same as "resign". In "2019-20" it counts.
 - Soft hyphens, ligatures such as "ﬁ", and which way Unicode encodes an accent.
 
+### Limits
+- Wording that matches a declared pattern, in that pattern's place, is skipped. With `--bottom '#'`,
+  that goes for a last line "1984" on a page that has no footer.
+- A hyphen between letters never counts, even in "12a-b". Nor does space beside a minus sign, so
+  "10 -5" is the same as "10-5".
+- These are reported as changes, though a typesetter may have made them: a hyphenated number, a
+  hyphen that's repeated on the next line, added direction marks or zero-width joiners, and a line
+  break inside a Korean word, after ፡ or at a web address's dot.
+- Neighboring sentences that differ only in their numbers may be reported as moved, missing or added
+  when their numbers were miscopied. Moved text whose sums are intact isn't listed first.
+
 ## How it works
 A rolling hash of the last three words cuts the text into passages of up to 80 words, mostly at the
 ends of sentences. The sheet has a line for each, with a CRC-32C of its words and a separate sum of
@@ -88,8 +99,8 @@ Each word is then put in Unicode's form NFC, and that this keeps its accents is 
 
 **A page that has all its declared header and footer lines yields just its body**
 (src/page_laws.stet), even if the body has lines that look like them. Lines that match `--header`
-are left out too. Matching a pattern, finding the form feeds, pages that lack some of those lines,
-and lines that match both `--header` and another option are only tested.
+are left out too, and the header and footer may match it as well. Matching a pattern, finding the
+form feeds, and pages that lack some of those lines or have other lines among them are only tested.
 
 **The codes depend on those words alone.** The passages hold each word of the lines that aren't
 headers, once and in order. Where they're cut, and their sums, don't depend on any line number.
