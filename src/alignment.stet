@@ -117,6 +117,7 @@ fn find_twins(expected: [Sums], found: [Sums]) -> (List<Twin?>, List<Twin?>) {
   var next_in_sheet: Size = 0, next_in_copy: Size = 0
   in_place = pairing.in_place(expected, found)
   for pair in in_place {
+    // Each pair is recorded on both sides, and comes after all the earlier ones.
     invariant are_mutual(sheet_twins, copy_twins) and are_mutual(copy_twins, sheet_twins)
     invariant point_below(sheet_twins, next_in_copy) and point_below(copy_twins, next_in_sheet)
 

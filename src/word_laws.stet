@@ -76,7 +76,6 @@ pub proof fn may_break_between_brackets(
   read_in_turn(before, [closing, opening], after)
   read_one_more(reading, [closing] + space, opening)
   read_one_more(reading, [closing], opening)
-  read_both(reading, [closing], space)
   read_blank(reading.next(closing), space)
   prove reading.next(closing).next(' ').next(opening) == reading.next(closing).next(opening)
 }
