@@ -7,7 +7,8 @@ None.
 1. Rewrapping my ruling's lines, with or without hyphenation, never changes its codes.
 2. Changing the page headers that I declared never changes its codes.
 3. An accent, a digit or a punctuation mark within a number is never discarded.
-4. A copy is only said to match if every passage has the sheet's sums, in the sheet's order.
+4. A copy is only said to match if every passage has the sheet's sums, in the sheet's order, and in
+   the same part: the body or the notes.
 5. Passages whose number sums differ are listed first.
 6. Each reported line is a line of the copy that I'm checking.
 7. A damaged sheet is refused, so that its damage is never blamed on my copy.
@@ -15,6 +16,10 @@ None.
    for a line that they already skip never makes them skip another.
 9. Breaking a line between a closing bracket and an opening one never changes my codes.
 10. A sheet made under older rules is refused, and never blamed on my copy.
+11. The same body and the same notes have the same sheet, however the pages divide them, and whether
+    they're footnotes or endnotes.
+12. Declaring notes hides nothing but separators. Every other line of wording is checked in exactly
+    one part.
 
 ## Other rules
 - A number is any word with a figure in it: a numeral of any script, a currency sign, %, ‰ or §. All
@@ -34,9 +39,23 @@ None.
   pattern that it matches, and uses up any that it passed over.
 - `--header` skips every line that it matches. If that includes one which `--top` or `--bottom`
   would have kept, the line beyond it is the next to be tried for an unused place.
+- Headers and footers are skipped before separators are looked for, so a skipped line is never a
+  separator. A separator isn't wording, nor counted as a header line. A matching line within notes
+  is wording.
+- "Lines of notes" counts their lines of wording. As in the count of header lines, text on each side
+  of a form feed is a line of its own page.
+- A sentence, a note or a hyphenated word may run on past the other part to a later page.
+- A sheet has a line "notes" only if the notes have words. In the code, it counts as a passage whose
+  sums and counts are all zero. A ruling that's all notes gets a sheet too.
+- Text that went from one part to the other is lost from one and added to the other, never "moved".
+- Under each heading, findings are in order of first line, with the body's first on a tie.
+- A range of lines is split wherever the other part's wording comes between, and nowhere else. Each
+  piece begins and ends on a line of its own part's wording.
 - A stretch is "missing" if the copy has none of it or at least six words fewer, and "added" if it's
   the other way round. What remains of it may be altered too.
-- Text that's wholly missing is placed on the lines from the word before it to the word after it.
+- Text that's wholly missing is placed on the lines from the word before it to the word after it,
+  in its own part. If the copy has none of that part, it's placed on the line where the other part's
+  last word ends.
 - A missing or added stretch that has numbers is listed with those whose numbers differ.
 - If moved text doesn't begin and end at cuts, its ends are reported as altered, missing or added.
   When two neighboring stretches trade places, the one with fewer passages is the one that moved.
@@ -44,6 +63,7 @@ None.
   numbers, but other numbers. So two fines that trade places are listed as changed numbers.
 - Text that only repeats a word or two may be cut every 80 words. A word that's added to it or lost
   then shows all the rest of that text as altered.
-- A ruling that isn't UTF-8 is refused. One with no words gets no sheet, and as a copy it's all
-  missing.
-- A sheet may gain blank lines, indentation and CR LF. Any other change to what it says is refused.
+- A ruling that isn't UTF-8 is refused. One with no words gets no sheet, and as a copy it has
+  "the whole copy" for each missing part.
+- A sheet may gain blank lines, indentation and CR LF. Any other change to what it says is refused,
+  such as a "notes" line that was lost, moved or repeated.
