@@ -51,7 +51,7 @@ pub fn Filter.keeps_only_body(
       and @passed == old @passed
       and @headers == headers
 
-    @add_part(text, line, (_, _) => {})
+    @add_part(text, line, (_, _, _) => {})
   }
 
   for at, (text, line) in body {
@@ -59,7 +59,7 @@ pub fn Filter.keeps_only_body(
     invariant @passed + wording_in(@held)
       == old @passed + body[..at].filter(each => not headers.ignore(each.0))
 
-    @add_part(text, line, (_, _) => {})
+    @add_part(text, line, (_, _, _) => {})
   }
 
   spec held = @held
@@ -69,11 +69,11 @@ pub fn Filter.keeps_only_body(
     invariant @held.size == held.size + at and @held[..held.size] == held and @passed == passed
     invariant every k in 0..at { @held[held.size + k].text == footer[k].0 }
 
-    @add_part(text, line, (_, _) => {})
+    @add_part(text, line, (_, _, _) => {})
   }
 
   prove ends_with_footer(@held, @headers.bottom)
-  @end_page((_, _) => {})
+  @end_page((_, _, _) => {})
 }
 
 // Blank lines, and those that are declared for any place, may also come in a header or a footer.
@@ -88,5 +88,5 @@ pub fn Filter.ignores_anywhere(edit self, text: Str, line: Int) {
     @held == old @held
   }
 
-  @add_part(text, line, (_, _) => {})
+  @add_part(text, line, (_, _, _) => {})
 }

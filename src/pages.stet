@@ -18,6 +18,7 @@ data HeldLine { text: Text, line: Int, is_wording: Bool }
 
 pub type Filter {
   headers: Headers,
+  page: Size = 0,
   next_top: Size = 0,         // The first top pattern that can still match on this page.
   held: List<HeldLine> = [],  // Lines that may turn out to be this page's footer.
   pub readonly skipped: Size = 0,
@@ -31,8 +32,9 @@ pub fn Filter.new(take headers: Headers) -> Filter {
   Filter { headers }
 }
 
-// Calls `emit` with each line of wording and its number, in order, though perhaps in a later call.
-pub fn Filter.add_line(edit self, text: Str, line: Int, emit: fn(Str, Int)) {
+// Calls `emit` with each line of wording, its number and its page's, in order, though perhaps in a
+// later call.
+pub fn Filter.add_line(edit self, text: Str, line: Int, emit: fn(Str, Int, Int)) {
   var rest = text
   while rest.find('\u{c}') is some(at) {
     @add_part(rest[..at], line, emit)
@@ -44,7 +46,7 @@ pub fn Filter.add_line(edit self, text: Str, line: Int, emit: fn(Str, Int)) {
 }
 
 // Call this after the last line too.
-pub fn Filter.end_page(edit self, emit: fn(Str, Int)) {
+pub fn Filter.end_page(edit self, emit: fn(Str, Int, Int)) {
   claim @is_at_new_page() and @headers == old @headers
   claim if ends_with_footer(old @held, @headers.bottom) {
     @passed == old @passed + wording_in((old @held)[..old @held.size - @headers.bottom.size])
@@ -71,9 +73,10 @@ pub fn Filter.end_page(edit self, emit: fn(Str, Int)) {
 
   @release(emit)
   @next_top = 0
+  @page += 1
 }
 
-fn Filter.add_part(edit self, text: Str, line: Int, emit: fn(Str, Int)) {
+fn Filter.add_part(edit self, text: Str, line: Int, emit: fn(Str, Int, Int)) {
   if is_blank_line(text) { return }
   if @headers.top[@next_top..].find_where(pattern => pattern.matches(text)) is some(at) {
     @next_top += at + 1
@@ -87,19 +90,23 @@ fn Filter.add_part(edit self, text: Str, line: Int, emit: fn(Str, Int)) {
     @held.push(HeldLine { text, line, is_wording })
   } else if is_wording {
     @release(emit)
-    pass_on(text, line, edit @passed, emit)
+    pass_on(text, line, @page, edit @passed, emit)
   } else {
     @skipped += 1
   }
 }
 
-fn Filter.release(edit self, emit: fn(Str, Int)) {
+fn Filter.release(edit self, emit: fn(Str, Int, Int)) {
   claim @passed == old @passed + wording_in(old @held) and @held.is_empty()
 
   for at, held in @held {
     invariant @passed == old @passed + wording_in(@held[..at])
 
-    if held.is_wording { pass_on(held.text, held.line, edit @passed, emit) } else { @skipped += 1 }
+    if held.is_wording {
+      pass_on(held.text, held.line, @page, edit @passed, emit)
+    } else {
+      @skipped += 1
+    }
   }
 
   @held.clear()
@@ -109,9 +116,10 @@ fn Filter.release(edit self, emit: fn(Str, Int)) {
 inline fn pass_on(
   text: Str,
   line: Int,
+  page: Int,
   edit passed: ProofOnly<List<(Text, Int)>>,
-  emit: fn(Str, Int),
+  emit: fn(Str, Int, Int),
 ) {
-  emit(text, line)
+  emit(text, line, page)
   passed = proof_only(passed + [(text, line)])
 }

@@ -8,10 +8,10 @@ fn kept_lines(lines: [Text], anywhere: [Text], top: [Text], bottom: [Text]) -> L
   headers = Headers { anywhere: parsed(anywhere), top: parsed(top), bottom: parsed(bottom) }
   var filter = Filter.new(headers), kept = List<(Text, Int)>()
   for index, line in lines {
-    filter.add_line(line, index + 1, (part, number) => kept.push((part, number)))
+    filter.add_line(line, index + 1, (part, number, _) => kept.push((part, number)))
   }
 
-  filter.end_page((part, number) => kept.push((part, number)))
+  filter.end_page((part, number, _) => kept.push((part, number)))
 
   // The clerk is told how many lines were skipped, so each counts once.
   printed = lines.sum(line => line.split('\u{c}').filter(part => not part.is_blank()).size)

@@ -20,7 +20,7 @@ pub fn Scanner.add_lines(edit self, bytes: [u8], emit: fn(Passage, [u8])) {
 
     @line += 1
     text = part.utf8() else fail NotUtf8 { line: @line }
-    @filter.add_line(text, @line, (wording, line) => {
+    @filter.add_line(text, @line, (wording, line, _) => {
       invariant are_in_step(@filter.passed, @splitter, @cutter)
 
       add_wording(wording, line, edit @splitter, edit @cutter, emit)
@@ -31,7 +31,7 @@ pub fn Scanner.add_lines(edit self, bytes: [u8], emit: fn(Passage, [u8])) {
 // Returns how many lines were skipped as headers.
 pub fn Scanner.finish(take self, emit: fn(Passage, [u8])) -> Size {
   var filter = take @filter, splitter = take @splitter, cutter = take @cutter
-  filter.end_page((wording, line) => {
+  filter.end_page((wording, line, _) => {
     add_wording(wording, line, edit splitter, edit cutter, emit)
   })
 

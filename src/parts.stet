@@ -1,0 +1,23 @@
+// Divides a copy's lines of wording between its two parts, at the separators that were declared.
+import ./patterns { Pattern }
+
+pub type Part = body | notes
+
+// The notes after a separator run to the end of its page, or to the end of the copy.
+pub type Style = footnotes | endnotes
+
+// With no patterns, all of a copy is its body.
+pub data Separators { patterns: List<Pattern> = [], style: Style = :footnotes }
+
+pub type Divider { separators: Separators, page: Int = 0, is_in_notes: Bool = false }
+
+pub fn Divider.new(take separators: Separators) -> Divider { Divider { separators } }
+
+// Returns the part that the next line belongs to, or none if it's a separator.
+pub fn Divider.place(edit self, text: Str, page: Int) -> Part? {
+  if page != @page and @separators.style is :footnotes { @is_in_notes = false }
+  @page = page
+  if @is_in_notes { return :notes }
+  @is_in_notes = @separators.patterns.any(pattern => pattern.matches(text))
+  if @is_in_notes { none } else { :body }
+}
