@@ -1,5 +1,6 @@
 // Says what each difference is and where it is in the copy, in the order that a clerk should look.
 import ./alignment { Difference, Span }
+import ./parts { Part, Parts }
 import ./passages { Passage }
 import ./sums { NumberSum, Sums }
 import ./words { Lines }
@@ -10,6 +11,7 @@ pub type Kind = altered | missing | added | moved
 pub data Total { word_count: Size, numbers: NumberSum }
 
 pub data Finding {
+  part: Part,
   lines: Lines?,  // These are the copy's. There are none if it has no words at all.
   in_sheet: Span,
   in_copy: Span,
@@ -35,9 +37,12 @@ pub fn Finding.kind(self) -> Kind {
   }
 }
 
-pub fn compare(entries: [Sums], checked: [Passage]) -> List<Finding> {
-  // There's nothing to report only if the copy has the sheet's sums, in the sheet's order.
-  claim result.is_empty() == (entries == checked.map(passage => passage.sums))
+// Compares body with body, and notes with notes.
+pub fn compare(entries: Parts<Sums>, checked: Parts<Passage>) -> List<Finding> {
+  // There's nothing to report only if each part has the sheet's sums, in the sheet's order.
+  claim result.is_empty()
+    == (entries.body == checked.body.map(passage => passage.sums)
+      and entries.notes == checked.notes.map(passage => passage.sums))
 
   // No finding whose number sums agree comes before one whose sums differ.
   claim every later in 0..result.size {
@@ -47,34 +52,46 @@ pub fn compare(entries: [Sums], checked: [Passage]) -> List<Finding> {
     }
   }
 
-  // A finding's totals are those of the passages that it names, on the sheet and in the copy.
-  spec in_copy = checked.map(passage => passage.sums)
+  // In each part, no passage is named twice, and those that aren't named are the same on both
+  // sides, in order.
+  claim account_for(result.filter(finding => finding.part is :body), entries.body, checked.body)
+  claim account_for(result.filter(finding => finding.part is :notes), entries.notes, checked.notes)
+
   claim every finding in result {
-    finding.expected.is_total_of(entries, finding.in_sheet)
-      and finding.found.is_total_of(in_copy, finding.in_copy)
+    finding.has_sums_of(entries.of(finding.part), checked.of(finding.part))
+      and finding.has_lines_of(checked.of(finding.part), checked.of(finding.part.other()))
   }
 
-  // What's said to have moved is intact, so a changed number can't pass for moved text.
+  var findings = compare_part(:body, entries.body, checked.body, checked.notes)
+  findings.append(compare_part(:notes, entries.notes, checked.notes, checked.body))
+  findings.sort_by(finding => {
+    (not finding.numbers_differ(), finding.lines?.first else 0, finding.part is :notes)
+  })
+
+  findings
+}
+
+// `other` is the copy's other part.
+fn compare_part(
+  part: Part,
+  entries: [Sums],
+  checked: [Passage],
+  other: [Passage],
+) -> List<Finding> {
+  claim result.is_empty() == (entries == checked.map(passage => passage.sums))
+  claim account_for(result, entries, checked)
   claim every finding in result {
-    if finding.is_moved { finding.difference().is_intact(entries, in_copy) }
+    finding.part == part and finding.has_sums_of(entries, checked)
   }
 
-  // No passage is named twice, and those that aren't named are the same on both sides, in order.
-  claim alignment.account_for(result.map(finding => finding.difference()), entries, in_copy)
-
-  // A finding's lines are those of the passages that it names in the copy.
-  claim every finding in result { is_placed_at(finding.lines, finding.in_copy, checked) }
-
-  // A clerk who reads a finding's lines sees all of those passages, and never leaves the copy.
-  claim if are_in_order(checked) {
-    every finding in result { shows_all(finding.lines, finding.in_copy, checked) }
-  }
+  claim every finding in result { finding.has_lines_of(checked, other) }
 
   found = checked.map(passage => passage.sums)
   differences = alignment.differences(entries, found)
-  var findings = differences.map(difference => {
+  findings = differences.map(difference => {
     Finding {
-      lines: lines_of(difference.in_copy, checked),
+      part,
+      lines: lines_of(difference.in_copy, checked) else last_line_of(other),
       in_sheet: difference.in_sheet,
       in_copy: difference.in_copy,
       expected: total_of(entries[difference.in_sheet.start..difference.in_sheet.end]),
@@ -83,15 +100,7 @@ pub fn compare(entries: [Sums], checked: [Passage]) -> List<Finding> {
     }
   })
 
-  spec unsorted = findings
-  findings.sort_by(finding => (not finding.numbers_differ(), finding.lines?.first else 0))
-  prove unsorted.map(finding => finding.difference()) == differences
-  proof alignment.order_is_ignored(
-    differences,
-    findings.map(finding => finding.difference()),
-    entries,
-    found,
-  )
+  prove findings.map(finding => finding.difference()) == differences
   findings
 }
 
@@ -117,6 +126,37 @@ fn lines_of(span: Span, checked: [Passage]) -> Lines? {
   before = checked.get(span.start - 1)?.lines.last
   after = checked.get(span.start)?.lines.first
   Lines { first: try (before else after), last: try (after else before) }
+}
+
+fn last_line_of(checked: [Passage]) -> Lines? {
+  line = try checked.last()?.lines.last
+  Lines { first: line, last: line }
+}
+
+spec fn account_for(listed: [Finding], entries: [Sums], checked: [Passage]) -> Bool {
+  found = checked.map(passage => passage.sums)
+  alignment.account_for(listed.map(finding => finding.difference()), entries, found)
+}
+
+// A finding's totals are those of the passages that it names, on the sheet and in the copy. What's
+// said to have moved is intact, so a changed number can't pass for moved text.
+spec fn Finding.has_sums_of(self, entries: [Sums], checked: [Passage]) -> Bool {
+  found = checked.map(passage => passage.sums)
+  @expected.is_total_of(entries, @in_sheet)
+    and @found.is_total_of(found, @in_copy)
+    and (not @is_moved or @difference().is_intact(entries, found))
+}
+
+// A finding's lines are those of the passages that it names in the copy. A clerk who reads them
+// sees all of those passages, and never leaves the copy. If the copy has only the other part, the
+// finding is where that ends.
+spec fn Finding.has_lines_of(self, checked: [Passage], other: [Passage]) -> Bool {
+  if checked.is_empty() and other.last() is some(last) {
+    return @lines is some(lines) and lines.first == lines.last == last.lines.last
+  }
+
+  is_placed_at(@lines, @in_copy, checked)
+    and (not are_in_order(checked) or shows_all(@lines, @in_copy, checked))
 }
 
 spec fn Finding.difference(self) -> Difference {

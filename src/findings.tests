@@ -13,7 +13,15 @@ fn check(entries: [Sums], found: [Sums]) -> List<Text> {
     Passage { sums: found[at], lines: Lines { first: 10 * at + 10, last: 10 * at + 12 } }
   })
 
+  check_parts(Parts { body: entries }, Parts { body: checked })
+}
+
+fn check_parts(entries: Parts<Sums>, checked: Parts<Passage>) -> List<Text> {
   report.write(compare(entries, checked), "S", "C").lines().map(line => copy line)
+}
+
+fn Sums.on(self, first: Int, last: Int) -> Passage {
+  Passage { sums: self, lines: Lines { first, last } }
 }
 
 const a = sums_of(1, 10)
@@ -79,7 +87,7 @@ test "wrong numbers come first in their own places, even if they're right elsewh
     if copied != right { wrong.push(checked.size) }
   }
 
-  listed = compare(entries, checked)
+  listed = compare(Parts { body: entries }, Parts { body: checked })
   expect listed.map(finding => finding.lines)
     == wrong.map(at => some(Lines { first: at, last: at }))
   expect listed.all(finding => finding.numbers_differ() and finding.in_sheet == finding.in_copy)
@@ -96,4 +104,50 @@ test "two paragraphs that trade places have only moved, whatever their numbers" 
   expect printed.size == 4 and printed[0] == "Wording or order differs:"
   expect printed[1].ends_with(": moved, passages {second_start + 1}-30")
   expect printed[2].ends_with(": moved, passages 1-{first_end}")
+}
+
+test "both parts share the headings, by first line, with the body's first on a tie" {
+  checked = Parts {
+    body: [sums_of(9, 10).on(5, 6)],
+    notes: [
+      sums_of(8, 10).on(2, 3),
+      c.on(3, 4),
+      sums_of(7, 40).on(5, 5),
+      c.on(8, 9),
+      sums_of(6, 20, ["7", "5"]).on(9, 10),
+    ],
+  }
+
+  expect check_parts(Parts { body: [a], notes: [a, c, d, c, b] }, checked) == [
+    "Numbers differ:",
+    "  lines 9-10: altered, note passage 5",
+    "Wording or order differs:",
+    "  lines 2-3: altered, note passage 1",
+    "  lines 5-6: altered, passage 1",
+    "  line 5: altered, note passage 3",
+    "4 differences. The sheet's code is S, and the copy's is C.",
+  ]
+}
+
+test "text that went to the other part is lost and added, and never moved" {
+  expect check_parts(
+    Parts { body: [a, c] },
+    Parts { body: [a.on(1, 2)], notes: [c.on(4, 5)] },
+  )[1..3]
+    == [
+      "  line 2: missing, passage 2 (30 words fewer)",
+      "  lines 4-5: added, not in the sheet's notes (30 words more)",
+    ]
+}
+
+test "a part that the copy lacks is placed where the other one ends" {
+  entries = Parts { body: [a], notes: [c, d] }
+  expect check_parts(entries, Parts { body: [a.on(1, 2)] })[1]
+    == "  line 2: missing, note passages 1-2 (70 words fewer)"
+  expect check_parts(entries, Parts { notes: [c.on(2, 3), d.on(3, 6)] })[1]
+    == "  line 6: missing, passage 1 (10 words fewer)"
+  expect check_parts(entries, Parts {})[1..3] == [
+    "  the whole copy: missing, passage 1 (10 words fewer)",
+    "  the whole copy: missing, note passages 1-2 (70 words fewer)",
+  ]
 }

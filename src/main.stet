@@ -7,6 +7,7 @@ import printf
 import system
 import ./findings
 import ./pages { Headers }
+import ./parts { Parts }
 import ./passages { Passage }
 import ./patterns { Pattern }
 import ./report
@@ -79,7 +80,7 @@ fn check_copy(sheet_file: cli.File, file: cli.FileOrDash, headers: Headers) -> B
 
   var checked = List<Passage>()
   each_passage(file, headers, (passage, _) => checked.push(passage))
-  listed = findings.compare(entries, checked)
+  listed = findings.compare(Parts { body: entries }, Parts { body: checked })
   copy_code = sheet.code_of(checked.map(passage => passage.sums))
   io.write_stdout(report.write(listed, sheet.code_of(entries), copy_code))
   listed.is_empty()

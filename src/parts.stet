@@ -3,6 +3,19 @@ import ./patterns { Pattern }
 
 pub type Part = body | notes
 
+pub fn Part.other(self) -> Part {
+  if self is :body { :notes } else { :body }
+}
+
+// A list for each part.
+pub data Parts<T> { body: List<T> = [], notes: List<T> = [] }
+
+pub fn Parts.of(self, part: Part) -> edit List<T> {
+  if part is :body { @body } else { @notes }
+}
+
+pub fn Parts.is_empty(self) -> Bool { @body.is_empty() and @notes.is_empty() }
+
 // The notes after a separator run to the end of its page, or to the end of the copy.
 pub type Style = footnotes | endnotes
 

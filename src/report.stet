@@ -1,6 +1,7 @@
 // Words the result of a check.
 import ./alignment { Span }
 import ./findings { Finding, Total }
+import ./parts { Part }
 
 // Keeps the findings in the order that they're given.
 pub fn write(listed: [Finding], sheet_code: Str, copy_code: Str) -> Text {
@@ -25,14 +26,21 @@ pub fn write(listed: [Finding], sheet_code: Str, copy_code: Str) -> Text {
 
 fn describe(finding: Finding) -> Text {
   place = if finding.lines is some(lines) { lines.text() } else { "the whole copy" }
-  "{place}: {finding.kind().name}, {name_passages(finding.in_sheet)}{count_changes(finding.expected, finding.found)}"
+  name = name_passages(finding.part, finding.in_sheet)
+  "{place}: {finding.kind().name}, {name}{count_changes(finding.expected, finding.found)}"
 }
 
-fn name_passages(span: Span) -> Text {
+pub table passage_noun(part: Part) -> Str {
+  :body  => "passage"
+  :notes => "note passage"
+}
+
+fn name_passages(part: Part, span: Span) -> Text {
   match span.size() {
+    0 if part is :notes => "not in the sheet's notes"
     0 => "not on the sheet"
-    1 => "passage {span.end}"
-    else => "passages {span.start + 1}-{span.end}"
+    1 => "{passage_noun(part)} {span.end}"
+    else => "{passage_noun(part)}s {span.start + 1}-{span.end}"
   }
 }
 

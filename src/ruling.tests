@@ -1,6 +1,7 @@
 import random
 import unicode
 import ./findings { Finding }
+import ./parts { Parts }
 import ./patterns { Pattern }
 import ./plain_words { Symbol }
 import ./printer { Printing, lay_out, made_up_words, mixed_words }
@@ -25,6 +26,10 @@ fn parsed(texts: [Text]) -> List<Pattern> {
 fn scan_pages(printing: Printing) -> List<Passage> {
   Printing { lines, top, bottom, anywhere } = printing
   scan(lines, Headers { anywhere: parsed(anywhere), top: parsed(top), bottom: parsed(bottom) })
+}
+
+fn compare_bodies(entries: [Sums], checked: [Passage]) -> List<Finding> {
+  findings.compare(Parts { body: entries }, Parts { body: checked })
 }
 
 fn line_with(mark: Str, printing: Printing) -> Int {
@@ -117,7 +122,7 @@ fn expect_found(seed: u32, slip: Slip) {
   before = made_up_words(edit rng, rng.below(100)) + ["to"]
   after = ["to"] + made_up_words(edit rng, rng.below(100))
   printing = lay_out(edit rng, before + [slip.wrong] + after)
-  listed = findings.compare(sums_of(before + [slip.right] + after), scan_pages(printing))
+  listed = compare_bodies(sums_of(before + [slip.right] + after), scan_pages(printing))
   expect listed.size == 1
   expect any index, text in printing.lines { text.has('@') and is_on(listed[0], index + 1) }
   expect listed[0].numbers_differ() == slip.is_number
@@ -130,7 +135,7 @@ test "text that's left out is reported at the word before it or the word after i
   lost = made_up_words(edit rng, 30 + rng.below(60))
   after = ["&", "to"] + made_up_words(edit rng, rng.below(100))
   printing = lay_out(edit rng, before + after)
-  listed = findings.compare(sums_of(before + lost + after), scan_pages(printing))
+  listed = compare_bodies(sums_of(before + lost + after), scan_pages(printing))
   line = line_with("@", printing)
   next_line = line_with("&", printing)
   expect listed.any(finding => finding.kind() == :missing)
@@ -143,7 +148,7 @@ test "a long stretch that has moved is reported where it is now" {
   first = made_up_words(edit rng, 50)
   second = made_up_words(edit rng, 700)
   printing = lay_out(edit rng, first + second + stretch)
-  listed = findings.compare(sums_of(first + stretch + second), scan_pages(printing))
+  listed = compare_bodies(sums_of(first + stretch + second), scan_pages(printing))
   line = line_with("@", printing)
   expect listed.count(finding => finding.kind() == :moved) == 1
   expect listed.any(finding => finding.kind() == :moved and is_on(finding, line))
@@ -163,7 +168,7 @@ test "slips in and beside a repeated sentence are only altered wording" {
   wrong[1] = right[1].replace("imposes", "impose")
   wrong[2] = right[2].replace("cheque", "check")
   checked = scan(wrong, Headers { anywhere: [], top: [], bottom: [] })
-  listed = findings.compare(sums_of(right), checked)
+  listed = compare_bodies(sums_of(right), checked)
   expect listed.map(finding => finding.kind()) == [:altered, :altered]
   expect is_on(listed[0], 2) and is_on(listed[1], 3)
   expect listed.all(finding => not finding.numbers_differ())
@@ -180,7 +185,7 @@ test "two fines that trade places are changed numbers, and not moved text" {
   var wrong = copy right
   wrong.swap(1, 3)
   checked = scan(wrong, Headers { anywhere: [], top: [], bottom: [] })
-  listed = findings.compare(sums_of(right), checked)
+  listed = compare_bodies(sums_of(right), checked)
   expect listed.map(finding => finding.kind()) == [:altered, :altered]
   expect is_on(listed[0], 2) and is_on(listed[1], 4)
   expect listed.all(finding => finding.numbers_differ())
@@ -226,7 +231,7 @@ test "slips in and beside moved text are all found, numbers first" (seed: u32, s
 
   entries = sums_of(right[0] + right[1] + right[2])
   printing = lay_out(edit rng, wrong[0] + wrong[2] + wrong[1])
-  listed = findings.compare(entries, scan_pages(printing))
+  listed = compare_bodies(entries, scan_pages(printing))
   with_numbers = listed[..listed.count(finding => finding.numbers_differ())]
   expect with_numbers.all(finding => finding.numbers_differ())
   expect listed.all(finding => {
@@ -263,7 +268,7 @@ test "a changed number is listed before any amount of changed wording" (seed: u3
   }
 
   printing = lay_out(edit rng, wrong)
-  listed = findings.compare(sums_of(right), scan_pages(printing))
+  listed = compare_bodies(sums_of(right), scan_pages(printing))
   expect listed[0].numbers_differ() and is_on(listed[0], line_with("@", printing))
   expect listed[1..].all(finding => not finding.numbers_differ())
 }
