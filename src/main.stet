@@ -61,8 +61,8 @@ fn each_passage(file: cli.FileOrDash, headers: Headers, emit: fn(Passage, [u8]))
 }
 
 fn print_sheet(file: cli.FileOrDash, headers: Headers) {
-  var entries = List<Sums>()
-  each_passage(file, headers, (passage, _) => entries.push(passage.sums))
+  var entries = Parts<Sums> {}
+  each_passage(file, headers, (passage, _) => entries.body.push(passage.sums))
 
   // This is nearly always a mistake, such as a failed conversion from PDF.
   if entries.is_empty() {
@@ -78,9 +78,9 @@ fn check_copy(sheet_file: cli.File, file: cli.FileOrDash, headers: Headers) -> B
     fail Refused { message: "{sheet_file.text()} can't be used as a sheet: {reason}" }
   }
 
-  var checked = List<Passage>()
-  each_passage(file, headers, (passage, _) => checked.push(passage))
-  listed = findings.compare(Parts { body: entries }, Parts { body: checked })
+  var checked = Parts<Passage> {}
+  each_passage(file, headers, (passage, _) => checked.body.push(passage))
+  listed = findings.compare(entries, checked)
   copy_code = sheet.code_of(checked.map(passage => passage.sums))
   io.write_stdout(report.write(listed, sheet.code_of(entries), copy_code))
   listed.is_empty()

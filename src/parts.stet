@@ -14,6 +14,10 @@ pub fn Parts.of(self, part: Part) -> edit List<T> {
   if part is :body { @body } else { @notes }
 }
 
+pub fn Parts.map<T, U>(self, f: fn(T) -> U) -> Parts<U> {
+  Parts { body: @body.map(f), notes: @notes.map(f) }
+}
+
 pub fn Parts.is_empty(self) -> Bool { @body.is_empty() and @notes.is_empty() }
 
 // The notes after a separator run to the end of its page, or to the end of the copy.

@@ -274,7 +274,7 @@ test "a changed number is listed before any amount of changed wording" (seed: u3
 }
 
 fn title_and_code(found: [Passage]) -> Text {
-  entries = found.map(each => each.sums)
+  entries = Parts { body: found.map(each => each.sums) }
   "{sheet.write(entries).cut('\n').0}: {sheet.code_of(entries)}"
 }
 

@@ -3,10 +3,13 @@
 //   rulingsum sheet 2
 //   5e1c07aa/21                 a passage's wording sum, and how many words it has
 //   b3d94f10/14 0c4471aa/2      the same, and then its number sum and how many numbers it has
+//   notes                       only if the ruling has notes, whose passages come next
+//   914d6ce5/6
 //   code 7f3a-91c2-77b0-e3d4    a sum of all the above
 //
 // It has no line numbers or headers, so every layout of a ruling has the very same sheet.
 import crc
+import ./parts { Part, Parts }
 import ./passages
 import ./sums { NumberSum, Sums }
 
@@ -14,7 +17,9 @@ import ./sums { NumberSum, Sums }
 const title = "rulingsum sheet 2"
 const older_title = "rulingsum sheet 1"
 
-pub type Unusable = no_title | older_rules | bad_line(Size) | cut_short | wrong_code
+const notes_line = "notes"
+
+pub type Unusable = no_title | older_rules | bad_line(Size) | stray_notes | cut_short | wrong_code
 
 pub Unusable is Shown {
   fn text(self) -> Text {
@@ -22,6 +27,7 @@ pub Unusable is Shown {
       :no_title => "it doesn't begin with \"{title}\""
       :older_rules => "it was made under older rules and must be made again"
       :bad_line(line) => "its line {line} can't be read"
+      :stray_notes => "it has a \"{notes_line}\" line out of place, so it has been damaged"
       :cut_short => "its last line, which has the code, is missing"
       :wrong_code => "its sums don't add up to its code, so it has been damaged"
     }
@@ -29,8 +35,19 @@ pub Unusable is Shown {
 }
 
 // Returns one code for a whole ruling, short enough to read aloud.
-pub fn code_of(entries: [Sums]) -> Text {
-  var sum: u64 = 0, record = [u8(0); 24]
+pub fn code_of(entries: Parts<Sums>) -> Text {
+  var sum = add_up(0, entries.body)
+  if not entries.notes.is_empty() {
+    // This stands for the line between the parts. No real passage is without words.
+    sum = add_up(sum, [Sums { wording: 0, word_count: 0, numbers: NumberSum {} }])
+    sum = add_up(sum, entries.notes)
+  }
+
+  [sum >> 48, sum >> 32, sum >> 16, sum].map(group => (group & 0xffff).hex(4)).join("-")
+}
+
+fn add_up(start: u64, entries: [Sums]) -> u64 {
+  var sum = start, record = [u8(0); 24]
   for entry in entries {
     record.store_le32(0, entry.wording)
     record.store_le32(4, entry.numbers.sum)
@@ -39,18 +56,20 @@ pub fn code_of(entries: [Sums]) -> Text {
     sum = crc.crc64(sum, record)
   }
 
-  [sum >> 48, sum >> 32, sum >> 16, sum].map(part => (part & 0xffff).hex(4)).join("-")
+  sum
 }
 
-pub fn write(entries: [Sums]) -> Text {
+pub fn write(entries: Parts<Sums>) -> Text {
   var sheet = "{title}\n"
-  for entry in entries { sheet.add("{entry.text()}\n") }
+  for entry in entries.body { sheet.add("{entry.text()}\n") }
+  if not entries.notes.is_empty() { sheet.add("{notes_line}\n") }
+  for entry in entries.notes { sheet.add("{entry.text()}\n") }
   sheet.add("code {code_of(entries)}\n")
   sheet
 }
 
 // Sheets get mailed and pasted, so blank lines, indentation and CR LF are allowed.
-pub fn parse(sheet: [u8]) -> List<Sums> fails Unusable {
+pub fn parse(sheet: [u8]) -> Parts<Sums> fails Unusable {
   claim never panics
 
   // It only gives sums that add up to a code which is on the sheet.
@@ -62,7 +81,7 @@ pub fn parse(sheet: [u8]) -> List<Sums> fails Unusable {
   claim if succeeds { begins_with(lines_of(sheet), "rulingsum sheet 2") }
   claim if begins_with(lines_of(sheet), "rulingsum sheet 1") { fails :older_rules }
 
-  var entries = List<Sums>(), has_title = false, has_code = false
+  var entries = Parts<Sums> {}, part = Part.body, has_title = false, has_code = false
   for index, padded in lines_of(sheet) {
     invariant if has_code {
       any each in lines_of(sheet) { is_code_line(each, code_of(entries)) }
@@ -84,9 +103,13 @@ pub fn parse(sheet: [u8]) -> List<Sums> fails Unusable {
       fail :bad_line(index + 1)
     } else if line.strip_prefix("code ") is some(code) {
       if not code.equals_no_case_ascii(code_of(entries)) { fail :wrong_code }
+      if part is :notes and entries.notes.is_empty() { fail :stray_notes }
       has_code = true
+    } else if line == notes_line.bytes {
+      if part is :notes { fail :stray_notes }
+      part = :notes
     } else {
-      entries.push(parse_entry(line) else fail :bad_line(index + 1))
+      entries.of(part).push(parse_entry(line) else fail :bad_line(index + 1))
     }
   }
 

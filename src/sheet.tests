@@ -1,7 +1,16 @@
-const sample: List<Sums> = [
+const two_passages: List<Sums> = [
   Sums { wording: 0x5e1c_07aa, word_count: 21, numbers: NumberSum {} },
   Sums { wording: 0xb3d9, word_count: 14, numbers: NumberSum { sum: 0x0c44_71aa, count: 2 } },
 ]
+
+const sample = Parts { body: two_passages }
+const with_notes = Parts { body: two_passages, notes: two_passages.reversed() }
+const samples = [sample, with_notes, Parts { notes: two_passages }]
+
+fn divided(entries: [Sums], seed: u8) -> Parts<Sums> {
+  at = seed % (entries.size + 1)
+  Parts { body: copy entries[..at], notes: copy entries[at..] }
+}
 
 type WordCount = Int where 1 <= it <= 80
 
@@ -10,7 +19,7 @@ test "the format" {
     == "rulingsum sheet 2\n5e1c07aa/21\n0000b3d9/14 0c4471aa/2\ncode 3e95-2083-f7ac-247d\n"
 }
 
-test "a sheet reads back as it was written" (rows: List<(u32, WordCount, u32, u8)>) {
+test "a sheet reads back as it was written" (rows: List<(u32, WordCount, u32, u8)>, cut: u8) {
   entries = rows.map(((wording, word_count, sum, seed)) => {
     count = Int(seed) % (word_count + 1)
     Sums {
@@ -20,21 +29,23 @@ test "a sheet reads back as it was written" (rows: List<(u32, WordCount, u32, u8
     }
   })
 
-  expect parse(write(entries)) == entries
+  expect parse(write(divided(entries, cut))) == divided(entries, cut)
 }
 
 test "a sheet survives being mailed" {
-  expect parse("\u{feff}\n" + write(sample).replace("\n", " \r\n\r\n  ")) == sample
+  entries = each(samples)
+  expect parse("\u{feff}\n" + write(entries).replace("\n", " \r\n\r\n  ")) == entries
 }
 
 test "no change of one byte makes a sheet say something else" {
-  good = write(sample)
+  written = each(samples)
+  good = write(written)
   for at in 0..good.size {
     for byte in 0..256 {
       var damaged = copy good.bytes
       damaged[at] = u8(byte)
       entries = parse(damaged) catch _ { continue }
-      expect entries == sample
+      expect entries == written
     }
   }
 }
@@ -47,8 +58,8 @@ type Damage =
   | add_byte(u16, u8)
   | swap_bytes(u16)
 
-test "no series of accidents makes a sheet say something else" (accidents: List<Damage>) {
-  entries = List.filled_by(6, at => Sums { ..sample[at % 2], wording: u32(at) })
+test "no series of accidents makes a sheet say something else" (accidents: List<Damage>, cut: u8) {
+  entries = divided(List.filled_by(6, at => Sums { ..two_passages[at % 2], wording: u32(at) }), cut)
   var text = copy write(entries).bytes
   for accident in accidents.first_items(4) {
     var lines = text.split('\n').map(line => copy line)
@@ -73,7 +84,7 @@ test "no series of accidents makes a sheet say something else" (accidents: List<
 }
 
 test "a sheet that's cut short is refused" {
-  good = write(sample)
+  good = write(each(samples))
   for size in 0..good.size - 1 { expect parse(good.bytes[..size]) fails _ }
 }
 
@@ -86,6 +97,21 @@ test "a refusal says what's wrong" {
   expect parse(good + good) fails :bad_line(5)
   expect parse(good.replace("5e1c07aa/21\n", "")) fails :wrong_code
   expect parse("rulingsum sheet 2\n5e1c07aa/21\n") fails :cut_short
+}
+
+test "a sheet whose notes line was lost, moved, repeated or added is damaged" {
+  good = write(each(samples))
+  lost = good.lines().filter(line => line != "notes")
+  var sheets: List<Text> = [lost.join("\n")]
+  for lines in [lost, good.lines()] {
+    for at in 1..lines.size {
+      sheets.push("{lines[..at].join("\n")}\nnotes\n{lines[at..].join("\n")}")
+    }
+  }
+
+  for damaged in sheets {
+    if damaged != good.trim() { expect parse(damaged) fails :wrong_code | :stray_notes }
+  }
 }
 
 test "an older sheet is known for one, even if it was mailed or damaged" {
