@@ -7,7 +7,7 @@ import printf
 import system
 import ./findings
 import ./pages { Headers }
-import ./parts { Parts }
+import ./parts { Part, Parts, Separators }
 import ./passages { Passage }
 import ./patterns { Pattern }
 import ./report
@@ -18,9 +18,11 @@ import ./sums { Sums }
 // Checks a ruling's wording, whatever its layout. A PATTERN matches a whole line, with # for a
 // number and * for any text. A form feed ends a page.
 data Options {
-  top: List<cli.AnyText>,     // skip a page's first line if it matches
-  bottom: List<cli.AnyText>,  // skip a page's last line if it matches
-  header: List<cli.AnyText>,  // skip every line that matches, for a copy with no form feeds
+  top: List<cli.AnyText>,        // skip a page's first line if it matches
+  bottom: List<cli.AnyText>,     // skip a page's last line if it matches
+  header: List<cli.AnyText>,     // skip every line that matches, for a copy with no form feeds
+  footnotes: List<cli.AnyText>,  // the rest of a page is notes, after its first line that matches
+  endnotes: List<cli.AnyText>,   // the rest of the copy is notes, after its first line that matches
   command: Command,
 }
 
@@ -33,8 +35,13 @@ Options is cli.Cli {
   top as "--top PATTERN"
   bottom as "--bottom PATTERN"
   header as "--header PATTERN"
+  footnotes as "--footnotes PATTERN"
+  endnotes as "--endnotes PATTERN"
   command as "COMMAND"
 }
+
+// What the options declare about the copy.
+data Layout { headers: Headers, separators: Separators }
 
 // Input that can't be used, with the message for the user.
 type Refused { message: Text }
@@ -46,23 +53,38 @@ fn parse_patterns(texts: [cli.AnyText]) -> List<Pattern> {
   })
 }
 
-fn each_passage(file: cli.FileOrDash, headers: Headers, emit: fn(Passage, [u8])) {
-  var scanner = Scanner.new(headers)
+fn parse_separators(options: Options) -> Separators {
+  if options.endnotes.is_empty() {
+    Separators { patterns: parse_patterns(options.footnotes), style: :footnotes }
+  } else if options.footnotes.is_empty() {
+    Separators { patterns: parse_patterns(options.endnotes), style: :endnotes }
+  } else {
+    fail Refused { message: "--footnotes and --endnotes can't be given together" }
+  }
+}
+
+fn each_passage(file: cli.FileOrDash, layout: Layout, emit: fn(Passage, Part, [u8])) {
+  var scanner = Scanner.new(layout.headers, layout.separators)
   input = io.reader_or_stdin(file.path())
   input.each_line(bytes => scanner.add_lines(bytes, emit)) catch ruling.NotUtf8(bad) {
     fail Refused { message: "{file.text()}: line {bad.line} isn't UTF-8" }
   }
 
-  // The count shows up a pattern that matches too much or too little.
-  skipped = scanner.finish(emit)
-  if not headers.is_empty() {
-    io.print_error("rulingsum: skipped {skipped.with_noun("header line", "header lines")}")
+  // The counts show up a pattern that matches too much or too little.
+  summary = scanner.finish(emit)
+  if not layout.headers.is_empty() {
+    skipped = summary.header_lines.with_noun("header line", "header lines")
+    io.print_error("rulingsum: skipped {skipped}")
+  }
+
+  if not layout.separators.patterns.is_empty() {
+    io.print_error("rulingsum: read {summary.note_lines.with_noun("line", "lines")} of notes")
   }
 }
 
-fn print_sheet(file: cli.FileOrDash, headers: Headers) {
+fn print_sheet(file: cli.FileOrDash, layout: Layout) {
   var entries = Parts<Sums> {}
-  each_passage(file, headers, (passage, _) => entries.body.push(passage.sums))
+  each_passage(file, layout, (passage, part, _) => entries.of(part).push(passage.sums))
 
   // This is nearly always a mistake, such as a failed conversion from PDF.
   if entries.is_empty() {
@@ -73,28 +95,41 @@ fn print_sheet(file: cli.FileOrDash, headers: Headers) {
 }
 
 // Returns whether the copy matches. It's read once, and only its passages' sums and lines are kept.
-fn check_copy(sheet_file: cli.File, file: cli.FileOrDash, headers: Headers) -> Bool {
+fn check_copy(sheet_file: cli.File, file: cli.FileOrDash, layout: Layout) -> Bool {
   entries = sheet.parse(io.reader(sheet_file.path()).read_all()) catch sheet.Unusable(reason) {
     fail Refused { message: "{sheet_file.text()} can't be used as a sheet: {reason}" }
   }
 
+  if not entries.notes.is_empty() and layout.separators.patterns.is_empty() {
+    fail Refused {
+      message: "{sheet_file.text()} has notes, so declare the copy's with --footnotes or --endnotes",
+    }
+  }
+
   var checked = Parts<Passage> {}
-  each_passage(file, headers, (passage, _) => checked.body.push(passage))
+  each_passage(file, layout, (passage, part, _) => checked.of(part).push(passage))
   listed = findings.compare(entries, checked)
   copy_code = sheet.code_of(checked.map(passage => passage.sums))
   io.write_stdout(report.write(listed, sheet.code_of(entries), copy_code))
   listed.is_empty()
 }
 
-fn list_passages(file: cli.FileOrDash, headers: Headers) {
-  var listing = "", number = 0
-  each_passage(file, headers, (passage, text) => {
-    number += 1
-    listing.add("passage {number}, {passage.lines.text()}: {passage.sums.text()}\n")
-    listing.add("  {printf.replace_control_chars(text.utf8_lossy())}\n")
+type Listing { text: Text = "", count: Size = 0 }
+
+fn list_passages(file: cli.FileOrDash, layout: Layout) {
+  var body = Listing {}, notes = Listing {}
+  each_passage(file, layout, (passage, part, text) => {
+    edit listing = if part is :body { body } else { notes }
+    listing.count += 1
+    place = passage.lines.text()
+    listing.text.add(
+      "{report.passage_noun(part)} {listing.count}, {place}: {passage.sums.text()}\n"
+    )
+    listing.text.add("  {printf.replace_control_chars(text.utf8_lossy())}\n")
   })
 
-  io.write_stdout(listing)
+  io.write_stdout(body.text)
+  io.write_stdout(notes.text)
 }
 
 // Returns the exit code.
@@ -108,10 +143,11 @@ fn run(options: Options) -> u8 {
     bottom: parse_patterns(options.bottom),
   }
 
+  layout = Layout { headers, separators: parse_separators(options) }
   match options.command {
-    :sheet(file) => print_sheet(file, headers)
-    :check(sheet_file, file) => if not check_copy(sheet_file, file, headers) { return 1 }
-    :passages(file) => list_passages(file, headers)
+    :sheet(file) => print_sheet(file, layout)
+    :check(sheet_file, file) => if not check_copy(sheet_file, file, layout) { return 1 }
+    :passages(file) => list_passages(file, layout)
   }
 
   0

@@ -208,3 +208,132 @@ test "a new sheet is of version 2, in the same form" with scenarios {
     }
   })
 }
+
+const footnoted = """
+  The appellant rented a workshop under a lease.[1] The roof
+  failed in the winter, and the respon-
+  ________
+  [1] The lease is dated 3 March 2019. It fixes the rent at
+  $950 a month, payable in ad-
+  - 1 -
+  \u{c}dent changed the locks.[2] The appeal is allowed with costs.
+  ________
+  vance on the first day.
+  [2] No order of the court was ever sought.
+  - 2 -
+
+  """
+
+const endnoted = """
+  The appellant rented a workshop under a
+  lease.[1] The roof failed in the winter, and
+  the respondent changed the locks.[2] The
+  appeal is allowed with costs.
+
+  NOTES
+  [1] The lease is dated 3 March 2019. It fixes
+  \u{c}REPORTS 212
+  the rent at $950 a month, payable in advance
+  on the first day.
+  [2] No order of the court was ever sought.
+
+  """
+
+const sheet_with_notes = """
+  rulingsum sheet 2
+  6f9f5b2b/12 00d27db3/1
+  97aba785/14 8b3f5a34/1
+  notes
+  a60f97fb/8 a8212a41/3
+  914d6ce5/6 c513e603/1
+  e47814ed/18 8cda14f2/1
+  code edb8-e83a-c551-fadc
+
+  """
+
+const as_footnoted = "--bottom '- # -' --footnotes '___*'"
+const as_endnoted = "--top 'REPORTS #' --endnotes NOTES"
+
+test "footnotes and endnotes have the same sheet" with scenarios {
+  (text, options, skipped) =
+    each((footnoted, as_footnoted, "2 header lines"), (endnoted, as_endnoted, "1 header line"))
+  stderr = "rulingsum: skipped {skipped}\nrulingsum: read 4 lines of notes\n"
+  with_tool(() => {
+    expect run_command("sheet - {options}", input: text)
+      == CommandResult { stdout: sheet_with_notes, stderr }
+    write_file("s", sheet_with_notes)
+    expect run_command("check s - {options}", input: text) == CommandResult {
+      stdout: "The copy matches the sheet. Its code is edb8-e83a-c551-fadc.\n",
+      stderr,
+    }
+  })
+}
+
+test "notes without words leave a sheet as it was, and notes alone get one" with scenarios {
+  option = each("--footnotes", "--endnotes")
+  with_tool(() => {
+    plain = run_command("sheet -", input: "No jurisdiction.").stdout
+    command = "sheet - {option} NOTES {option} '---*'"
+    expect run_command(command, input: "No jurisdiction.\nNOTES\n \n")
+      == CommandResult { stdout: plain, stderr: "rulingsum: read 0 lines of notes\n" }
+    all_notes = run_command(command, input: "-----\n\nNo jurisdiction.")
+    expect all_notes.stdout.starts_with("rulingsum sheet 2\nnotes\n35798ff7/2\ncode ")
+    expect all_notes.stderr == "rulingsum: read 1 line of notes\n"
+  })
+}
+
+test "both kinds of notes can't be declared at once" with scenarios {
+  command = each("sheet -", "passages -", "check s -")
+  with_tool(() => {
+    write_file("s", sheet_with_notes)
+    message = "--footnotes and --endnotes can't be given together"
+    expect run_command("{command} {as_footnoted} {as_endnoted}", input: footnoted)
+      == CommandResult { exit_code: 2, stderr: "rulingsum: {message}\n" }
+  })
+}
+
+test "a sheet with notes needs the copy's to be declared, and its own in place" with scenarios {
+  with_tool(() => {
+    write_file("s", sheet_with_notes)
+    undeclared = "s has notes, so declare the copy's with --footnotes or --endnotes"
+    expect run_command("check s - --bottom '- # -'", input: footnoted)
+      == CommandResult { exit_code: 2, stderr: "rulingsum: {undeclared}\n" }
+
+    first = "a60f97fb/8 a8212a41/3\n"
+    write_file("s", sheet_with_notes.replace("notes\n{first}", "{first}notes\n"))
+    damaged =
+      "s can't be used as a sheet: its sums don't add up to its code, so it has been damaged"
+    expect run_command("check s - {as_footnoted}", input: footnoted)
+      == CommandResult { exit_code: 2, stderr: "rulingsum: {damaged}\n" }
+  })
+}
+
+fn expect_report(text: Str, options: Str, listed: Str, code: Str) {
+  write_file("s", sheet_with_notes)
+  checked = run_command("check s - {options}", input: text)
+  expect checked.exit_code == 1
+  expect checked.stdout
+    == "{listed} The sheet's code is edb8-e83a-c551-fadc, and the copy's is {code}.\n"
+}
+
+test "a note that went into the body is added there, and missing from the notes" with scenarios {
+  note = "[1] The lease is dated 3 March 2019."
+  listed = """
+    Numbers differ:
+      lines 2-6: added, passage 2 (8 words more, 3 numbers more)
+      line 8: missing, note passage 1 (8 words fewer, 3 numbers fewer)
+    2 differences.
+    """
+  text = endnoted.replace("NOTES\n{note} ", "{note}\nNOTES\n")
+  with_tool(() => expect_report(text, as_endnoted, listed, "f390-b304-6403-4fff"))
+}
+
+test "notes that were all left out are missing where the body ends" with scenarios {
+  listed = """
+    Numbers differ:
+      line 4: missing, note passages 1-3 (32 words fewer, 5 numbers fewer)
+    1 difference.
+    """
+  text = endnoted.cut_text("\nNOTES").0
+  with_tool(() => expect_report(text, as_endnoted, listed, "7ef6-05dd-3342-0056"))
+}

@@ -26,15 +26,39 @@ pub type Style = footnotes | endnotes
 // With no patterns, all of a copy is its body.
 pub data Separators { patterns: List<Pattern> = [], style: Style = :footnotes }
 
-pub type Divider { separators: Separators, page: Int = 0, is_in_notes: Bool = false }
+// A separator has no part.
+pub data PlacedLine { text: Text, page: Int, part: Part? }
 
-pub fn Divider.new(take separators: Separators) -> Divider { Divider { separators } }
+pub type Divider {
+  separators: Separators,
+  page: Int = 0,
+  is_in_notes: Bool = false,
+  pub readonly note_lines: Size = 0,
+  pub readonly placed: ProofOnly<List<PlacedLine>> = proof_only([]),  // Each call of `place`.
+}
+
+pub fn Divider.new(take separators: Separators) -> Divider {
+  claim result.placed.is_empty()
+
+  Divider { separators }
+}
 
 // Returns the part that the next line belongs to, or none if it's a separator.
 pub fn Divider.place(edit self, text: Str, page: Int) -> Part? {
+  claim @placed == old @placed + [PlacedLine { text, page, part: result }]
+
   if page != @page and @separators.style is :footnotes { @is_in_notes = false }
   @page = page
-  if @is_in_notes { return :notes }
-  @is_in_notes = @separators.patterns.any(pattern => pattern.matches(text))
-  if @is_in_notes { none } else { :body }
+  part: Part? = if @is_in_notes {
+    @note_lines += 1
+    :notes
+  } else if @separators.patterns.any(pattern => pattern.matches(text)) {
+    @is_in_notes = true
+    none
+  } else {
+    :body
+  }
+
+  @placed = proof_only(@placed + [PlacedLine { text, page, part }])
+  part
 }

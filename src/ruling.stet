@@ -1,88 +1,112 @@
-// Passes a copy of a ruling through each stage, a line at a time: pages, words and then passages.
+// Passes a copy of a ruling through each stage, a line at a time: pages, parts, and then each
+// part's words and passages.
 import ./pages { Filter, Headers }
+import ./parts { Divider, Part, PlacedLine, Separators }
 import ./passages { Cutter, Passage }
 import ./words { Splitter }
 
 pub data NotUtf8 { line: Int }
 
-// Takes a copy's lines, and calls `emit` with each passage and its text.
-pub type Scanner { filter: Filter, splitter: Splitter, cutter: Cutter, line: Int = 0 }
-  claim are_in_step(@filter.passed, @splitter, @cutter)
+pub data Summary { header_lines: Size, note_lines: Size }
 
-pub fn Scanner.new(take headers: Headers) -> Scanner {
-  Scanner { filter: Filter.new(headers), splitter: Splitter.new(), cutter: Cutter.new() }
+// Each part is read as a text of its own, so a word or a passage can run on past the other part.
+type Stream { splitter: Splitter = Splitter.new(), cutter: Cutter = Cutter.new() }
+
+// The stages that come after the headers have been left out.
+type Wording { divider: Divider, body: Stream = Stream {}, notes: Stream = Stream {} }
+  claim @body.is_in_step(text_of(@divider.placed, :body))
+  claim @notes.is_in_step(text_of(@divider.placed, :notes))
+
+// Takes a copy's lines, and calls `emit` with each passage, its part and its text.
+pub type Scanner { filter: Filter, wording: Wording, line: Int = 0 }
+  claim are_same_lines(@filter.passed, @wording.divider.placed)
+
+pub fn Scanner.new(take headers: Headers, take separators: Separators = Separators {}) -> Scanner {
+  Scanner { filter: Filter.new(headers), wording: Wording { divider: Divider.new(separators) } }
 }
 
 // `bytes` has no LF, but may be several lines that end with a lone CR.
-pub fn Scanner.add_lines(edit self, bytes: [u8], emit: fn(Passage, [u8])) {
-  for part in bytes.split('\r') {
-    invariant are_in_step(@filter.passed, @splitter, @cutter)
+pub fn Scanner.add_lines(edit self, bytes: [u8], emit: fn(Passage, Part, [u8])) {
+  for piece in bytes.split('\r') {
+    invariant are_same_lines(@filter.passed, @wording.divider.placed)
 
     @line += 1
-    text = part.utf8() else fail NotUtf8 { line: @line }
-    @filter.add_line(text, @line, (wording, line, _) => {
-      invariant are_in_step(@filter.passed, @splitter, @cutter)
+    whole = piece.utf8() else fail NotUtf8 { line: @line }
+    @filter.add_line(whole, @line, (text, line, page) => {
+      invariant are_same_lines(@filter.passed, @wording.divider.placed)
 
-      add_wording(wording, line, edit @splitter, edit @cutter, emit)
+      @wording.add_line(text, line, page, emit)
     })
   }
 }
 
-// Returns how many lines were skipped as headers.
-pub fn Scanner.finish(take self, emit: fn(Passage, [u8])) -> Size {
-  var filter = take @filter, splitter = take @splitter, cutter = take @cutter
-  filter.end_page((wording, line, _) => {
-    add_wording(wording, line, edit splitter, edit cutter, emit)
+pub fn Scanner.finish(take self, emit: fn(Passage, Part, [u8])) -> Summary {
+  var filter = take @filter, wording = take @wording
+  filter.end_page((text, line, page) => {
+    invariant are_same_lines(filter.passed, wording.divider.placed)
+
+    wording.add_line(text, line, page, emit)
   })
 
-  // This step keeps the search short.
-  prove are_in_step(filter.passed, splitter, cutter)
-  add_last_word(edit splitter, edit cutter, emit)
-  cutter.end_passage(emit)
-  claim_complete(filter, cutter)
-  filter.skipped
+  var body = take wording.body, notes = take wording.notes
+  body.finish((passage, text) => emit(passage, :body, text))
+  notes.finish((passage, text) => emit(passage, :notes, text))
+  claim_complete(filter, wording.divider, body, notes)
+  Summary { header_lines: filter.skipped, note_lines: wording.divider.note_lines }
 }
 
-// In the end, the passages have the words of the lines that aren't headers, and no others.
-fn claim_complete(filter: Filter, cutter: Cutter) {
-  proved require cutter.has_passed_on(words.normalized(words.words_of(text_of(filter.passed))))
+// In the end, every line that isn't a header has been placed. Each part's passages have the words
+// of the lines that were placed in it, and no others.
+fn claim_complete(filter: Filter, divider: Divider, body: Stream, notes: Stream) {
+  proved require are_same_lines(filter.passed, divider.placed)
+  proved require body.has_passed_on(text_of(divider.placed, :body))
+  proved require notes.has_passed_on(text_of(divider.placed, :notes))
 }
 
-fn add_wording(
-  text: Str,
-  line: Int,
-  edit splitter: Splitter,
-  edit cutter: Cutter,
-  emit: fn(Passage, [u8]),
-) {
-  spec was_in_step = old cutter.added == old splitter.emitted
-  claim if was_in_step { cutter.added == splitter.emitted }
-  claim if (old splitter).is_reading() { splitter.is_reading() }
-  claim splitter.input == old splitter.input + (words.chars_of(text) + ['\n'])
+fn Wording.add_line(edit self, text: Str, line: Int, page: Int, emit: fn(Passage, Part, [u8])) {
+  part = @divider.place(text, page) else return
+  edit stream = if part is :body { @body } else { @notes }
+  stream.add_line(text, line, (passage, spelled) => emit(passage, part, spelled))
+}
 
-  splitter.add_line(text, line, word => {
-    invariant if was_in_step { cutter.added == splitter.emitted }
+fn Stream.add_line(edit self, text: Str, line: Int, emit: fn(Passage, [u8])) {
+  spec was_in_step = old @cutter.added == old @splitter.emitted
+  claim if was_in_step { @cutter.added == @splitter.emitted }
+  claim if (old @splitter).is_reading() { @splitter.is_reading() }
+  claim @splitter.input == old @splitter.input + (words.chars_of(text) + ['\n'])
 
-    cutter.add(word, emit)
+  @splitter.add_line(text, line, word => {
+    invariant if was_in_step { @cutter.added == @splitter.emitted }
+
+    @cutter.add(word, emit)
   })
 }
 
-fn add_last_word(edit splitter: Splitter, edit cutter: Cutter, emit: fn(Passage, [u8])) {
-  claim if (old splitter).is_reading() and old cutter.added == old splitter.emitted {
-    cutter.added == words.normalized(words.words_of(old splitter.input))
-  }
+fn Stream.finish(edit self, emit: fn(Passage, [u8])) {
+  claim if (old self).is_in_step(old @splitter.input) { @has_passed_on(old @splitter.input) }
 
-  splitter.end_word(word => cutter.add(word, emit))
+  @splitter.end_word(word => @cutter.add(word, emit))
+  @cutter.end_passage(emit)
+}
+
+spec fn are_same_lines(passed: [(Text, Int)], placed: [PlacedLine]) -> Bool {
+  passed.map(each => each.0) == placed.map(each => each.text)
 }
 
 // Each stage has been given just what the one before it passed on.
-spec fn are_in_step(lines: [(Text, Int)], splitter: Splitter, cutter: Cutter) -> Bool {
-  splitter.is_reading() and splitter.input == text_of(lines) and cutter.added == splitter.emitted
+spec fn Stream.is_in_step(self, text: [Char]) -> Bool {
+  @splitter.is_reading() and @splitter.input == text and @cutter.added == @splitter.emitted
 }
 
-spec fn text_of(lines: [(Text, Int)]) -> [Char] {
-  if lines.size == 0 { return [] }
-  text = lines[lines.size - 1].0
-  if text.size > Size.max_items() { return [] }  // No real line is that long.
-  text_of(lines[..lines.size - 1]) + (words.chars_of(text) + ['\n'])
+spec fn Stream.has_passed_on(self, text: [Char]) -> Bool {
+  @cutter.has_passed_on(words.normalized(words.words_of(text)))
+}
+
+// A part's text doesn't depend on its pages, or on the lines that come between its own.
+spec fn text_of(lines: [PlacedLine], part: Part) -> [Char] {
+  last = lines.last() else return []
+  before = text_of(lines[..lines.size - 1], part)
+  if last.part != part { return before }
+  if last.text.size > Size.max_items() { return [] }  // No real line is that long.
+  before + (words.chars_of(last.text) + ['\n'])
 }
