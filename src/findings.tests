@@ -1,5 +1,6 @@
 import random
 import ./report
+import ./runs { Runs }
 
 fn sums_of(wording: u32, word_count: Size, numbers: [Text] = []) -> Sums {
   var sum = NumberSum {}
@@ -17,7 +18,7 @@ fn check(entries: [Sums], found: [Sums]) -> List<Text> {
 }
 
 fn check_parts(entries: Parts<Sums>, checked: Parts<Passage>) -> List<Text> {
-  report.write(compare(entries, checked), "S", "C").lines().map(line => copy line)
+  report.write(compare(entries, checked), Runs.new(), "S", "C").lines().map(line => copy line)
 }
 
 fn Sums.on(self, first: Int, last: Int) -> Passage {

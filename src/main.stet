@@ -7,11 +7,12 @@ import printf
 import system
 import ./findings
 import ./pages { Headers }
-import ./parts { Part, Parts, Separators }
+import ./parts { Parts, Separators }
 import ./passages { Passage }
 import ./patterns { Pattern }
 import ./report
-import ./ruling { Scanner }
+import ./ruling { Scanned, Scanner }
+import ./runs { Runs }
 import ./sheet
 import ./sums { Sums }
 
@@ -63,7 +64,7 @@ fn parse_separators(options: Options) -> Separators {
   }
 }
 
-fn each_passage(file: cli.FileOrDash, layout: Layout, emit: fn(Passage, Part, [u8])) {
+fn each_passage(file: cli.FileOrDash, layout: Layout, emit: fn(Scanned)) -> Runs {
   var scanner = Scanner.new(layout.headers, layout.separators)
   input = io.reader_or_stdin(file.path())
   input.each_line(bytes => scanner.add_lines(bytes, emit)) catch ruling.NotUtf8(bad) {
@@ -80,11 +81,13 @@ fn each_passage(file: cli.FileOrDash, layout: Layout, emit: fn(Passage, Part, [u
   if not layout.separators.patterns.is_empty() {
     io.print_error("rulingsum: read {summary.note_lines.with_noun("line", "lines")} of notes")
   }
+
+  summary.runs
 }
 
 fn print_sheet(file: cli.FileOrDash, layout: Layout) {
   var entries = Parts<Sums> {}
-  each_passage(file, layout, (passage, part, _) => entries.of(part).push(passage.sums))
+  _ = each_passage(file, layout, next => entries.of(next.part).push(next.passage.sums))
 
   // This is nearly always a mistake, such as a failed conversion from PDF.
   if entries.is_empty() {
@@ -107,10 +110,10 @@ fn check_copy(sheet_file: cli.File, file: cli.FileOrDash, layout: Layout) -> Boo
   }
 
   var checked = Parts<Passage> {}
-  each_passage(file, layout, (passage, part, _) => checked.of(part).push(passage))
+  copy_runs = each_passage(file, layout, next => checked.of(next.part).push(next.passage))
   listed = findings.compare(entries, checked)
   copy_code = sheet.code_of(checked.map(passage => passage.sums))
-  io.write_stdout(report.write(listed, sheet.code_of(entries), copy_code))
+  io.write_stdout(report.write(listed, copy_runs, sheet.code_of(entries), copy_code))
   listed.is_empty()
 }
 
@@ -118,10 +121,11 @@ type Listing { text: Text = "", count: Size = 0 }
 
 fn list_passages(file: cli.FileOrDash, layout: Layout) {
   var body = Listing {}, notes = Listing {}
-  each_passage(file, layout, (passage, part, text) => {
+  _ = each_passage(file, layout, next => {
+    Scanned { passage, part, text, .. } = next
     edit listing = if part is :body { body } else { notes }
     listing.count += 1
-    place = passage.lines.text()
+    place = next.runs.describe(part, passage.lines)
     listing.text.add(
       "{report.passage_noun(part)} {listing.count}, {place}: {passage.sums.text()}\n"
     )

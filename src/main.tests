@@ -337,3 +337,60 @@ test "notes that were all left out are missing where the body ends" with scenari
   text = endnoted.cut_text("\nNOTES").0
   with_tool(() => expect_report(text, as_endnoted, listed, "7ef6-05dd-3342-0056"))
 }
+
+test "the body's passages are listed first, and each has only its own part's lines" with scenarios {
+  with_tool(() => {
+    expect run_command("passages - {as_footnoted}", input: footnoted).stdout == """
+      passage 1, lines 1-2: 6f9f5b2b/12 00d27db3/1
+        The appellant rented a workshop under a lease.[1] The roof failed in
+      passage 2, lines 2, 7: 97aba785/14 8b3f5a34/1
+        the winter, and the respondent changed the locks.[2] The appeal is allowed with costs.
+      note passage 1, line 4: a60f97fb/8 a8212a41/3
+        [1] The lease is dated 3 March 2019.
+      note passage 2, lines 4-5: 914d6ce5/6 c513e603/1
+        It fixes the rent at $950
+      note passage 3, lines 5, 9-10: e47814ed/18 8cda14f2/1
+        a month, payable in advance on the first day. [2] No order of the court was ever sought.
+
+      """
+  })
+}
+
+test "slips in both parts are listed together, each on its own part's lines" with scenarios {
+  listed = """
+    Numbers differ:
+      line 4: altered, note passage 1
+    Wording or order differs:
+      lines 2, 7: altered, passage 2
+      lines 5, 9-10: altered, note passage 3
+    3 differences.
+    """
+  text =
+    footnoted.replace("winter", "summer").replace("3 March", "8 March").replace("first", "last")
+  with_tool(() => expect_report(text, as_footnoted, listed, "5046-a434-8368-df03"))
+}
+
+test "missing text is placed by the words on each side of it in its own part" with scenarios {
+  with_tool(() => {
+    write_file("s", sheet_with_notes)
+    text = footnoted
+      .replace(" It fixes the rent at\n$950 a month, payable in ad-", "\n")
+      .replace("vance", "a month, payable in advance")
+    expect run_command("check s - {as_footnoted}", input: text).stdout
+      .starts_with("Numbers differ:\n  lines 4, 9: missing, note passage 2 (")
+  })
+}
+
+test "a range is split by the other part's wording, and by nothing else" with scenarios {
+  (text, places) = each(
+    ("a|___||- 1 -|^b", "lines 1-5"),
+    ("a||___|x|^|b", "lines 1, 6; line 4"),
+    ("___|x|- 1 -|^___|y", "lines 2-5"),
+    ("a^___|x^b^___|y^c", "lines 1, 2, 3; lines 2, 3"),
+  )
+  with_tool(() => {
+    input = text.replace("|", "\n").replace("^", "\u{c}")
+    listing = run_command("passages - {as_footnoted}", input: input).stdout
+    expect listing.lines().filter_map(line => line.cut(':').0.cut_text(", ").1).join("; ") == places
+  })
+}

@@ -2,9 +2,10 @@
 import ./alignment { Span }
 import ./findings { Finding, Total }
 import ./parts { Part }
+import ./runs { Runs }
 
 // Keeps the findings in the order that they're given.
-pub fn write(listed: [Finding], sheet_code: Str, copy_code: Str) -> Text {
+pub fn write(listed: [Finding], runs: Runs, sheet_code: Str, copy_code: Str) -> Text {
   if listed.is_empty() {
     return "The copy matches the sheet. Its code is {copy_code}.\n"
   }
@@ -17,15 +18,15 @@ pub fn write(listed: [Finding], sheet_code: Str, copy_code: Str) -> Text {
       )
     }
 
-    report.add("  {describe(finding)}\n")
+    report.add("  {describe(finding, runs)}\n")
   }
 
   count = listed.size.with_noun("difference", "differences")
   report + "{count}. The sheet's code is {sheet_code}, and the copy's is {copy_code}.\n"
 }
 
-fn describe(finding: Finding) -> Text {
-  place = if finding.lines is some(lines) { lines.text() } else { "the whole copy" }
+fn describe(finding: Finding, runs: Runs) -> Text {
+  place = finding.lines.map(lines => runs.describe(finding.part, lines)) else "the whole copy"
   name = name_passages(finding.part, finding.in_sheet)
   "{place}: {finding.kind().name}, {name}{count_changes(finding.expected, finding.found)}"
 }

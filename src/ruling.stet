@@ -3,21 +3,30 @@
 import ./pages { Filter, Headers }
 import ./parts { Divider, Part, PlacedLine, Separators }
 import ./passages { Cutter, Passage }
+import ./runs { Runs }
 import ./words { Splitter }
 
 pub data NotUtf8 { line: Int }
 
-pub data Summary { header_lines: Size, note_lines: Size }
+// `runs` has the copy's lines so far, which include all of the passage's.
+pub data Scanned { passage: Passage, part: Part, text: [u8], runs: read Runs }
+
+pub data Summary { header_lines: Size, note_lines: Size, runs: Runs }
 
 // Each part is read as a text of its own, so a word or a passage can run on past the other part.
 type Stream { splitter: Splitter = Splitter.new(), cutter: Cutter = Cutter.new() }
 
 // The stages that come after the headers have been left out.
-type Wording { divider: Divider, body: Stream = Stream {}, notes: Stream = Stream {} }
+type Wording {
+  divider: Divider,
+  runs: Runs = Runs.new(),
+  body: Stream = Stream {},
+  notes: Stream = Stream {},
+}
   claim @body.is_in_step(text_of(@divider.placed, :body))
   claim @notes.is_in_step(text_of(@divider.placed, :notes))
 
-// Takes a copy's lines, and calls `emit` with each passage, its part and its text.
+// Takes a copy's lines, and calls `emit` with each passage, in the order of its own part.
 pub type Scanner { filter: Filter, wording: Wording, line: Int = 0 }
   claim are_same_lines(@filter.passed, @wording.divider.placed)
 
@@ -26,7 +35,7 @@ pub fn Scanner.new(take headers: Headers, take separators: Separators = Separato
 }
 
 // `bytes` has no LF, but may be several lines that end with a lone CR.
-pub fn Scanner.add_lines(edit self, bytes: [u8], emit: fn(Passage, Part, [u8])) {
+pub fn Scanner.add_lines(edit self, bytes: [u8], emit: fn(Scanned)) {
   for piece in bytes.split('\r') {
     invariant are_same_lines(@filter.passed, @wording.divider.placed)
 
@@ -40,7 +49,7 @@ pub fn Scanner.add_lines(edit self, bytes: [u8], emit: fn(Passage, Part, [u8])) 
   }
 }
 
-pub fn Scanner.finish(take self, emit: fn(Passage, Part, [u8])) -> Summary {
+pub fn Scanner.finish(take self, emit: fn(Scanned)) -> Summary {
   var filter = take @filter, wording = take @wording
   filter.end_page((text, line, page) => {
     invariant are_same_lines(filter.passed, wording.divider.placed)
@@ -49,10 +58,11 @@ pub fn Scanner.finish(take self, emit: fn(Passage, Part, [u8])) -> Summary {
   })
 
   var body = take wording.body, notes = take wording.notes
-  body.finish((passage, text) => emit(passage, :body, text))
-  notes.finish((passage, text) => emit(passage, :notes, text))
+  runs = take wording.runs
+  body.finish((passage, text) => emit(Scanned { passage, part: :body, text, runs }))
+  notes.finish((passage, text) => emit(Scanned { passage, part: :notes, text, runs }))
   claim_complete(filter, wording.divider, body, notes)
-  Summary { header_lines: filter.skipped, note_lines: wording.divider.note_lines }
+  Summary { header_lines: filter.skipped, note_lines: wording.divider.note_lines, runs }
 }
 
 // In the end, every line that isn't a header has been placed. Each part's passages have the words
@@ -63,10 +73,13 @@ fn claim_complete(filter: Filter, divider: Divider, body: Stream, notes: Stream)
   proved require notes.has_passed_on(text_of(divider.placed, :notes))
 }
 
-fn Wording.add_line(edit self, text: Str, line: Int, page: Int, emit: fn(Passage, Part, [u8])) {
+fn Wording.add_line(edit self, text: Str, line: Int, page: Int, emit: fn(Scanned)) {
   part = @divider.place(text, page) else return
+  @runs.add(part, line)
   edit stream = if part is :body { @body } else { @notes }
-  stream.add_line(text, line, (passage, spelled) => emit(passage, part, spelled))
+  stream.add_line(text, line, (passage, spelled) => {
+    emit(Scanned { passage, part, text: spelled, runs: @runs })
+  })
 }
 
 fn Stream.add_line(edit self, text: Str, line: Int, emit: fn(Passage, [u8])) {

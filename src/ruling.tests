@@ -10,11 +10,9 @@ import ./sums { Sums }
 
 fn scan(lines: [Text], headers: Headers) -> List<Passage> {
   var scanner = Scanner.new(headers), found = List<Passage>()
-  for line in lines {
-    scanner.add_lines(line, (passage, _, _) => found.push(passage))
-  }
+  for line in lines { scanner.add_lines(line, next => found.push(next.passage)) }
 
-  _ = scanner.finish((passage, _, _) => found.push(passage))
+  _ = scanner.finish(next => found.push(next.passage))
   found
 }
 
@@ -253,8 +251,8 @@ test "slips in and beside moved text are all found, numbers first" (seed: u32, s
 // Returns the index on the sheet of the passage that has the mark.
 fn passage_with(mark: Str, spellings: [Text]) -> Int {
   var scanner = Scanner.new(Headers { anywhere: [], top: [], bottom: [] }), is_marked = List<Bool>()
-  scanner.add_lines(spellings.join(" "), (_, _, text) => is_marked.push(text.contains(mark)))
-  _ = scanner.finish((_, _, text) => is_marked.push(text.contains(mark)))
+  scanner.add_lines(spellings.join(" "), next => is_marked.push(next.text.contains(mark)))
+  _ = scanner.finish(next => is_marked.push(next.text.contains(mark)))
   is_marked.find(true) else panic("the mark is in the ruling")
 }
 

@@ -15,10 +15,6 @@ import unicode
 // A range of line numbers, which count from 1 and include both ends.
 pub data Lines { first: Int, last: Int }
 
-pub fn Lines.text(self) -> Text {
-  if @first == @last { "line {@first}" } else { "lines {@first}-{@last}" }
-}
-
 // `text` is UTF-8 in NFC, and has no spaces. A number is any word that has a figure in it.
 pub data Word { text: [u8], lines: Lines, is_number: Bool }
 
