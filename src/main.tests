@@ -1,7 +1,8 @@
 // These tests run the real main on a simulated machine.
 import random
 import server/scenarios { CommandResult, run_command, write_file }
-import ./printer { lay_out, mixed_words }
+import ./parts { Part, Style }
+import ./printer { lay_out, lay_out_notes, mixed_words }
 
 fn with_tool(scene: fn()) { scenarios.run(main, autostart: false, scene) }
 
@@ -70,14 +71,12 @@ test "a copy in any layout matches, once its headers are declared" (seed: u32) w
   spellings = mixed_words(edit rng, rng.between(1, 150))
   printing = lay_out(edit rng, spellings)
   text = printing.lines.join(["\n", "\r\n", "\r"][rng.below(3)])
-  options = printing.top.map(pattern => "--top '{pattern}'")
-    + printing.bottom.map(pattern => "--bottom '{pattern}'")
-    + printing.anywhere.map(pattern => "--header '{pattern}'")
+  options = printing.options()
   with_tool(() => {
     plain = run_command("sheet -", input: spellings.join(" ")).stdout
     write_file("sheet", plain)
-    expect run_command("sheet - {options.join(" ")}", input: text).stdout == plain
-    checked = run_command("check sheet - {options.join(" ")}", input: text)
+    expect run_command("sheet - {options}", input: text).stdout == plain
+    checked = run_command("check sheet - {options}", input: text)
     expect checked.exit_code == 0 and checked.stdout.starts_with("The copy matches the sheet.")
   })
 }
@@ -392,5 +391,87 @@ test "a range is split by the other part's wording, and by nothing else" with sc
     input = text.replace("|", "\n").replace("^", "\u{c}")
     listing = run_command("passages - {as_footnoted}", input: input).stdout
     expect listing.lines().filter_map(line => line.cut(':').0.cut_text(", ").1).join("; ") == places
+  })
+}
+
+test "no layout of the notes changes the sheet" (seed: u32, style: Style) with scenarios {
+  var rng = random.new(seed)
+  body = mixed_words(edit rng, rng.between(1, 150))
+  notes = mixed_words(edit rng, rng.between(1, 80))
+  printing = lay_out_notes(edit rng, body, notes, style)
+  text = printing.lines.join(["\n", "\r\n", "\r"][rng.below(3)])
+  options = "{printing.options()} --{style.name} '___*'"
+  with_tool(() => {
+    whole = run_command("sheet - {options}", input: text).stdout
+    alone = [body, notes].map(part => run_command("sheet -", input: part.join(" ")).stdout)
+    expect sums_on(whole) == "{sums_on(alone[0])}notes\n{sums_on(alone[1])}"
+    write_file("s", whole)
+    expect run_command("check s - {options}", input: text).exit_code == 0
+  })
+}
+
+fn sums_on(printed: Str) -> Str {
+  printed.trim_prefix("rulingsum sheet 2\n").cut_text("code ").0
+}
+
+// A line of wording that has just one word.
+data ModelLine { word: Text, line: Int, part: Part }
+
+// Returns a copy whose separators begin with =, and its wording.
+fn draw_copy(edit rng: random.Rng, style: Style) -> (Text, List<ModelLine>) {
+  var text = "", wording = List<ModelLine>(), line = 1, part = Part.body
+  for at in 0..rng.below(150) {
+    word: Text = ["w{at}.", "w{at}", "w{at}", "={at}", "=DRAFT", ""][rng.below(6)]
+    if word != "" and word != "=DRAFT" {
+      if part is :body and word.starts_with("=") {
+        part = :notes
+      } else {
+        wording.push(ModelLine { word, line, part })
+      }
+    }
+
+    ending = ["\n", "\n", "\n", "\n", "\n\u{c}", "\u{c}"][rng.below(6)]
+    text.add(word + ending)
+    if ending.has('\n') { line += 1 }
+    if ending.has('\u{c}') and style is :footnotes { part = :body }
+  }
+
+  (text, wording)
+}
+
+fn model_place(stretch: [ModelLine]) -> Text {
+  var pieces = List<Text>()
+  for run in stretch.chunks_by(each => each.part) {
+    if run[0].part != stretch[0].part { continue }
+    (first, last) = (run[0].line, run[run.size - 1].line)
+    pieces.push(if first == last { "{first}" } else { "{first}-{last}" })
+  }
+
+  numbers = pieces.join(", ")
+  if numbers.to_int() is none { "lines {numbers}" } else { "line {numbers}" }
+}
+
+test "each line but a separator is in one part, at its place" (seed: u32, style: Style)
+    with scenarios {
+  var rng = random.new(seed)
+  (text, wording) = draw_copy(edit rng, style)
+  expected =
+    wording.filter(each => each.part is :body) + wording.filter(each => each.part is :notes)
+  with_tool(() => {
+    listed = run_command("passages - --header =DRAFT --{style.name} '=*'", input: text)
+    var done = 0
+    for pair in listed.stdout.lines().chunks(2) {
+      spellings = pair[1].words().map(word => copy word)
+      own = expected[done..].first_items(spellings.size)
+      expect spellings == own.map(each => each.word)
+      expect pair[0].starts_with("note ") == (own[0].part is :notes)
+      expect own.all(each => each.part == own[0].part)
+      ends = [own[0], own[own.size - 1]].map(end => wording.find(end) else panic("it's wording"))
+      expect pair[0].contains(", {model_place(wording[ends[0]..ends[1] + 1])}: ")
+      done += own.size
+    }
+
+    expect done == wording.size
+    expect listed.stderr.contains("read {wording.count(each => each.part is :notes)} line")
   })
 }

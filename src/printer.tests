@@ -1,6 +1,7 @@
 // Makes up rulings and lays them out as a careless printer might, for tests of the whole pipeline.
 import random
 import unicode
+import ./parts { Style }
 
 const vocabulary = """
   the court of appeal held that a tenant shall pay rent and costs under section jurisdiction
@@ -77,20 +78,49 @@ table Banner | text: Str              | pattern: Str    | is_like_wording: Bool 
 // A copy of a ruling, and the patterns that its clerk declares.
 pub data Printing { lines: List<Text>, top: List<Text>, bottom: List<Text>, anywhere: List<Text> }
 
-// Pages have up to three lines of header and of footer, and some have a stamp among their lines.
-// Some copies have no form feeds, so that all of those have to be declared for any place.
+pub fn Printing.options(self) -> Text {
+  options = @top.map(pattern => "--top '{pattern}'")
+    + @bottom.map(pattern => "--bottom '{pattern}'")
+    + @anywhere.map(pattern => "--header '{pattern}'")
+  options.join(" ")
+}
+
 pub fn lay_out(edit rng: random.Rng, spellings: [Text]) -> Printing {
   wrapped = wrap(edit rng, spellings, rng.between(1, 70))
+  print_pages(edit rng, wrapped, [])
+}
+
+// The separator is "_____".
+pub fn lay_out_notes(edit rng: random.Rng, body: [Text], notes: [Text], style: Style) -> Printing {
+  body_lines = wrap(edit rng, body, rng.between(1, 70))
+  note_lines = wrap(edit rng, notes, rng.between(1, 70))
+  match style {
+    :footnotes => print_pages(edit rng, body_lines, note_lines)
+    :endnotes => print_pages(edit rng, body_lines + ["_____"] + note_lines, [])
+  }
+}
+
+// Pages have up to three lines of header and of footer, and some have a stamp among their lines.
+// Some copies have no form feeds, so that all of those have to be declared for any place.
+fn print_pages(edit rng: random.Rng, wrapped: [Text], footnotes: [Text]) -> Printing {
   margin = " ".repeat(rng.below(5))
-  has_form_feeds = rng.chance(0.7)
+  has_form_feeds = rng.chance(0.7) or not footnotes.is_empty()
   top = choose_banners(edit rng, has_form_feeds)
   bottom = choose_banners(edit rng, has_form_feeds)
   has_stamps = rng.chance(0.5)
-  var text = "", number = rng.below(900)
-  for body in wrapped.chunks(rng.between(1, 12)) {
+  var text = "", number = rng.below(900), unprinted = footnotes
+  bodies = wrapped.chunks(rng.between(1, 12)).list()
+  for index, body in bodies {
     number += 1
     var page = print_banners(edit rng, top, number)
     page.extend(body)
+    if not unprinted.is_empty() {
+      notes = if index + 1 == bodies.size { unprinted } else { unprinted.first_items(rng.below(5)) }
+      if not notes.is_empty() { page.push("_____") }
+      page.extend(notes)
+      unprinted = unprinted[notes.size..]
+    }
+
     page.append(print_banners(edit rng, bottom, number))
     if has_stamps {
       page.insert(rng.below(page.size + 1), Banner.stamp.on_page(number))
