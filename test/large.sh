@@ -18,7 +18,7 @@ tr '\n' ' ' < original | "$PROGRAM" sheet - | cmp - sheet
 
 expect_differences() {
   code=0
-  "$PROGRAM" check sheet "$1" > out || code=$?
+  "$PROGRAM" check sheet "$@" > out || code=$?
   [ "$code" = 1 ]
 }
 
@@ -33,3 +33,16 @@ awk '{ block[int((NR - 1) / 40)] = block[int((NR - 1) / 40)] $0 "\n" }
   END { for (i = 9999; i >= 0; i--) printf "%s", block[i] }' original > copy
 expect_differences copy
 [ "$(grep -c ': moved, ' out)" -ge 9900 ]
+
+# Every other line is a note. As footnotes they take 200,000 pages, and each splits a range of lines.
+awk 'NR % 2 { print; print "___"; next } { printf "%s\n\f", $0 }' original > footnoted
+{ awk 'NR % 2' original; echo NOTES; awk 'NR % 2 == 0' original; } > endnoted
+"$PROGRAM" sheet endnoted --endnotes NOTES > sheet
+"$PROGRAM" sheet footnoted --footnotes ___ | cmp - sheet
+"$PROGRAM" passages footnoted --footnotes ___ > out
+tail -n 2 out | grep -q '^note passage .* 600000: '
+
+sed 's/ 400000$/ 400001/' footnoted > copy
+expect_differences copy --footnotes ___
+sed -n 2p out | grep -q ' 600000: altered, note passage'
+grep -q '^1 difference\.' out
