@@ -125,10 +125,9 @@ fn list_passages(file: cli.FileOrDash, layout: Layout) {
     Scanned { passage, part, text, .. } = next
     edit listing = if part is :body { body } else { notes }
     listing.count += 1
-    place = next.runs.describe(part, passage.lines)
-    listing.text.add(
-      "{report.passage_noun(part)} {listing.count}, {place}: {passage.sums.text()}\n"
-    )
+    listing.text.add("{report.passage_noun(part)} {listing.count}, ")
+    next.runs.write_range(part, passage.lines, edit listing.text)
+    listing.text.add(": {passage.sums.text()}\n")
     listing.text.add("  {printf.replace_control_chars(text.utf8_lossy())}\n")
   })
 

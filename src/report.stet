@@ -26,7 +26,12 @@ pub fn write(listed: [Finding], runs: Runs, sheet_code: Str, copy_code: Str) -> 
 }
 
 fn describe(finding: Finding, runs: Runs) -> Text {
-  place = finding.lines.map(lines => runs.describe(finding.part, lines)) else "the whole copy"
+  var place = ""
+  match finding.lines {
+    some(lines) => runs.write_range(finding.part, lines, edit place)
+    none => place.add("the whole copy")
+  }
+
   name = name_passages(finding.part, finding.in_sheet)
   "{place}: {finding.kind().name}, {name}{count_changes(finding.expected, finding.found)}"
 }

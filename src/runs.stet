@@ -20,16 +20,14 @@ pub fn Runs.add(edit self, part: Part, line: Int) {
   @latest = part
 }
 
-// Words a range of one part's lines, as in "lines 38-40, 112, 150-151".
-pub fn Runs.describe(self, part: Part, range: Lines) -> Text {
-  var text = if range.first == range.last { "line " } else { "lines " }
+// Adds a range of one part's lines to the text, as in "lines 38-40, 112, 150-151".
+pub fn Runs.write_range(self, part: Part, range: Lines, edit text: Text) {
+  text.add(if range.first == range.last { "line " } else { "lines " })
   for index, piece in split(range, @lines.of(part)) {
     if index > 0 { text.add(", ") }
     text.add_int(piece.first)
     if piece.last != piece.first { text.add("-{piece.last}") }
   }
-
-  text
 }
 
 // Leaves out what's between one run and the next.
