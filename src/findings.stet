@@ -1,4 +1,6 @@
 // Says what each difference is and where it is in the copy, in the order that a clerk should look.
+part proofs/findings
+
 import ./alignment { Difference, Span }
 import ./parts { Part, Parts }
 import ./passages { Passage }
@@ -52,6 +54,14 @@ pub fn compare(entries: Parts<Sums>, checked: Parts<Passage>) -> List<Finding> {
     }
   }
 
+  // Under each heading they're in order of first line, with the body's first on a tie.
+  claim every later in 0..result.size {
+    every earlier in 0..later {
+      result[earlier].numbers_differ() != result[later].numbers_differ()
+        or result[earlier].may_precede(result[later])
+    }
+  }
+
   // In each part, no passage is named twice, and those that aren't named are the same on both
   // sides, in order.
   claim account_for(result.filter(finding => finding.part is :body), entries.body, checked.body)
@@ -63,11 +73,14 @@ pub fn compare(entries: Parts<Sums>, checked: Parts<Passage>) -> List<Finding> {
   }
 
   var findings = compare_part(:body, entries.body, checked.body, checked.notes)
-  findings.append(compare_part(:notes, entries.notes, checked.notes, checked.body))
+  spec in_body = findings
+  in_notes = compare_part(:notes, entries.notes, checked.notes, checked.body)
+  findings.extend(in_notes)
   findings.sort_by(finding => {
     (not finding.numbers_differ(), finding.lines?.first else 0, finding.part is :notes)
   })
 
+  proof sorting_keeps_parts(in_body, in_notes, findings, entries, checked)
   findings
 }
 
@@ -157,6 +170,11 @@ spec fn Finding.has_lines_of(self, checked: [Passage], other: [Passage]) -> Bool
 
   is_placed_at(@lines, @in_copy, checked)
     and (not are_in_order(checked) or shows_all(@lines, @in_copy, checked))
+}
+
+spec fn Finding.may_precede(self, next: Finding) -> Bool {
+  (own, other) = (@lines?.first else 0, next.lines?.first else 0)
+  own < other or (own == other and (@part is :body or next.part is :notes))
 }
 
 spec fn Finding.difference(self) -> Difference {
