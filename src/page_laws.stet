@@ -13,11 +13,6 @@ spec fn wording_in(lines: [HeldLine]) -> [(Text, Int)] {
   lines.filter(held => held.is_wording).map(held => (held.text, held.line))
 }
 
-// To a proof, this is none for a call that doesn't return, as when memory runs out.
-fn try_to_match(pattern: Pattern, text: Str) -> Bool? { pattern.matches(text) }
-
-spec fn is_match(pattern: Pattern, text: Str) -> Bool { try_to_match(pattern, text) == true }
-
 spec fn Headers.ignore(self, text: Str) -> Bool {
   is_blank_line(text) or any pattern in @anywhere { is_match(pattern, text) }
 }

@@ -1,7 +1,7 @@
 // Leaves out the page headers and footers that were declared. A form feed ends a page.
 part page_laws
 
-import ./patterns { Pattern }
+import ./patterns { Pattern, is_match }
 import ./words { is_blank_line }
 
 // `top` and `bottom` are in the order of their lines, and each takes at most one line from a page.

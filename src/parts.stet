@@ -1,5 +1,5 @@
 // Divides a copy's lines of wording between its two parts, at the separators that were declared.
-import ./patterns { Pattern }
+import ./patterns { Pattern, is_match }
 
 pub type Part = body | notes
 
@@ -36,6 +36,11 @@ pub type Divider {
   pub readonly note_lines: Size = 0,
   pub readonly placed: ProofOnly<List<PlacedLine>> = proof_only([]),  // Each call of `place`.
 }
+  claim if @placed.last() is some(last) { last.page == @page }
+  claim @is_in_notes == @separators.have_begun_notes(@placed, @page)
+
+  // Declaring notes hides no line that wasn't declared.
+  claim every line in @placed { line.part is not none or @separators.match_line(line.text) }
 
 pub fn Divider.new(take separators: Separators) -> Divider {
   claim result.placed.is_empty()
@@ -46,6 +51,8 @@ pub fn Divider.new(take separators: Separators) -> Divider {
 // Returns the part that the next line belongs to, or none if it's a separator.
 pub fn Divider.place(edit self, text: Str, page: Int) -> Part? {
   claim @placed == old @placed + [PlacedLine { text, page, part: result }]
+  claim (result == :notes) == @separators.have_begun_notes(old @placed, page)
+  claim if result != :notes { (result is none) == @separators.match_line(text) }
 
   if page != @page and @separators.style is :footnotes { @is_in_notes = false }
   @page = page
@@ -61,4 +68,16 @@ pub fn Divider.place(edit self, text: Str, page: Int) -> Part? {
 
   @placed = proof_only(@placed + [PlacedLine { text, page, part }])
   part
+}
+
+spec fn Separators.match_line(self, text: Str) -> Bool {
+  any pattern in @patterns { is_match(pattern, text) }
+}
+
+// Whether one of the earlier lines matches, and for footnotes, the page hasn't changed since.
+spec fn Separators.have_begun_notes(self, earlier: [PlacedLine], page: Int) -> Bool {
+  any at, line in earlier {
+    @match_line(line.text)
+      and (@style is :endnotes or every since in at..earlier.size { earlier[since].page == page })
+  }
 }

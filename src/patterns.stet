@@ -38,6 +38,11 @@ pub fn Pattern.matches(self, line: Str) -> Bool {
   if line.is_ascii() { @matches_bytes(line) } else { @matches_bytes(words.plain_spelling(line)) }
 }
 
+// To a proof, this is none for a call that doesn't return, as when memory runs out.
+fn try_to_match(pattern: Pattern, text: Str) -> Bool? { pattern.matches(text) }
+
+pub spec fn is_match(pattern: Pattern, text: Str) -> Bool { try_to_match(pattern, text) == true }
+
 // Only the latest `*` ever has to take more text, so the work is at most quadratic.
 fn Pattern.matches_bytes(self, padded: [u8]) -> Bool {
   claim never panics
