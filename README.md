@@ -54,6 +54,38 @@ A line that matches `--header`, and also the `--top` or `--bottom` pattern for i
 that place. One that matches only `--header` uses up none, so `--bottom '- # -' --header DRAFT`
 skips "- 1 -" above "DRAFT".
 
+### Declaring notes
+A reprint puts footnotes on other pages, or gathers them at the end. So declare each copy's notes
+too, by the separator line above them. Either option can be repeated, but they can't be mixed.
+
+| Option | The notes are |
+|-|-|
+| `--footnotes PATTERN` | the rest of each page, after its first line that matches |
+| `--endnotes PATTERN` | the rest of the copy, after its first line that matches |
+
+Patterns are as for headers, which are skipped first. All other wording is the body. The body is
+read as one text and the notes as another, and each is compared with its own part of the sheet.
+
+    $ rulingsum sheet samples/footnoted.txt --bottom '- # -' --footnotes '___*' > notes.sheet
+    rulingsum: skipped 2 header lines
+    rulingsum: read 4 lines of notes
+
+    $ rulingsum check notes.sheet samples/endnoted.txt --top 'REPORTS #' --endnotes NOTES
+    rulingsum: skipped 1 header line
+    rulingsum: read 4 lines of notes
+    The copy matches the sheet. Its code is edb8-e83a-c551-fadc.
+
+    $ sed 's/first day/last day/' samples/footnoted.txt > slip.txt
+    $ rulingsum check notes.sheet slip.txt --bottom '- # -' --footnotes '___*'
+    rulingsum: skipped 2 header lines
+    rulingsum: read 4 lines of notes
+    Wording or order differs:
+      lines 5, 9-10: altered, note passage 3
+    1 difference. The sheet's code is edb8-e83a-c551-fadc, and the copy's is d13c-47af-d244-17b1.
+
+A range of lines is split where the other part comes between. `passages` lists the body, and then
+"note passage 1" and so on. If the sheet has notes, `check` needs one of the options.
+
 ### What counts as wording
 Letters, case, accents, digits and punctuation all count. These are layout, and don't:
 - The kind and amount of space between words, and any space beside a dash or a slash.
@@ -66,6 +98,10 @@ Letters, case, accents, digits and punctuation all count. These are layout, and 
 ### Limits
 - Wording that matches a declared pattern, in that pattern's place, is skipped. With `--bottom '#'`,
   that goes for a last line "1984" on a page that has no footer.
+- `--footnotes` needs form feeds, and a separator on each page that has notes, even if they only run
+  on from the page before.
+- Note numbers and reference marks are wording, so renumbered notes are reported as changes.
+- Endnotes must come last. Whatever follows them is read as notes.
 - A hyphen between letters never counts, even in "12a-b". Nor does space beside a minus sign, so
   "10 -5" is the same as "10-5".
 - These are reported as changes, though a typesetter may have made them: a hyphenated number, a
@@ -102,27 +138,36 @@ Each word is then put in Unicode's form NFC, and that this keeps its accents is 
 are left out too, and the header and footer may match it as well. Matching a pattern, finding the
 form feeds, and pages that lack some of those lines or have other lines among them are only tested.
 
-**The codes depend on those words alone.** The passages hold each word of the lines that aren't
-headers, once and in order. Where they're cut, and their sums, don't depend on any line number.
-Dividing the file into lines, and writing the sums on the sheet, are only tested.
+**Declaring notes hides nothing but separators** (src/parts.stet). A line that isn't a header is in
+the notes exactly if an earlier such line matches, on the same page for footnotes. Otherwise it's a
+separator if it matches, and in the body if it doesn't. Matching a pattern, and telling which page a
+line is on, are only tested.
+
+**The codes depend on each part's words alone.** A part's passages hold each word of its own lines,
+once and in order, whatever comes between them. Where they're cut, and their sums, don't depend on
+any line number or page. Dividing the file into lines, and writing each passage's sums in its own
+part of the sheet, are only tested.
 
 **Replacing one byte of one number changes the number sum** of a series of numbers. A passage's
 number sum is that of just its numbers, and a stretch's is that of all its passages' numbers. Other
 changes can keep a sum by chance.
 
 **No changed passage is left out** (`compare` in src/findings.stet). There are no findings exactly
-when the copy has the sheet's sums, in order. No passage is in two findings, those in none are the
-same on both sides and in the same order, and what's said to have moved has the sheet's sums. That
-findings are small, that intact passages stay out of them, and that altered, missing, added and
-moved text are told apart, is only tested.
+when the copy's body and notes each have the sheet's sums, in order. In each part, no passage is in
+two findings, those in none are the same on both sides and in the same order, and what's said to
+have moved has the sheet's sums. That findings are small, that intact passages stay out of them, and
+that altered, missing, added and moved text are told apart, is only tested.
 
 **Findings whose number sums differ come first,** and those sums are the totals of the passages that
-the finding names. Printing them, and the exit code, are only tested.
+the finding names. Under each heading, findings are in order of first line, with the body's first on
+a tie. Printing them, and the exit code, are only tested.
 
 **A finding's lines are those of the passages that it names in the copy,** or of the words on each
-side if it names none there. If the passages' own lines are in order, a finding's first line is
-never after its last, and both are within the copy. That they're in order, and counted correctly, is
-only tested.
+side if it names none there, or the other part's last line if the copy has none of its own part. If
+the passages' own lines are in order, a finding's first line is never after its last, and both are
+within the copy. If a part's runs of lines are in order too, the pieces of a split range stay within
+it, and have every line that it shares with those runs (src/runs.stet). That lines and runs are in
+order and counted correctly, and that the pieces leave out the other part, is only tested.
 
 **A sheet is only accepted if it's of version 2, and its sums add up to a code that's on it.** One
 of version 1 is refused as older, and reading a sheet never crashes. That a good sheet reads back,
@@ -133,5 +178,5 @@ would need over 2^56 steps to overflow. That leaves out running out of memory, t
 that the pairs of passages which src/pairing.stet proposes are in range. Each run checks that.
 
 The tests compare the words and their lines with a plain version of the rules, and check made-up
-rulings in random layouts, with headers of several lines, and with several slips in and beside moved
-text. `stet prove --list-claims` prints the claims themselves.
+rulings in random layouts, with headers of several lines, with footnotes or endnotes, and with
+several slips in and beside moved text. `stet prove --list-claims` prints the claims themselves.

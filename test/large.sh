@@ -34,7 +34,7 @@ awk '{ block[int((NR - 1) / 40)] = block[int((NR - 1) / 40)] $0 "\n" }
 expect_differences copy
 [ "$(grep -c ': moved, ' out)" -ge 9900 ]
 
-# Every other line is a note. As footnotes they take 200,000 pages, and each splits a range of lines.
+# Every other line is a note. As footnotes they take 200,000 pages, so most ranges are split.
 awk 'NR % 2 { print; print "___"; next } { printf "%s\n\f", $0 }' original > footnoted
 { awk 'NR % 2' original; echo NOTES; awk 'NR % 2 == 0' original; } > endnoted
 "$PROGRAM" sheet endnoted --endnotes NOTES > sheet

@@ -26,6 +26,20 @@ END
 "$PROGRAM" passages "$samples/original.txt" --bottom '- # -' > out
 grep -A1 '^passage 20, lines 34-35: ' out | grep -qF '$18,250.00'
 
+"$PROGRAM" sheet "$samples/footnoted.txt" --bottom '- # -' --footnotes '___*' > notes.sheet
+"$PROGRAM" check notes.sheet "$samples/endnoted.txt" --top 'REPORTS #' --endnotes NOTES > out
+echo 'The copy matches the sheet. Its code is edb8-e83a-c551-fadc.' | diff - out
+
+sed 's/first day/last day/' "$samples/footnoted.txt" > slip.txt
+code=0
+"$PROGRAM" check notes.sheet slip.txt --bottom '- # -' --footnotes '___*' > out || code=$?
+[ "$code" = 1 ]
+diff - out <<'END'
+Wording or order differs:
+  lines 5, 9-10: altered, note passage 3
+1 difference. The sheet's code is edb8-e83a-c551-fadc, and the copy's is d13c-47af-d244-17b1.
+END
+
 # Output that can't be written is trouble like any other.
 code=0
 "$PROGRAM" passages "$samples/original.txt" >&- 2> err || code=$?
