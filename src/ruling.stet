@@ -103,7 +103,7 @@ fn Stream.finish(edit self, emit: fn(Passage, [u8])) {
 }
 
 spec fn are_same_lines(passed: [(Text, Int)], placed: [PlacedLine]) -> Bool {
-  passed.map(each => each.0) == placed.map(each => each.text)
+  passed.size == placed.size and every at, line in placed { line.text == passed[at].0 }
 }
 
 // Each stage has been given just what the one before it passed on.

@@ -46,7 +46,6 @@ fn split(range: Lines, runs: [Lines]) -> List<Lines> {
   var pieces = List<Lines>(), first = range.first
   var at = runs.partition_point(run => run.last < range.first)
   while at + 1 < runs.size and runs[at + 1].first <= range.last {
-    invariant (pieces.first()?.first else first) == range.first
     invariant if are_in_order(runs) {
       range.first <= first
         and (at >= runs.size

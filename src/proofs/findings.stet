@@ -15,11 +15,12 @@ proof fn sorting_keeps_parts(
   claim account_for(sorted.filter(each => each.part is :body), entries.body, checked.body)
   claim account_for(sorted.filter(each => each.part is :notes), entries.notes, checked.notes)
 
+  // Sorting only reorders the body's findings.
   permutation_filter(sorted, in_body + in_notes, each => each.part is :body)
-  permutation_filter(sorted, in_body + in_notes, each => each.part is :notes)
-  prove (in_body + in_notes).filter(each => each.part is :body) == in_body
-  prove (in_body + in_notes).filter(each => each.part is :notes) == in_notes
   order_is_ignored(in_body, sorted.filter(each => each.part is :body), entries.body, checked.body)
+
+  // The same goes for those in the notes.
+  permutation_filter(sorted, in_body + in_notes, each => each.part is :notes)
   order_is_ignored(
     in_notes,
     sorted.filter(each => each.part is :notes),
