@@ -1,7 +1,12 @@
 # Notes
 
 ## Open questions
-None.
+- May indentation say which of two lines has a margin number? A closely spaced line that begins
+  "28 U.S.C.", next to margin number 28, gives a page two readings. The ticket allows any
+  indentation, and a wrong guess would break rules 3 and 13, so today that page is refused. The one
+  exception is for declared page numbers (see below). Without it, no ruling could have a bare "28"
+  at the foot of page 28. It takes for granted that a page's first or last margin number doesn't
+  stand to the right of all the others, and look like a declared header too.
 
 ## Rules that must always hold
 1. Rewrapping my ruling's lines, with or without hyphenation, never changes its codes.
@@ -20,6 +25,9 @@ None.
     they're footnotes or endnotes.
 12. Declaring notes hides nothing but separators. Every other line of wording is checked in exactly
     one part.
+13. A ruling on pleading paper never gets a different sheet from the same ruling on plain paper, once
+    its margin numbers are declared.
+14. Without `--line-numbers`, no number is taken for a margin number.
 
 ## Other rules
 - A number is any word with a figure in it: a numeral of any script, a currency sign, %, ‰ or §. All
@@ -44,6 +52,15 @@ None.
   is wording.
 - "Lines of notes" counts their lines of wording. As in the count of header lines, text on each side
   of a form feed is a line of its own page.
+- Margin numbers are taken off before headers and separators are looked for. A page needs exactly
+  one way to pick lines that begin with 1 to N, in order. Any other number on it is wording.
+- If there are several ways, the page's first or last line that begins with a number may be set
+  aside as its page number. All of the line has to match `--header` or a pattern for that edge. It
+  also has to be indented past every other such number, with a tab as eight spaces, or else be a
+  bare number next to the same bare number, where the choice changes no wording.
+- Any kind of space may come before or after a margin number, and invisible characters before it.
+  One may follow a form feed on the same line.
+- A page that has only some margin numbers, or only a header, isn't wholly blank, so it's refused.
 - A sentence, a note or a hyphenated word may run on past the other part to a later page.
 - A sheet has a line "notes" only if the notes have words. In the code, it counts as a passage whose
   sums and counts are all zero. A ruling that's all notes gets a sheet too.
