@@ -330,7 +330,22 @@ fn append(c: Char, line: Int, edit text: Text, edit lines: Lines) {
 pub fn is_blank_line(line: Str) -> Bool {
   claim result == line.chars.all(c => not is_wording(c) and not is_hyphen(c))
 
-  line.chars.all(c => look_up_kind(c) is :space | :invisible | :soft_hyphen)
+  line.chars.all(c => is_blank_char(c))
+}
+
+inline fn is_blank_char(c: Char) -> Bool { look_up_kind(c) is :space | :invisible | :soft_hyphen }
+
+pub fn is_space(c: Char) -> Bool { look_up_kind(c) is :space }
+
+// Returns all that comes before the line's first word.
+pub fn indentation(line: Str) -> Str {
+  var size = 0
+  for c in line.chars {
+    if not is_blank_char(c) { break }
+    size += c.utf8_size()
+  }
+
+  line[..size]
 }
 
 // Spells a whole line as its words would be spelled, but keeps each space and hyphen, in ASCII.

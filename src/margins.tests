@@ -1,0 +1,64 @@
+import random
+
+test "a margin number is first on its line, and is followed by space or the line's end" {
+  before = each("", "   ", "\t", "\u{a0}\u{3000}", "\u{feff} ")
+  number = each(1, 10, 99)
+  after = each("", " ", "  2 months", "\tx", "\u{a0}é")
+  text = "{before}{number}{after}"
+  expect find_lead(text) is some(lead) and lead.number == number and text[lead.end..] == after
+}
+
+test "nothing else can be a margin number" {
+  expect find_lead(each("", " ", "a 1", "- 1 -", "+1", "-1", "0", "01", "100", "１", "٣")) is none
+  expect find_lead(each("1.", "1a", "1,250", "1-", "1\u{ad}", "1\u{301}", "1²")) is none
+  expect find_lead("9".repeat(30)) is none
+}
+
+// In `text`, | is a line break.
+fn page_of(text: Str) -> List<PageLine> {
+  lines = text.split('|').list()
+  List.filled_by(lines.size, at => PageLine {
+    text: lines[at],
+    line: at + 1,
+    lead: find_lead(lines[at]),
+  })
+}
+
+test "other lines may come anywhere, and begin with a number that's out of turn" {
+  expect find_margin(page_of("2|1 a|b|3 days|2 2 c|1 See|3|4 d|2"), 3) == [1, 4, 6]
+}
+
+test "a number that's missing or out of order is named" {
+  expect find_margin(page_of(each("1 a|b|3 c", "2 b|1 a|3 c", "1")), 3) fails :missing(2)
+}
+
+test "a number that either of two lines could have is never guessed" {
+  expect find_margin(page_of("1 pay|   2 months|2 rent|3"), 3) fails :repeated(2, 2, 3)
+  expect find_margin(page_of("1 a|2 b|1 c|2 d"), 2) fails :repeated(2, 2, 4)
+}
+
+// Returns every way to pick 1 to `count` in order.
+fn all_margins(numbers: [Int], count: Int) -> List<List<Int>> {
+  if count == 0 { return [[]] }
+  var found = List<List<Int>>()
+  for at, number in numbers {
+    if number != count { continue }
+    for start in all_margins(numbers[..at], count - 1) { found.push(start + [at]) }
+  }
+
+  found
+}
+
+test "a margin is found exactly if there's one way to pick it" (seed: u32) {
+  var rng = random.new(seed)
+  count = rng.between(1, 5)
+  var numbers = List.filled_by(count, at => at + 1).filter(_ => rng.chance(0.9))
+  for _ in 0..rng.below(5) { numbers.insert(rng.below(numbers.size + 1), rng.below(7)) }
+
+  page = page_of(numbers.map(number => "{number} a").join("|"))
+  if all_margins(numbers, count) is [only] {
+    expect find_margin(page, count) == only
+  } else {
+    expect find_margin(page, count) fails _
+  }
+}
