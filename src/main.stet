@@ -6,12 +6,13 @@ import io
 import printf
 import system
 import ./findings
+import ./margins { Margin, MarginNumber }
 import ./pages { Headers }
 import ./parts { Parts, Separators }
 import ./passages { Passage }
 import ./patterns { Pattern }
 import ./report
-import ./ruling { Scanned, Scanner }
+import ./ruling { Scanned, Scanner, Summary }
 import ./runs { Runs }
 import ./sheet
 import ./sums { Sums }
@@ -24,6 +25,7 @@ data Options {
   header: List<cli.AnyText>,     // skip every line that matches, for a copy with no form feeds
   footnotes: List<cli.AnyText>,  // the rest of a page is notes, after its first line that matches
   endnotes: List<cli.AnyText>,   // the rest of the copy is notes, after its first line that matches
+  line_numbers: MarginNumber?,   // each page has the margin numbers 1 to N, as on pleading paper
   command: Command,
 }
 
@@ -38,11 +40,12 @@ Options is cli.Cli {
   header as "--header PATTERN"
   footnotes as "--footnotes PATTERN"
   endnotes as "--endnotes PATTERN"
+  line_numbers as "--line-numbers N"
   command as "COMMAND"
 }
 
 // What the options declare about the copy.
-data Layout { headers: Headers, separators: Separators }
+data Layout { headers: Headers, separators: Separators, line_numbers: MarginNumber? }
 
 // Input that can't be used, with the message for the user.
 type Refused { message: Text }
@@ -64,15 +67,24 @@ fn parse_separators(options: Options) -> Separators {
   }
 }
 
-fn each_passage(file: cli.FileOrDash, layout: Layout, emit: fn(Scanned)) -> Runs {
-  var scanner = Scanner.new(layout.headers, layout.separators)
+fn scan(file: cli.FileOrDash, layout: Layout, emit: fn(Scanned)) -> Summary {
+  margin = layout.line_numbers.map(count => Margin.new(count))
+  var scanner = Scanner.new(layout.headers, layout.separators, margin)
   input = io.reader_or_stdin(file.path())
-  input.each_line(bytes => scanner.add_lines(bytes, emit)) catch ruling.NotUtf8(bad) {
-    fail Refused { message: "{file.text()}: line {bad.line} isn't UTF-8" }
+  input.each_line(bytes => scanner.add_lines(bytes, emit))
+  scanner.finish(emit)
+}
+
+fn each_passage(file: cli.FileOrDash, layout: Layout, emit: fn(Scanned)) -> Runs {
+  summary = scan(file, layout, emit) catch e {
+    match e {
+      ruling.NotUtf8(bad) => fail Refused { message: "{file.text()}: line {bad.line} isn't UTF-8" }
+      margins.UnclearPage(page) => fail Refused { message: "{file.text()}: {page.message()}" }
+      io.Error(reason) => fail reason
+    }
   }
 
   // The counts show up a pattern that matches too much or too little.
-  summary = scanner.finish(emit)
   if not layout.headers.is_empty() {
     skipped = summary.header_lines.with_noun("header line", "header lines")
     io.print_error("rulingsum: skipped {skipped}")
@@ -146,7 +158,8 @@ fn run(options: Options) -> u8 {
     bottom: parse_patterns(options.bottom),
   }
 
-  layout = Layout { headers, separators: parse_separators(options) }
+  separators = parse_separators(options)
+  layout = Layout { headers, separators, line_numbers: options.line_numbers }
   match options.command {
     :sheet(file) => print_sheet(file, layout)
     :check(sheet_file, file) => if not check_copy(sheet_file, file, layout) { return 1 }

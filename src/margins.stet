@@ -13,6 +13,55 @@ data PageLine { text: Text, line: Int, lead: Lead? }
 
 pub type Problem = missing(number: Int) | repeated(number: Int, first_line: Int, second_line: Int)
 
+// `line` is the page's first that has anything on it.
+pub data UnclearPage { line: Int, problem: Problem }
+
+pub fn UnclearPage.message(self) -> Text {
+  reason = match @problem {
+    :missing(number) => "{number} is missing"
+    :repeated(number, first, second) => "lines {first} and {second} both begin with {number}"
+  }
+
+  "can't make out the margin numbers of the page at line {@line}: {reason}"
+}
+
+// Holds each page until its end, since only the whole page shows which numbers are its margin's.
+pub type Margin { count: MarginNumber, page: List<PageLine> = [] }
+
+pub fn Margin.new(count: MarginNumber) -> Margin { Margin { count } }
+
+// Calls `emit` with each line as it would be on plain paper, and its line of the file, once its
+// page has ended. A form feed is passed on by itself.
+pub fn Margin.add_line(edit self, text: Str, line: Int, emit: fn(Str, Int)) {
+  var rest = text
+  while rest.find('\u{c}') is some(at) {
+    @hold(rest[..at], line)
+    @end_page(emit)
+    emit("\u{c}", line)
+    rest = rest[at + 1..]
+  }
+
+  @hold(rest, line)
+}
+
+// Call this after the last line too.
+pub fn Margin.end_page(edit self, emit: fn(Str, Int)) {
+  first = @page.first() else return
+  margin = find_margin(@page, @count) catch problem {
+    fail UnclearPage { line: first.line, problem }
+  }
+
+  for at, each in @page {
+    emit(if margin.has(at) { each.without_lead() } else { each.text[..] }, each.line)
+  }
+
+  @page.clear()
+}
+
+fn Margin.hold(edit self, text: Str, line: Int) {
+  if not words.is_blank_line(text) { @page.push(PageLine { text, line, lead: find_lead(text) }) }
+}
+
 fn find_lead(text: Str) -> Lead? {
   start = words.indentation(text).size
   end = text.bytes.skip(start, digits)
@@ -23,6 +72,10 @@ fn find_lead(text: Str) -> Lead? {
 }
 
 fn PageLine.begins_with(self, number: Int) -> Bool { @lead is some(lead) and lead.number == number }
+
+fn PageLine.without_lead(self) -> Str {
+  if @lead is some(lead) { @text[lead.end..] } else { @text }
+}
 
 // Returns the indexes of the lines that have the margin numbers 1 to `count`.
 //

@@ -1,5 +1,6 @@
-// Passes a copy of a ruling through each stage, a line at a time: pages, parts, and then each
-// part's words and passages.
+// Passes a copy of a ruling through each stage, a line at a time: margins, pages, parts, and then
+// each part's words and passages.
+import ./margins { Margin }
 import ./pages { Filter, Headers }
 import ./parts { Divider, Part, PlacedLine, Separators }
 import ./passages { Cutter, Passage }
@@ -27,11 +28,20 @@ type Wording {
   claim @notes.is_in_step(text_of(@divider.placed, :notes))
 
 // Takes a copy's lines, and calls `emit` with each passage, in the order of its own part.
-pub type Scanner { filter: Filter, wording: Wording, line: Int = 0 }
+pub type Scanner { margin: Margin?, filter: Filter, wording: Wording, line: Int = 0 }
   claim are_same_lines(@filter.passed, @wording.divider.placed)
 
-pub fn Scanner.new(take headers: Headers, take separators: Separators = Separators {}) -> Scanner {
-  Scanner { filter: Filter.new(headers), wording: Wording { divider: Divider.new(separators) } }
+// Plain paper has no `margin`.
+pub fn Scanner.new(
+  take headers: Headers,
+  take separators: Separators = Separators {},
+  take margin: Margin? = none,
+) -> Scanner {
+  Scanner {
+    margin,
+    filter: Filter.new(headers),
+    wording: Wording { divider: Divider.new(separators) },
+  }
 }
 
 // `bytes` has no LF, but may be several lines that end with a lone CR.
@@ -41,16 +51,45 @@ pub fn Scanner.add_lines(edit self, bytes: [u8], emit: fn(Scanned)) {
 
     @line += 1
     whole = piece.utf8() else fail NotUtf8 { line: @line }
-    @filter.add_line(whole, @line, (text, line, page) => {
-      invariant are_same_lines(@filter.passed, @wording.divider.placed)
+    if edit @margin is some(margin) {
+      margin.add_line(whole, @line, (text, line) => {
+        invariant are_same_lines(@filter.passed, @wording.divider.placed)
 
-      @wording.add_line(text, line, page, emit)
-    })
+        add_plain_line(edit @filter, edit @wording, text, line, emit)
+      })
+    } else {
+      add_plain_line(edit @filter, edit @wording, whole, @line, emit)
+    }
   }
 }
 
+inline fn add_plain_line(
+  edit filter: Filter,
+  edit wording: Wording,
+  plain: Str,
+  number: Int,
+  emit: fn(Scanned),
+) {
+  proved require are_same_lines(filter.passed, wording.divider.placed)
+  claim are_same_lines(filter.passed, wording.divider.placed)
+
+  filter.add_line(plain, number, (text, line, page) => {
+    invariant are_same_lines(filter.passed, wording.divider.placed)
+
+    wording.add_line(text, line, page, emit)
+  })
+}
+
 pub fn Scanner.finish(take self, emit: fn(Scanned)) -> Summary {
-  var filter = take @filter, wording = take @wording
+  var margin = take @margin, filter = take @filter, wording = take @wording
+  if edit margin is some(numbered) {
+    numbered.end_page((text, line) => {
+      invariant are_same_lines(filter.passed, wording.divider.placed)
+
+      add_plain_line(edit filter, edit wording, text, line, emit)
+    })
+  }
+
   filter.end_page((text, line, page) => {
     invariant are_same_lines(filter.passed, wording.divider.placed)
 
