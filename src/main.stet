@@ -68,7 +68,7 @@ fn parse_separators(options: Options) -> Separators {
 }
 
 fn scan(file: cli.FileOrDash, layout: Layout, emit: fn(Scanned)) -> Summary {
-  margin = layout.line_numbers.map(count => Margin.new(count))
+  margin = layout.line_numbers.map(count => Margin.new(count, layout.headers))
   var scanner = Scanner.new(layout.headers, layout.separators, margin)
   input = io.reader_or_stdin(file.path())
   input.each_line(bytes => scanner.add_lines(bytes, emit))

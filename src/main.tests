@@ -616,3 +616,19 @@ test "any other count of margin numbers is refused" with scenarios {
     expect refused.stderr.contains("--line-numbers")
   })
 }
+
+test "pages 1 and 28 may have bare page numbers, like any others" with scenarios {
+  (edge, place) = each(("--top", 0), ("--bottom", 28))
+  var pages = List<Text>()
+  for number in 1..=30 {
+    var page = List.filled_by(28, at => "{at + 1}".pad_start(2) + "  The fine is $500.")
+    page.insert(place, "          {number}")
+    pages.push(page.join("\n"))
+  }
+
+  with_tool(() => {
+    plain = run_command("sheet -", input: "The fine is $500. ".repeat(30 * 28)).stdout
+    expect run_command("sheet - --line-numbers 28 {edge} '#'", input: pages.join("\n\u{c}"))
+      == CommandResult { stdout: plain, stderr: "rulingsum: skipped 30 header lines\n" }
+  })
+}

@@ -1,4 +1,7 @@
 // Takes the margin numbers off pleading paper, which has 1 to N down the side of each page.
+import unicode
+import ./pages { Headers }
+import ./patterns { Pattern }
 import ./words
 
 const digits = ascii_set("0123456789")
@@ -26,9 +29,11 @@ pub fn UnclearPage.message(self) -> Text {
 }
 
 // Holds each page until its end, since only the whole page shows which numbers are its margin's.
-pub type Margin { count: MarginNumber, page: List<PageLine> = [] }
+pub type Margin { count: MarginNumber, headers: Headers, page: List<PageLine> = [] }
 
-pub fn Margin.new(count: MarginNumber) -> Margin { Margin { count } }
+pub fn Margin.new(count: MarginNumber, take headers: Headers) -> Margin {
+  Margin { count, headers }
+}
 
 // Calls `emit` with each line as it would be on plain paper, and its line of the file, once its
 // page has ended. A form feed is passed on by itself.
@@ -46,11 +51,8 @@ pub fn Margin.add_line(edit self, text: Str, line: Int, emit: fn(Str, Int)) {
 
 // Call this after the last line too.
 pub fn Margin.end_page(edit self, emit: fn(Str, Int)) {
-  first = @page.first() else return
-  margin = find_margin(@page, @count) catch problem {
-    fail UnclearPage { line: first.line, problem }
-  }
-
+  line = @page.first()?.line else return
+  margin = @make_out() catch problem { fail UnclearPage { line, problem } }
   for at, each in @page {
     emit(if margin.has(at) { each.without_lead() } else { each.text[..] }, each.line)
   }
@@ -60,6 +62,54 @@ pub fn Margin.end_page(edit self, emit: fn(Str, Int)) {
 
 fn Margin.hold(edit self, text: Str, line: Int) {
   if not words.is_blank_line(text) { @page.push(PageLine { text, line, lead: find_lead(text) }) }
+}
+
+// Page 1's own number may stand above margin number 1, and page 28's below 28. Patterns only come
+// into it when there's doubt, since a margin number on a blank line looks like a page's number too.
+fn Margin.make_out(edit self) -> List<Int> {
+  find_margin(@page, @count) catch :repeated(_, _, _) {
+    if @page.find_where(each => each.lead is not none) is some(first)
+        and @is_page_number(first, @headers.top) {
+      @page[first].lead = none
+    }
+
+    if @page.find_last_where(each => each.lead is not none) is some(last)
+        and @is_page_number(last, @headers.bottom) {
+      @page[last].lead = none
+    }
+
+    find_margin(@page, @count)
+  }
+}
+
+// A match isn't enough, since the page may lack its header or footer.
+fn Margin.is_page_number(self, at: Int, edge: [Pattern]) -> Bool {
+  require 0 <= at < @page.size
+
+  text = @page[at].text
+  is_declared = edge.any(pattern => pattern.matches(text))
+    or @headers.anywhere.any(pattern => pattern.matches(text))
+  is_declared and (is_past_margin(@page, at) or has_bare_twin(@page, at))
+}
+
+// Whether other lines begin with numbers, and this one is indented past them all.
+fn is_past_margin(page: [PageLine], at: Int) -> Bool {
+  require 0 <= at < page.size
+
+  own = page[at].lead else return false
+  others = page[..at] + page[at + 1..]
+  ends = others.filter_map(other => other.lead.map(lead => width_of(other.text[..lead.end])))
+  ends.max() is some(end) and width_of(page[at].text[..own.start]) > end
+}
+
+fn width_of(text: Str) -> Int { unicode.display_width(text.replace("\t", " ".repeat(8))) }
+
+// If two lines in a row have just the same number, the wording is the same whichever is taken.
+fn has_bare_twin(page: [PageLine], at: Int) -> Bool {
+  require 0 <= at < page.size
+
+  number = page[at].bare_number() else return false
+  [at - 1, at + 1].any(beside => page.get(beside) is some(other) and other.bare_number() == number)
 }
 
 fn find_lead(text: Str) -> Lead? {
@@ -75,6 +125,11 @@ fn PageLine.begins_with(self, number: Int) -> Bool { @lead is some(lead) and lea
 
 fn PageLine.without_lead(self) -> Str {
   if @lead is some(lead) { @text[lead.end..] } else { @text }
+}
+
+fn PageLine.bare_number(self) -> Int? {
+  lead = try @lead
+  if words.is_blank_line(@without_lead()) { lead.number } else { none }
 }
 
 // Returns the indexes of the lines that have the margin numbers 1 to `count`.

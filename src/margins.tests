@@ -62,3 +62,50 @@ test "a margin is found exactly if there's one way to pick it" (seed: u32) {
     expect find_margin(page, count) fails _
   }
 }
+
+fn parsed(texts: [Text]) -> List<Pattern> {
+  texts.map(text => Pattern.parse(text) else panic("the pattern is valid"))
+}
+
+// Returns the lines that aren't blank once the margin numbers are off. In `text`, | is a line
+// break and ^ a form feed.
+fn plain(
+  text: Str,
+  anywhere: [Text] = [],
+  top: [Text] = [],
+  bottom: [Text] = [],
+  count: MarginNumber = 2,
+) -> Text {
+  headers = Headers { anywhere: parsed(anywhere), top: parsed(top), bottom: parsed(bottom) }
+  var margin = Margin.new(count, headers), kept = List<Text>()
+  for index, line in text.replace("^", "\u{c}").split('|').list() {
+    margin.add_line(line, index + 1, (rest, _) => kept.push(rest.replace("\u{c}", "^").trim()))
+  }
+
+  margin.end_page((rest, _) => kept.push(rest.trim()))
+  kept.filter(line => not line.is_empty()).join("|")
+}
+
+test "a form feed anywhere starts the numbers again, and a blank page needs none" {
+  expect plain("^1 a|2^1|2 b^ |\u{a0}^^|1 c|2") == "^|a|^|b|^|^|^|c"
+}
+
+test "a declared page number that's past the margin isn't a margin number" {
+  expect plain("    1|1 a|2 b", top: ["#"]) == "1|a|b"
+  expect plain("1 a|2 b|  1 See c|\t2|ORDER", bottom: ["#", "ORDER"]) == "a|b|1 See c|2|ORDER"
+  expect plain("1 a|2 b|    2 of 9", anywhere: ["# of #"]) == "a|b|2 of 9"
+}
+
+test "nor is one beside a blank line that has the same margin number" {
+  expect plain("1|1|2||2", top: ["#"], bottom: ["#"]) == "1|2"
+  expect plain(each("1|1", "    1|1", "1|    1"), anywhere: ["#"], count: 1) == "1"
+  expect plain("1|2|a|2", bottom: ["#"]) fails UnclearPage { .. }
+}
+
+test "a number that may be the margin's isn't taken for a page number" {
+  // This page may have no footer, and then "2 months" is wording.
+  last = each("2", " 2", "\u{feff}\u{feff}2")
+  expect plain("1 pay for|2 months|{last}", bottom: ["#"]) fails UnclearPage { .. }
+  expect plain("1 pay for|2 months|    2", top: ["#"]) fails UnclearPage { .. }
+  expect plain("1 a|    2", bottom: ["#"]) == "a"
+}
