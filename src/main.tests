@@ -2,7 +2,7 @@
 import random
 import server/scenarios { CommandResult, run_command, write_file }
 import ./parts { Part, Style }
-import ./printer { lay_out, lay_out_notes, mixed_words }
+import ./printer { lay_out, lay_out_notes, mixed_words, number_lines }
 
 fn with_tool(scene: fn()) { scenarios.run(main, autostart: false, scene) }
 
@@ -630,5 +630,35 @@ test "pages 1 and 28 may have bare page numbers, like any others" with scenarios
     plain = run_command("sheet -", input: "The fine is $500. ".repeat(30 * 28)).stdout
     expect run_command("sheet - --line-numbers 28 {edge} '#'", input: pages.join("\n\u{c}"))
       == CommandResult { stdout: plain, stderr: "rulingsum: skipped 30 header lines\n" }
+  })
+}
+
+test "margin numbers never change a sheet, and only a copy in doubt is refused" (
+  seed: u32,
+  style: Style,
+) with scenarios {
+  var rng = random.new(seed)
+  count = rng.between(1, 12)
+  var body = mixed_words(edit rng, rng.between(1, 100))
+  for _ in 0..rng.below(40) {
+    body.insert(rng.below(body.size + 1), "{rng.below(count + 2)}")
+  }
+
+  notes = mixed_words(edit rng, rng.below(30))
+  printing = lay_out_notes(edit rng, body, notes, style)
+  paper = number_lines(edit rng, printing, count)
+  ending = ["\n", "\r\n", "\r"][rng.below(3)]
+  options = "- {printing.options()} --{style.name} '___*'"
+  with_tool(() => {
+    for command in ["sheet", "passages"] {
+      numbered = paper.numbered.replace("\n", ending)
+      answer = run_command("{command} {options} --line-numbers {count}", input: numbered)
+      if paper.is_in_doubt and answer.exit_code == 2 {
+        expect answer.stdout == "" and answer.stderr.contains(" both begin with ")
+      } else if command == "sheet" or not paper.is_in_doubt {
+        // Of two bare numbers in a row, either line may be the one that's listed.
+        expect answer == run_command("{command} {options}", input: paper.plain)
+      }
+    }
   })
 }

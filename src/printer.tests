@@ -160,3 +160,34 @@ fn print_banners(edit rng: random.Rng, banners: [Banner], number: Int) -> List<T
 fn Banner.on_page(self, number: Int) -> Text { @text.replace("N", "{number}") }
 
 fn declare(banners: [Banner]) -> List<Text> { banners.map(each => copy each.pattern) }
+
+// The same pages with and without margin numbers. A copy is in doubt if a line that has none begins
+// with the one before it or the one after it.
+pub data Pleading { numbered: Text, plain: Text, is_in_doubt: Bool }
+
+// Any line may get a number, even a header, and a page that's too short gets more blank lines.
+pub fn number_lines(edit rng: random.Rng, printing: Printing, count: Size) -> Pleading {
+  var numbered = List<Text>(), plain = List<Text>(), is_in_doubt = false
+  for page in printing.lines.join("\n").split('\u{c}') {
+    var lines = page.split('\n').map(line => copy line)
+    while lines.size < count { lines.insert(rng.below(lines.size + 1), "") }
+
+    plain.push(lines.join("\n"))
+    var done = 0
+    for at in 0..lines.size {
+      if rng.below(lines.size - at) < count - done {
+        done += 1
+        gap = if lines[at].is_empty() { "" } else { [" ", "  ", "\t", "\u{a0}"][rng.below(4)] }
+        lines[at] = "{" ".repeat(rng.below(2))}{done}{gap}{lines[at]}"
+      } else if lines[at].replace("\u{a0}", " ").words().first() is some(word) {
+        if [done, done + 1].any(near => 1 <= near <= count and word == "{near}") {
+          is_in_doubt = true
+        }
+      }
+    }
+
+    numbered.push(lines.join("\n"))
+  }
+
+  Pleading { numbered: numbered.join("\u{c}"), plain: plain.join("\u{c}"), is_in_doubt }
+}
