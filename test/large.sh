@@ -46,3 +46,22 @@ sed 's/ 400000$/ 400001/' footnoted > copy
 expect_differences copy --footnotes ___
 sed -n 2p out | grep -q ' 600000: altered, note passage'
 grep -q '^1 difference\.' out
+
+# On pleading paper it takes 16,000 pages. Each has three blank lines, and its number at the foot.
+awk '{ printf "%2d  %s\n", (NR - 1) % 25 + 1, $0 }
+  NR % 25 == 0 { printf "26\n27\n28\n%30d\n\f", NR / 25 }' original > pleading
+"$PROGRAM" sheet original > sheet
+"$PROGRAM" sheet pleading --line-numbers 28 --bottom '#' | cmp - sheet
+"$PROGRAM" passages pleading --line-numbers 28 --bottom '#' > out
+tail -n 2 out | grep -q '^passage .*463996: '
+
+sed 's/ 400000$/ 400001/' pleading | expect_differences - --line-numbers 28 --bottom '#'
+sed -n 2p out | grep -q '463996: altered, passage'
+grep -q '^1 difference\.' out
+
+# Without its form feeds, it's one enormous page.
+code=0
+tr -d '\f' < pleading | "$PROGRAM" sheet - --line-numbers 28 --bottom '#' > out 2> err || code=$?
+[ "$code" = 2 ]
+[ ! -s out ]
+grep -q 'margin numbers of the page at line 1:' err
