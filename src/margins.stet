@@ -1,4 +1,6 @@
 // Takes the margin numbers off pleading paper, which has 1 to N down the side of each page.
+part proofs/margins
+
 import unicode
 import ./pages { Headers }
 import ./patterns { Pattern }
@@ -12,7 +14,10 @@ pub type MarginNumber = Int where 1 <= it <= 99
 data Lead { number: MarginNumber, start: Size, end: Size }
 
 // `line` is its line of the file.
-data PageLine { text: Text, line: Int, lead: Lead? }
+type PageLine { text: Text, line: Int, lead: Lead? }
+  claim if @lead is some(lead) {
+    @text.is_boundary(lead.start) and @text.is_boundary(lead.end)
+  }
 
 pub type Problem = missing(number: Int) | repeated(number: Int, first_line: Int, second_line: Int)
 
@@ -67,6 +72,8 @@ fn Margin.hold(edit self, text: Str, line: Int) {
 // Page 1's own number may stand above margin number 1, and page 28's below 28. Patterns only come
 // into it when there's doubt, since a margin number on a blank line looks like a page's number too.
 fn Margin.make_out(edit self) -> List<Int> {
+  claim if succeeds { result.size == @count and can_be_margin(result, old @page) }
+
   find_margin(@page, @count) catch :repeated(_, _, _) {
     if @page.find_where(each => each.lead is not none) is some(first)
         and @is_page_number(first, @headers.top) {
@@ -113,6 +120,19 @@ fn has_bare_twin(page: [PageLine], at: Int) -> Bool {
 }
 
 fn find_lead(text: Str) -> Lead? {
+  // Taking it off loses only indentation, and the digits of that number.
+  claim if result is some(lead) {
+    lead.start < lead.end <= text.size
+      and lead.start == words.indentation(text).size
+      and text.bytes[lead.start..lead.end].parse_digits(10) == lead.number
+      and text[lead.start] != '0'
+  }
+
+  // It's never the start of a longer word, such as "1,250" or "1.".
+  claim if result is some(lead) and text.bytes.decode_char(lead.end) is some((next, _)) {
+    next.is_space() or next == '\u{200b}'
+  }
+
   start = words.indentation(text).size
   end = text.bytes.skip(start, digits)
   number = try MarginNumber.of(try text.bytes[start..end].parse_digits(10))
@@ -137,8 +157,25 @@ fn PageLine.bare_number(self) -> Int? {
 // Wording may begin with a number too. Each margin number is taken from the first line that could
 // have it. There's another way to read the page only if one of them comes again before the next.
 fn find_margin(page: [PageLine], count: MarginNumber) -> List<Int> {
+  claim if succeeds { result.size == count and can_be_margin(result, page) }
+
+  // Whichever lines the printer numbered, those are the ones found. So no figure of the wording is
+  // taken for a margin number, and no margin number is left in the wording.
+  claim if succeeds {
+    every printed: List<Int> {
+      if printed.size == count and can_be_margin(printed, page) { result == printed }
+    }
+  }
+
   var margin = List<Int>()
   for at, each in page {
+    invariant margin.size <= count and can_be_margin(margin, page)
+    invariant every found in margin { found < at }
+    invariant has_no_rivals(margin, page, at)
+    invariant margin.size == count or every passed in (margin.last() else -1) + 1..at {
+      not page[passed].begins_with(margin.size + 1)
+    }
+
     if margin.size < count and each.begins_with(margin.size + 1) {
       margin.push(at)
     } else if margin.last() is some(latest) and each.begins_with(margin.size) {
@@ -147,5 +184,22 @@ fn find_margin(page: [PageLine], count: MarginNumber) -> List<Int> {
   }
 
   if margin.size < count { fail Problem.missing(margin.size + 1) }
+  prove every printed: List<Int> {
+    if printed.size == count and can_be_margin(printed, page) { margin == printed }
+  } by {
+    is_only_margin(margin, printed, page)
+  }
+
   margin
+}
+
+// Whether these are the indexes of lines that begin with 1, 2 and so on, in order.
+spec fn can_be_margin(picked: [Int], page: [PageLine]) -> Bool {
+  every k, at in picked {
+    0 <= at < page.size and has_number(page[at], k + 1) and (k == 0 or picked[k - 1] < at)
+  }
+}
+
+spec fn has_number(line: PageLine, number: Int) -> Bool {
+  line.lead is some(lead) and lead.number == number
 }

@@ -335,12 +335,21 @@ pub fn is_blank_line(line: Str) -> Bool {
 
 inline fn is_blank_char(c: Char) -> Bool { look_up_kind(c) is :space | :invisible | :soft_hyphen }
 
-pub fn is_space(c: Char) -> Bool { look_up_kind(c) is :space }
+pub fn is_space(c: Char) -> Bool {
+  claim result == (c.is_space() or c == '\u{200b}')
+
+  look_up_kind(c) is :space
+}
 
 // Returns all that comes before the line's first word.
 pub fn indentation(line: Str) -> Str {
+  claim line.starts_with(result) and every byte in result.bytes { not byte.is_digit() }
+
   var size = 0
   for c in line.chars {
+    invariant 0 <= size <= line.size and _rest.bytes == line.bytes[size..]
+    invariant every at in 0..size { not line[at].is_digit() }
+
     if not is_blank_char(c) { break }
     size += c.utf8_size()
   }
