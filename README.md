@@ -86,6 +86,24 @@ read as one text and the notes as another, and each is compared with its own par
 A range of lines is split where the other part comes between. `passages` lists the body, and then
 "note passage 1" and so on. If the sheet has notes, `check` needs one of the options.
 
+### Declaring margin numbers
+Pleading paper has numbers down the left margin of every page. `--line-numbers N` declares that each
+page of this copy has 1 to N, in order, where N is from 1 to 99. They're then layout.
+
+    $ rulingsum check ruling.sheet samples/pleading.txt --line-numbers 28 --bottom '#'
+    rulingsum: skipped 2 header lines
+    The copy matches the sheet. Its code is 0607-1602-e454-9cdf.
+
+A margin number is in the digits 0-9, with no leading zero. It's first on its line, after any
+indentation, and is followed by space or the line's end. Lines without one may come anywhere.
+Patterns are matched against a line without its margin number. Reported lines are always the file's,
+and never the margin's.
+
+A wholly blank page needs no numbers. If another page's can't be made out, the copy is refused.
+
+    $ sed '32s/^ 3//' samples/pleading.txt | rulingsum sheet - --line-numbers 28 --bottom '#'
+    rulingsum: -: can't make out the margin numbers of the page at line 30: 3 is missing
+
 ### What counts as wording
 Letters, case, accents, digits and punctuation all count. These are layout, and don't:
 - The kind and amount of space between words, and any space beside a dash or a slash.
@@ -102,6 +120,16 @@ Letters, case, accents, digits and punctuation all count. These are layout, and 
   on from the page before.
 - Note numbers and reference marks are wording, so renumbered notes are reported as changes.
 - Endnotes must come last. Whatever follows them is read as notes.
+- `--line-numbers` needs form feeds between pages, and all N numbers on every page that isn't blank,
+  even a cover or a short last page.
+- A page is refused if two of its lines could have the same margin number, as when an unnumbered
+  line begins "28 U.S.C." anywhere after margin number 27. The message names both lines. Join the
+  unnumbered one to the line above it, which changes no codes.
+- That also goes for a page number "1" above margin number 1, or N below N, unless it's declared and
+  is indented past every other number from 1 to 99 that begins a line of its page. A declared one
+  may also be next to a line that has nothing but the same number.
+- If a margin number is lost, and a line in its place happens to begin with that number, the loss
+  can't be seen. The line's number is taken for the margin's.
 - A hyphen between letters never counts, even in "12a-b". Nor does space beside a minus sign, so
   "10 -5" is the same as "10-5".
 - These are reported as changes, though a typesetter may have made them: a hyphenated number, a
@@ -114,8 +142,8 @@ Letters, case, accents, digits and punctuation all count. These are layout, and 
 A rolling hash of the last three words cuts the text into passages of up to 80 words, mostly at the
 ends of sentences. The sheet has a line for each, with a CRC-32C of its words and a separate sum of
 its numbers. That's at most 24 bytes a passage. A check reads the copy once, and keeps only its sums
-and line numbers. It takes about half a second for 100 MB of English. A changed passage has about
-one chance in four billion of keeping its checksum.
+and line numbers, and one page at a time of pleading paper. It takes about half a second for 100 MB
+of English. A changed passage has about one chance in four billion of keeping its checksum.
 
 ## What's proved, and what's tested
 Each of these is proved for every input, and is followed by where its proof stops.
@@ -137,6 +165,13 @@ Each word is then put in Unicode's form NFC, and that this keeps its accents is 
 (src/page_laws.stet), even if the body has lines that look like them. Lines that match `--header`
 are left out too, and the header and footer may match it as well. Matching a pattern, finding the
 form feeds, and pages that lack some of those lines or have other lines among them are only tested.
+
+**Margin numbers are only found where there's one way to pick them** (`find_margin` in
+src/margins.stet). They're 1 to N, in order, and no other choice among the lines that may have one
+would do. Each is spelled by its digits, has no digit 0-9 before it, and is followed by space or the
+line's end. Only tested are that every line which may have one is noticed, that only space comes
+before it, setting a declared page number aside, that no clear page is refused, and passing on the
+rest of each line. So it's tested, and not proved, that pleading paper gets plain paper's sheet.
 
 **Declaring notes hides nothing but separators** (src/parts.stet). A line that isn't a header is in
 the notes exactly if an earlier such line matches, on the same page for footnotes. Otherwise it's a
@@ -178,5 +213,6 @@ would need over 2^56 steps to overflow. That leaves out running out of memory, t
 that the pairs of passages which src/pairing.stet proposes are in range. Each run checks that.
 
 The tests compare the words and their lines with a plain version of the rules, and check made-up
-rulings in random layouts, with headers of several lines, with footnotes or endnotes, and with
-several slips in and beside moved text. `stet prove --list-claims` prints the claims themselves.
+rulings in random layouts, with headers of several lines, with footnotes or endnotes, on pleading
+paper, and with several slips in and beside moved text. `stet prove --list-claims` prints the claims
+themselves.

@@ -40,6 +40,17 @@ Wording or order differs:
 1 difference. The sheet's code is edb8-e83a-c551-fadc, and the copy's is d13c-47af-d244-17b1.
 END
 
+"$PROGRAM" check ruling.sheet "$samples/pleading.txt" --line-numbers 28 --bottom '#' > out
+echo 'The copy matches the sheet. Its code is 0607-1602-e454-9cdf.' | diff - out
+
+code=0
+sed '32s/^ 3//' "$samples/pleading.txt" |
+  "$PROGRAM" sheet - --line-numbers 28 --bottom '#' > out 2>&1 || code=$?
+[ "$code" = 2 ]
+diff - out <<'END'
+rulingsum: -: can't make out the margin numbers of the page at line 30: 3 is missing
+END
+
 # Output that can't be written is trouble like any other.
 code=0
 "$PROGRAM" passages "$samples/original.txt" >&- 2> err || code=$?
