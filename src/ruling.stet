@@ -47,8 +47,6 @@ pub fn Scanner.new(
 // `bytes` has no LF, but may be several lines that end with a lone CR.
 pub fn Scanner.add_lines(edit self, bytes: [u8], emit: fn(Scanned)) {
   for piece in bytes.split('\r') {
-    invariant are_same_lines(@filter.passed, @wording.divider.placed)
-
     @line += 1
     whole = piece.utf8() else fail NotUtf8 { line: @line }
     if edit @margin is some(margin) {

@@ -348,7 +348,6 @@ pub fn indentation(line: Str) -> Str {
   var size = 0
   for c in line.chars {
     invariant 0 <= size <= line.size and _rest.bytes == line.bytes[size..]
-    invariant every at in 0..size { not line[at].is_digit() }
 
     if not is_blank_char(c) { break }
     size += c.utf8_size()

@@ -17,7 +17,10 @@ proof fn is_only_margin(margin: [Int], other: [Int], page: [PageLine]) {
   claim margin == other
 
   prove every k in 0..margin.size { margin[k] == other[k] } by {
+    // The first number that came sooner in `other` would be a rival.
     is_earliest(margin, other, page, k)
+
+    // So would the last one that came later.
     is_latest(margin, other, page, k)
   }
 }
