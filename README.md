@@ -123,8 +123,8 @@ Letters, case, accents, digits and punctuation all count. These are layout, and 
 - `--line-numbers` needs form feeds between pages, and all N numbers on every page that isn't blank,
   even a cover or a short last page.
 - A page is refused if two of its lines could have the same margin number, as when an unnumbered
-  line begins "28 U.S.C." anywhere after margin number 27. The message names both lines. Join the
-  unnumbered one to the line above it, which changes no codes.
+  line begins "28 U.S.C." anywhere after margin number 27. The message names both lines. Rewrap the
+  wording so that its number doesn't begin a line.
 - That also goes for a page number "1" above margin number 1, or N below N, unless it's declared and
   is indented past every other number from 1 to 99 that begins a line of its page. A declared one
   may also be next to a line that has nothing but the same number.
