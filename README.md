@@ -146,63 +146,67 @@ and line numbers, and one page at a time of pleading paper. It takes about half 
 of English. A changed passage has about one chance in four billion of keeping its checksum.
 
 ## What's proved, and what's tested
-Each of these is proved for every input, and is followed by where its proof stops.
+Each rule below is followed by what's proved of it, for every input, and by what's only tested. They
+all rest on some jobs that are only tested: dividing a file into lines and pages, counting lines,
+matching a pattern, printing sheets and findings, and choosing the exit code. REVIEWS.md has the
+known bugs.
 
-**Rewrapping never changes the words** (src/word_laws.stet). That covers changing any space or line
-break between words, breaking a line beside a dash or a slash or between a closing bracket and an
-opening one, hyphenating between two letters, breaking beside a letter of a script without spaces,
-and breaking after a quotation mark, …, ×, ○ or 〇 that follows Chinese or Japanese. The code is
-proved to follow those rules, in its fast path too. That other space still counts is only tested.
-Which characters are letters, dashes or figures is proved only for the commonest ones. The rest of
-that, and that an accent's encoding and ligatures don't matter, is only tested. NOTES.md lists some
-ways to break a line that do change the words.
+**Rewrapping never changes the words** (src/word_laws.stet). That's proved for:
+- changing any space or line break between words
+- hyphenating between two letters
+- breaking a line beside a dash or a slash, or between a closing bracket and an opening one
+- breaking beside a letter of a script without spaces
+- breaking after a curly quotation mark, …, ×, ○ or 〇 that comes straight after Chinese or Japanese
 
-**Nothing but spaces, hyphens and invisible characters is discarded** from the words, or reordered.
-A run of figures and punctuation, `-` included, stays whole, in a word that counts as a number.
-Each word is then put in Unicode's form NFC, and that this keeps its accents is only tested.
+Other breaks can change the words: those under "Limits" above, and one between “555” and “999” in
+Chinese, which is a known bug. Which characters are letters, dashes or figures is proved only for
+the commonest, and for no script without spaces. It's only tested that other space still counts, and
+that ligatures and an accent's encoding don't.
+
+**Nothing but spaces, hyphens and invisible characters is discarded** from the words, and nothing is
+reordered. A run of figures and punctuation, `-` included, stays whole, in a word that counts as a
+number. Each word is then put in Unicode's form NFC, and that this keeps its accents is only tested.
 
 **A page that has all its declared header and footer lines yields just its body**
 (src/page_laws.stet), even if the body has lines that look like them. Lines that match `--header`
-are left out too, and the header and footer may match it as well. Matching a pattern, finding the
-form feeds, and pages that lack some of those lines or have other lines among them are only tested.
+are left out too, and the header and footer may match it as well. Pages that lack some of those
+lines, or have other lines among them, are only tested.
 
-**Margin numbers are only found where there's one way to pick them** (`find_margin` in
-src/margins.stet). They're 1 to N, in order, and no other choice among the lines that may have one
-would do. Each is spelled by its digits, has no digit 0-9 before it, and is followed by space or the
-line's end. Only tested are that every line which may have one is noticed, that only space comes
-before it, setting a declared page number aside, that no clear page is refused, and passing on the
-rest of each line. So it's tested, and not proved, that pleading paper gets plain paper's sheet.
+**Pleading paper gets plain paper's sheet** (src/margins.stet). Only one step of this is proved:
+given the lines that may have a margin number, those that are picked have 1 to N, in order, and no
+other choice would do. None is the start of a longer word, such as "1,250". Finding those lines,
+passing on the rest of each, and never refusing a clear page are only tested. A line that looks like
+a declared page number may be ruled out before that step. So a page with two readings isn't always
+refused, and can get the wrong sheet, which is a known bug.
 
-**Declaring notes hides nothing but separators** (src/parts.stet). A line that isn't a header is in
-the notes exactly if an earlier such line matches, on the same page for footnotes. Otherwise it's a
-separator if it matches, and in the body if it doesn't. Matching a pattern, and telling which page a
-line is on, are only tested.
+**Declaring notes hides nothing but separators** (src/parts.stet). Leaving headers aside, a line is
+in the notes exactly if an earlier line matches a separator's pattern, on the same page for
+footnotes. Otherwise it's a separator if it matches, and in the body if it doesn't.
 
-**The codes depend on each part's words alone.** A part's passages hold each word of its own lines,
-once and in order, whatever comes between them. Where they're cut, and their sums, don't depend on
-any line number or page. Dividing the file into lines, and writing each passage's sums in its own
-part of the sheet, are only tested.
+**The codes depend on each part's words alone.** The body's passages hold each word of its lines,
+once and in order, whatever comes between them, and so do the notes'. Where they're cut, and their
+sums, don't depend on any line number or page.
 
-**Replacing one byte of one number changes the number sum** of a series of numbers. A passage's
-number sum is that of just its numbers, and a stretch's is that of all its passages' numbers. Other
-changes can keep a sum by chance.
+**Replacing one byte of one number changes the number sum,** whatever numbers come before and after
+it. A passage's number sum is that of just its numbers, and the total for several passages is that
+of all their numbers, in order. Other changes can keep a sum by chance.
 
-**No changed passage is left out** (`compare` in src/findings.stet). There are no findings exactly
-when the copy's body and notes each have the sheet's sums, in order. In each part, no passage is in
-two findings, those in none are the same on both sides and in the same order, and what's said to
-have moved has the sheet's sums. That findings are small, that intact passages stay out of them, and
-that altered, missing, added and moved text are told apart, is only tested.
+**No passage whose sums changed is left out** (`compare` in src/findings.stet). There are no
+findings exactly when the copy's body and notes each have the sheet's sums, in order. No passage is
+in two findings. Those in none have the sheet's sums in the sheet's order, and what's said to have
+moved has the sheet's sums too. It's only tested that findings are small, that intact passages stay
+out of them, and that altered, missing, added and moved text are told apart.
 
-**Findings whose number sums differ come first,** and those sums are the totals of the passages that
-the finding names. Under each heading, findings are in order of first line, with the body's first on
-a tie. Printing them, and the exit code, are only tested.
+**Passages whose number sums differ come first.** That's proved only of each finding's total, over
+all the passages that it names. An amount that shifts from one passage to the next can leave the
+total the same, and then isn't listed first, which is a known bug. Under each heading, findings are
+proved to be in order of first line, with the body's first on a tie.
 
-**A finding's lines are those of the passages that it names in the copy,** or of the words on each
-side if it names none there, or the other part's last line if the copy has none of its own part. If
-the passages' own lines are in order, a finding's first line is never after its last, and both are
-within the copy. If a part's runs of lines are in order too, the pieces of a split range stay within
-it, and have every line that it shares with those runs (src/runs.stet). That lines and runs are in
-order and counted correctly, and that the pieces leave out the other part, is only tested.
+**A finding's lines are those of the passages that it names in the copy.** Text that's wholly
+missing gets the lines of the words on each side. If the copy lacks all of the body or all of the
+notes, it gets the other part's last line. A range never runs backward or leaves the copy, and
+splitting it loses none of its own part's lines (src/runs.stet), as long as lines were recorded in
+order. That they were, and that a split range leaves out the other part, is only tested.
 
 **A sheet is only accepted if it's of version 2, and its sums add up to a code that's on it.** One
 of version 1 is refused as older, and reading a sheet never crashes. That a good sheet reads back,
