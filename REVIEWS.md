@@ -81,3 +81,94 @@ already settled are left out.
 - **In English, a line break after an ellipsis changes the codes,** as in `The tenant…\nshall pay.`
 - **One omission in very repetitive text is reported as many.** In 3,000 lines drawn from six stock
   sentences, leaving out 1,000 in a row gave 24 findings of missing text and one of moved text.
+
+## 2027-01-08, second review, at 485c932
+Found four more bugs. The first two send a clerk past a real mistake, though `check` still exits
+with 1. The other two report a faithful copy as changed. The code is as it was at the review above.
+
+What was tried, through the built program:
+- 17,000 miscopies of real legal prose, with moved, doubled, lost and twice-quoted text. Every typo's
+  line was reported, and every new number was under "Numbers differ".
+- About 48,000 miscopies of rulings with stock sentences, mostly with several slips at once, checking
+  each finding's kind, heading and lines. These found bugs 1 and 2.
+- 10,000 mixes of overlapping header, footer and separator patterns, on pages that may lack them.
+  All agreed with a model of the rules in NOTES.md, as did the counts of lines.
+- Up to 200,000 sentences, with typos in 30% of them, with a fifth cut or a tenth moved, and with one
+  ruling inside another. None took over 0.3 s, and as much Chinese with four patterns took 1.4 s.
+- Line breaks beside signs in several scripts, ligatures, patterns that look like options, odd file
+  names, folders, and closed standard input, output and error.
+
+### Bugs, worst first
+**1. When fines trade places, a wrong one can be in no finding, and "Numbers differ" can be absent.**
+
+    The court finds Grant guilty of theft.
+    The fine for that offence is $500.
+    The court finds Baker guilty of fraud.
+    The fine for that offence is $700.
+    The court finds Clark guilty of arson.
+    The fine for that offence is $900.
+
+Copy it with `sed '2s/500/700/; 4s/700/500/'`. Lines 2 and 4 should be under "Numbers differ", since
+"two fines that trade places are listed as changed numbers" (NOTES.md). `check` lists "lines 2-3:
+added" and "line 5: missing". Baker's wrong fine, on line 4, is in neither.
+
+With `sed '2s/500/700/; 4s/700/900/; 6s/900/500/'`, all three fines are wrong. There's no "Numbers
+differ" at all, and line 4 is again in no finding.
+
+README.md's limit on neighboring sentences allows another kind of finding, but not a wrong line that
+goes unreported. Nor need the fines be neighbors. In random swaps, a wrong fine's line was left out in
+110 of 991 with one sentence between fines, 5 of 984 with two, 3 of 1,008 with three, and none of 990
+with six.
+
+**2. With two slips, a sentence that the ruling has twice is said to have moved, and an omission can
+go unlocated.**
+
+    The respondent shall pay Adams the sum of $300.
+    Leave to appeal is refused in that matter.
+    The sum is payable within thirty days of this order.
+    The respondent shall pay Baker the sum of $700.
+    Leave to appeal is refused in that matter.
+    The sum is payable within thirty days of this order.
+
+Copy it with `sed '1d; 5d'`. Text should be missing at line 1 and at lines 3-4, since missing text is
+placed by the words on each side (NOTES.md). `check` lists only "line 1: missing, passage 1" and
+"line 1: moved, passage 4". Nothing moved, and nothing points to the loss in Baker's order.
+
+Typos do it too. Make a ruling from bug 1's with
+`sed 's/Grant/Flynn/; s/theft/fraud/; s/Clark/Hayes/; s/500/900/'`, and copy that with
+`sed '2s/that/tat/; s/Hayes/Hyes/'`. That's two altered passages, with no number touched. `check` has
+a number added on line 2 and one missing on lines 4-5, under "Numbers differ", and "line 6: moved".
+
+**3. Rewrapping a Chinese calculation, or a Tibetan date, changes the codes.** As for `printf`:
+
+    ruling: 误工费为3000元÷30天×15天=1500元。\n
+    copy:   误工费为3000元÷\n30天×15天=1500元。\n
+
+The copy should match. Rewrapping never changes the codes (SPEC.md), and in Chinese, space after "a
+sign such as ×" is layout (README.md). `check` prints "Numbers differ: lines 1-2: altered, passage 1
+(1 word more)". A break after the × matches. One after the = doesn't, nor do `500元+\n300元`,
+`500元,\n2019年`, `如下:\n1.被告` and `5000×\n20%`. In Tibetan, where lines break after ་, nor does
+`ལོ་\n༢༠༢༠`. Unlike the first review's bug 2, none of these needs a quotation mark.
+
+**4. Ligatures outside the Latin alphabet count as changes.** `لا يجوز` copied with the ligature
+U+FEFB for its first two letters should match, since README.md says that ligatures are layout. It's
+"altered". So is the Armenian `մն` copied as `ﬓ`.
+
+### Known gaps, for the owner to decide
+README.md or NOTES.md allows each of these, but each could hurt a user. The first three follow from
+the settled rule that matching wording is skipped, but a clerk wouldn't expect them.
+
+- **README.md's own `--footnotes '___*'` can pass a wrong fine.** A line of the body that begins with
+  a blank citation, as in `___ U.S. ___ (2026). The fine is $500.`, is taken for the separator. A copy
+  with $900 there matches. A judge's signature line is taken for it too, so the name below goes into
+  the notes, and a faithful copy with endnotes gets two findings.
+- **So can a header of two lines, on a first page that has none.** With `--top COURT --top '*'`, the
+  `*` takes the first line of `The fine is $500.\nSo ordered.\n`, and a copy with $900 matches.
+- **So can a line break that's U+2028, U+0085 or a vertical tab.** These are only space. With
+  `--top 'COURT *'`, all of `COURT p. 1\vThe fine is $500.` is skipped as the header.
+- **Two settled rules together drop a minus sign.** `passages` shows "The balance is -US$500" as "The
+  balance isUS$500", and that's where a clerk looks for the right wording. A copy with "is US$500" is
+  still caught. Roman ranges lose their hyphen too, so "Counts I-II" matches "Counts III".
+- **Text that only moved is often not called moved.** Of 1,000 moves of one to four English
+  sentences, 155 had no "moved" finding, and 120 had one under "Numbers differ". Of 500 moves of two
+  made-up Chinese sentences, 273 had none, and passages seldom end at 。.
