@@ -662,3 +662,24 @@ test "margin numbers never change a sheet, and only a copy in doubt is refused" 
     }
   })
 }
+
+// Checks a copy against a ruling's sheet, and expects this report of its differences.
+fn expect_differences(right: Str, wrong: Str, listed: Str, sheet_code: Str, copy_code: Str) {
+  write_file("s", run_command("sheet -", input: right).stdout)
+  stdout = "{listed} The sheet's code is {sheet_code}, and the copy's is {copy_code}.\n"
+  expect run_command("check s -", input: wrong) == CommandResult { exit_code: 1, stdout }
+}
+
+fn order_to_pay(tenant: Str, landlord: Str) -> Text {
+  "The tenant shall pay {tenant} for the repair of the roof.\n"
+    + "The landlord shall pay {landlord} for the change of the locks.\n"
+}
+
+test "an amount that goes to the wrong party is a changed number" with scenarios {
+  right = order_to_pay("$500", "nothing")
+  wrong = order_to_pay("nothing", "$500")
+  listed = "Numbers differ:\n  lines 1-2: altered, passages 1-2\n1 difference."
+  with_tool(() => {
+    expect_differences(right, wrong, listed, "9368-02eb-8086-f0db", "4acc-0883-300d-57c7")
+  })
+}
