@@ -46,11 +46,14 @@ pub fn compare(entries: Parts<Sums>, checked: Parts<Passage>) -> List<Finding> {
     == (entries.body == checked.body.map(passage => passage.sums)
       and entries.notes == checked.notes.map(passage => passage.sums))
 
-  // No finding whose number sums agree comes before one whose sums differ.
+  // The findings under "Numbers differ" are just those whose number sums do, and they come first.
+  claim every finding in result {
+    finding.has_right_heading(entries.of(finding.part), checked.of(finding.part))
+  }
+
   claim every later in 0..result.size {
     every earlier in 0..later {
-      result[earlier].expected.numbers != result[earlier].found.numbers
-        or result[later].expected.numbers == result[later].found.numbers
+      result[earlier].numbers_differ() or not result[later].numbers_differ()
     }
   }
 
@@ -97,6 +100,7 @@ fn compare_part(
     finding.part == part and finding.has_sums_of(entries, checked)
   }
 
+  claim every finding in result { finding.has_right_heading(entries, checked) }
   claim every finding in result { finding.has_lines_of(checked, other) }
 
   found = checked.map(passage => passage.sums)
@@ -158,6 +162,17 @@ spec fn Finding.has_sums_of(self, entries: [Sums], checked: [Passage]) -> Bool {
   @expected.is_total_of(entries, @in_sheet)
     and @found.is_total_of(found, @in_copy)
     and (not @is_moved or @difference().is_intact(entries, found))
+}
+
+// Number sums differ if the totals do. With as many passages on each side, they also differ if
+// those of any pair do, taken in order.
+spec fn Finding.has_right_heading(self, entries: [Sums], checked: [Passage]) -> Bool {
+  if not @difference().fits(entries.size, checked.size) { return false }
+  left = entries[@in_sheet.start..@in_sheet.end]
+  right = checked.map(passage => passage.sums)[@in_copy.start..@in_copy.end]
+  @numbers_differ()
+    == (@expected.numbers != @found.numbers
+      or (left.size == right.size and any at, sums in left { sums.numbers != right[at].numbers }))
 }
 
 // A finding's lines are those of the passages that it names in the copy. A clerk who reads them
