@@ -14,7 +14,8 @@
 3. An accent, a digit or a punctuation mark within a number is never discarded.
 4. A copy is only said to match if every passage has the sheet's sums, in the sheet's order, and in
    the same part: the body or the notes.
-5. Passages whose number sums differ are listed first.
+5. Passages whose number sums differ are listed first. That goes by a finding's total, and also by
+   each pair of its passages, in order, if it has as many on each side.
 6. Each reported line is a line of the copy that I'm checking.
 7. A damaged sheet is refused, so that its damage is never blamed on my copy.
 8. Each `--top` or `--bottom` takes at most one line of a page, at that edge. Adding a `--header`

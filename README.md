@@ -137,6 +137,10 @@ Letters, case, accents, digits and punctuation all count. These are layout, and 
   break inside a Korean word, after ፡ or at a web address's dot.
 - Neighboring sentences that differ only in their numbers may be reported as moved, missing or added
   when their numbers were miscopied. Moved text whose sums are intact isn't listed first.
+- An amount that shifts within one passage isn't listed first. Nor is one that shifts to the next
+  passage, if the finding has more passages on one side than on the other.
+- A slip in the wording can move the cut between two passages past a number. That looks just like an
+  amount that shifted, so it can be under "Numbers differ" though every number is right.
 
 ## How it works
 A rolling hash of the last three words cuts the text into passages of up to 80 words, mostly at the
@@ -197,10 +201,10 @@ in two findings. Those in none have the sheet's sums in the sheet's order, and w
 moved has the sheet's sums too. It's only tested that findings are small, that intact passages stay
 out of them, and that altered, missing, added and moved text are told apart.
 
-**Passages whose number sums differ come first.** That's proved only of each finding's total, over
-all the passages that it names. An amount that shifts from one passage to the next can leave the
-total the same, and then isn't listed first, which is a known bug. Under each heading, findings are
-proved to be in order of first line, with the body's first on a tie.
+**Passages whose number sums differ come first.** A finding is under "Numbers differ" exactly if its
+total differs, or if it has as many passages on each side and any pair of them, taken in order,
+differs in its number sum. Under each heading, findings are in order of first line, with the body's
+first on a tie.
 
 **A finding's lines are those of the passages that it names in the copy.** Text that's wholly
 missing gets the lines of the words on each side. If the copy lacks all of the body or all of the

@@ -20,9 +20,8 @@ pub data Finding {
   expected: Total,
   found: Total,
   is_moved: Bool,
+  numbers_differ: Bool,
 }
-
-pub fn Finding.numbers_differ(self) -> Bool { @expected.numbers != @found.numbers }
 
 // Text seldom goes missing exactly from one cut to another, so a stretch counts as missing once
 // it has lost enough words to make a passage.
@@ -53,14 +52,14 @@ pub fn compare(entries: Parts<Sums>, checked: Parts<Passage>) -> List<Finding> {
 
   claim every later in 0..result.size {
     every earlier in 0..later {
-      result[earlier].numbers_differ() or not result[later].numbers_differ()
+      result[earlier].numbers_differ or not result[later].numbers_differ
     }
   }
 
   // Under each heading they're in order of first line, with the body's first on a tie.
   claim every later in 0..result.size {
     every earlier in 0..later {
-      result[earlier].numbers_differ() != result[later].numbers_differ()
+      result[earlier].numbers_differ != result[later].numbers_differ
         or result[earlier].may_precede(result[later])
     }
   }
@@ -80,7 +79,7 @@ pub fn compare(entries: Parts<Sums>, checked: Parts<Passage>) -> List<Finding> {
   in_notes = compare_part(:notes, entries.notes, checked.notes, checked.body)
   findings.extend(in_notes)
   findings.sort_by(finding => {
-    (not finding.numbers_differ(), finding.lines?.first else 0, finding.part is :notes)
+    (not finding.numbers_differ, finding.lines?.first else 0, finding.part is :notes)
   })
 
   proof sorting_keeps_parts(in_body, in_notes, findings, entries, checked)
@@ -106,14 +105,17 @@ fn compare_part(
   found = checked.map(passage => passage.sums)
   differences = alignment.differences(entries, found)
   findings = differences.map(difference => {
+    on_sheet = entries[difference.in_sheet.start..difference.in_sheet.end]
+    copied = found[difference.in_copy.start..difference.in_copy.end]
     Finding {
       part,
       lines: lines_of(difference.in_copy, checked) else last_line_of(other),
       in_sheet: difference.in_sheet,
       in_copy: difference.in_copy,
-      expected: total_of(entries[difference.in_sheet.start..difference.in_sheet.end]),
-      found: total_of(found[difference.in_copy.start..difference.in_copy.end]),
+      expected: total_of(on_sheet),
+      found: total_of(copied),
       is_moved: difference.is_moved,
+      numbers_differ: sums.numbers_differ(on_sheet, copied),
     }
   })
 
@@ -124,10 +126,7 @@ fn compare_part(
 fn total_of(stretch: [Sums]) -> Total {
   claim result.is_total(stretch)
 
-  var numbers = NumberSum {}
-  for each in stretch { numbers.append(each.numbers) }
-
-  Total { word_count: sums.count_words(stretch), numbers }
+  Total { word_count: sums.count_words(stretch), numbers: sums.join_numbers(stretch) }
 }
 
 // The lines of an empty span run from the word before it to the word after it.
@@ -170,7 +169,7 @@ spec fn Finding.has_right_heading(self, entries: [Sums], checked: [Passage]) -> 
   if not @difference().fits(entries.size, checked.size) { return false }
   left = entries[@in_sheet.start..@in_sheet.end]
   right = checked.map(passage => passage.sums)[@in_copy.start..@in_copy.end]
-  @numbers_differ()
+  @numbers_differ
     == (@expected.numbers != @found.numbers
       or (left.size == right.size and any at, sums in left { sums.numbers != right[at].numbers }))
 }

@@ -45,9 +45,11 @@ test "changed numbers come first, and then the rest by line" {
   ]
 }
 
-test "numbers that only fall in other passages don't differ" {
+test "numbers that fall in other passages only differ if each side has as many passages" {
   expect check([b, c], [sums_of(8, 15, ["5"]), sums_of(9, 35, ["7"])])[..2]
-    == ["Wording or order differs:", "  lines 10-22: altered, passages 1-2"]
+    == ["Numbers differ:", "  lines 10-22: altered, passages 1-2"]
+  expect check([b, c], [sums_of(8, 15, ["5"]), sums_of(9, 15, ["7"]), sums_of(7, 20)])[..2]
+    == ["Wording or order differs:", "  lines 10-32: altered, passages 1-2"]
 }
 
 test "a missing passage is placed between its neighbors in the copy" {
@@ -91,7 +93,7 @@ test "wrong numbers come first in their own places, even if they're right elsewh
   listed = compare(Parts { body: entries }, Parts { body: checked })
   expect listed.map(finding => finding.lines)
     == wrong.map(at => some(Lines { first: at, last: at }))
-  expect listed.all(finding => finding.numbers_differ() and finding.in_sheet == finding.in_copy)
+  expect listed.all(finding => finding.numbers_differ and finding.in_sheet == finding.in_copy)
 }
 
 // The passages are much alike, so by its sums alone, one could be another with the wrong number.

@@ -12,9 +12,9 @@ pub fn write(listed: [Finding], runs: Runs, sheet_code: Str, copy_code: Str) -> 
 
   var report = ""
   for index, finding in listed {
-    if index == 0 or finding.numbers_differ() != listed[index - 1].numbers_differ() {
+    if index == 0 or finding.numbers_differ != listed[index - 1].numbers_differ {
       report.add(
-        if finding.numbers_differ() { "Numbers differ:\n" } else { "Wording or order differs:\n" }
+        if finding.numbers_differ { "Numbers differ:\n" } else { "Wording or order differs:\n" }
       )
     }
 

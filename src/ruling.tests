@@ -118,15 +118,27 @@ test "an extra word that evens out two cuts by chance is still one finding" {
   expect_found(1, :split_number)
 }
 
+fn has_other_total(finding: Finding) -> Bool { finding.expected.numbers != finding.found.numbers }
+
+// A slip in the wording can move a cut past a number, which then looks like an amount that shifted.
+fn has_shifted_number(finding: Finding, entries: [Sums], checked: [Passage]) -> Bool {
+  left = entries[finding.in_sheet.start..finding.in_sheet.end].map(sums => sums.numbers.count)
+  right = checked[finding.in_copy.start..finding.in_copy.end].map(each => each.sums.numbers.count)
+  left.size == right.size and left != right
+}
+
 fn expect_found(seed: u32, slip: Slip) {
   var rng = random.new(seed)
   before = made_up_words(edit rng, rng.below(100)) + ["to"]
   after = ["to"] + made_up_words(edit rng, rng.below(100))
   printing = lay_out(edit rng, before + [slip.wrong] + after)
-  listed = compare_bodies(sums_of(before + [slip.right] + after), scan_pages(printing))
+  (entries, checked) = (sums_of(before + [slip.right] + after), scan_pages(printing))
+  listed = compare_bodies(entries, checked)
   expect listed.size == 1
   expect any index, text in printing.lines { text.has('@') and is_on(listed[0], index + 1) }
-  expect listed[0].numbers_differ() == slip.is_number
+  expect has_other_total(listed[0]) == slip.is_number
+  expect listed[0].numbers_differ
+    == (slip.is_number or has_shifted_number(listed[0], entries, checked))
   expect listed[0].kind() == :altered
 }
 
@@ -172,7 +184,7 @@ test "slips in and beside a repeated sentence are only altered wording" {
   listed = compare_bodies(sums_of(right), checked)
   expect listed.map(finding => finding.kind()) == [:altered, :altered]
   expect is_on(listed[0], 2) and is_on(listed[1], 3)
-  expect listed.all(finding => not finding.numbers_differ())
+  expect listed.all(finding => not finding.numbers_differ)
 }
 
 test "two fines that trade places are changed numbers, and not moved text" {
@@ -189,7 +201,7 @@ test "two fines that trade places are changed numbers, and not moved text" {
   listed = compare_bodies(sums_of(right), checked)
   expect listed.map(finding => finding.kind()) == [:altered, :altered]
   expect is_on(listed[0], 2) and is_on(listed[1], 4)
-  expect listed.all(finding => finding.numbers_differ())
+  expect listed.all(finding => finding.numbers_differ)
 }
 
 // Where a slip is made in a ruling whose middle stretch is moved to its end.
@@ -233,8 +245,8 @@ test "slips in and beside moved text are all found, numbers first" (seed: u32, s
   entries = sums_of(right[0] + right[1] + right[2])
   printing = lay_out(edit rng, wrong[0] + wrong[2] + wrong[1])
   listed = compare_bodies(entries, scan_pages(printing))
-  with_numbers = listed[..listed.count(finding => finding.numbers_differ())]
-  expect with_numbers.all(finding => finding.numbers_differ())
+  with_numbers = listed[..listed.count(finding => finding.numbers_differ)]
+  expect with_numbers.all(finding => finding.numbers_differ)
   expect listed.all(finding => {
     finding.lines is some(lines) and 1 <= lines.first <= lines.last <= printing.lines.size
   })
@@ -269,9 +281,12 @@ test "a changed number is listed before any amount of changed wording" (seed: u3
   }
 
   printing = lay_out(edit rng, wrong)
-  listed = compare_bodies(sums_of(right), scan_pages(printing))
-  expect listed[0].numbers_differ() and is_on(listed[0], line_with("@", printing))
-  expect listed[1..].all(finding => not finding.numbers_differ())
+  (entries, checked) = (sums_of(right), scan_pages(printing))
+  listed = compare_bodies(entries, checked)
+  expect listed.filter(has_other_total) is [only] and is_on(only, line_with("@", printing))
+
+  first = listed.filter(each => has_other_total(each) or has_shifted_number(each, entries, checked))
+  expect listed[..first.size] == first and listed.filter(each => each.numbers_differ) == first
 }
 
 fn title_and_code(found: [Passage]) -> Text {

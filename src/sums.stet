@@ -53,6 +53,23 @@ pub fn count_words(stretch: [Sums]) -> Size {
   count
 }
 
+pub fn join_numbers(stretch: [Sums]) -> NumberSum {
+  claim result.count == stretch.sum(each => each.numbers.count)
+  claim result.sum == joined_sum(stretch)
+
+  var numbers = NumberSum {}
+  for each in stretch { numbers.append(each.numbers) }
+
+  numbers
+}
+
+// An amount that shifts to the next passage leaves the total as it was. So if each side has as many
+// passages, they're compared in pairs.
+pub fn numbers_differ(left: [Sums], right: [Sums]) -> Bool {
+  join_numbers(left) != join_numbers(right)
+    or (left.size == right.size and any at, sums in left { sums.numbers != right[at].numbers })
+}
+
 pub fn Sums.text(self) -> Text {
   wording = "{@wording.hex(8)}/{@word_count}"
   if @numbers.count == 0 { wording } else { "{wording} {@numbers.sum.hex(8)}/{@numbers.count}" }
