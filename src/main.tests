@@ -683,3 +683,26 @@ test "an amount that goes to the wrong party is a changed number" with scenarios
     expect_differences(right, wrong, listed, "9368-02eb-8086-f0db", "4acc-0883-300d-57c7")
   })
 }
+
+fn three_fines(grant: Int, baker: Int, clark: Int) -> Text {
+  """
+    The court finds Grant guilty of theft.
+    The fine for that offence is ${grant}.
+    The court finds Baker guilty of fraud.
+    The fine for that offence is ${baker}.
+    The court finds Clark guilty of arson.
+    The fine for that offence is ${clark}.
+
+    """
+}
+
+test "fines that trade places are changed numbers, even if the cuts move with them" with scenarios {
+  (wrong, finding, code) = each(
+    (three_fines(700, 500, 900), "lines 2-5: altered, passages 2-4", "61e0-ae17-d16f-16ae"),
+    (three_fines(700, 900, 500), "lines 2-6: altered, passages 2-5", "4079-70ff-e09e-1f13"),
+  )
+  listed = "Numbers differ:\n  {finding}\n1 difference."
+  with_tool(() => {
+    expect_differences(three_fines(500, 700, 900), wrong, listed, "9de0-73ac-d4eb-7abf", code)
+  })
+}
