@@ -29,6 +29,7 @@
 13. A ruling on pleading paper never gets a different sheet from the same ruling on plain paper, once
     its margin numbers are declared.
 14. Without `--line-numbers`, no number is taken for a margin number.
+15. If the sums fit wrong numbers, every line with a wrong number is under "Numbers differ".
 
 ## Other rules
 - A number is any word with a figure in it: a numeral of any script, a currency sign, %, ‰ or §. All
@@ -77,8 +78,11 @@
 - A missing or added stretch that has numbers is listed with those whose numbers differ.
 - If moved text doesn't begin and end at cuts, its ends are reported as altered, missing or added.
   When two neighboring stretches trade places, the one with fewer passages is the one that moved.
+- Whether the sums fit wrong numbers is judged from one intact passage to a later one, or to an end
+  of the body or the notes. That goes for the inside of moved text too. If neighboring pieces' sums
+  cancel out by chance, they're separate findings, so that they're still listed first.
 - A single passage hasn't moved if its old or new place is that of one with as many words and
-  numbers, but other numbers. So two fines that trade places are listed as changed numbers.
+  numbers, but other numbers, even if the passages around it don't fit wrong numbers.
 - Text that only repeats a word or two may be cut every 80 words. A word that's added to it or lost
   then shows all the rest of that text as altered.
 - A ruling that isn't UTF-8 is refused. One with no words gets no sheet, and as a copy it has

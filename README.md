@@ -113,6 +113,13 @@ Letters, case, accents, digits and punctuation all count. These are layout, and 
 - A hyphen between two letters, so "re-sign" is the same as "resign". In "2019-20" it counts.
 - Soft hyphens, ligatures such as "ﬁ", and which way Unicode encodes an accent.
 
+### Wrong numbers or moved text
+In like sentences, wrong numbers can leave the same sums as text that was moved, lost or added.
+Where the sums fit wrong numbers, that's what is reported. Counting word for word, the text is
+divided into pieces wherever the sheet's cuts between passages meet the copy's. The sums fit if no
+piece has more than three passages on either side, and each piece that differs has as many numbers,
+with another sum. Neighboring pieces are one finding.
+
 ### Limits
 - Wording that matches a declared pattern, in that pattern's place, is skipped. With `--bottom '#'`,
   that goes for a last line "1984" on a page that has no footer.
@@ -135,8 +142,12 @@ Letters, case, accents, digits and punctuation all count. These are layout, and 
 - These are reported as changes, though a typesetter may have made them: a hyphenated number, a
   hyphen that's repeated on the next line, added direction marks or zero-width joiners, and a line
   break inside a Korean word, after ፡ or at a web address's dot.
-- Neighboring sentences that differ only in their numbers may be reported as moved, missing or added
-  when their numbers were miscopied. Moved text whose sums are intact isn't listed first.
+- The sums may not fit wrong numbers if there's another slip within a few passages, or if the cuts
+  stay apart for more than three. In a run of sentences that are all the same but for their numbers,
+  a slip further off can do that too. Fines that traded places may then be reported as moved, missing
+  or added, and a wrong one's line may be in no finding. So mend what's reported, and check again.
+- A real move can fit wrong numbers, as when two neighboring sentences with different numbers trade
+  places. It's then "altered", under "Numbers differ". Text that's called moved isn't listed first.
 - An amount that shifts within one passage isn't listed first. Nor is one that shifts to the next
   passage, if the finding has more passages on one side than on the other.
 - A slip in the wording can move the cut between two passages past a number. That looks just like an

@@ -3,6 +3,7 @@ part proofs/alignment
 
 import ./pairing
 import ./sums { Sums }
+import ./wrong_numbers
 
 // The passages from index `start` up to, but not including, `end`.
 pub data Span { start: Size, end: Size } where start <= end
@@ -96,7 +97,11 @@ pub fn differences(expected: [Sums], found: [Sums]) -> List<Difference> {
       if each.is_moved { each.is_intact(expected, found) }
     }
 
-    divide(stretch, expected, found, edit all)
+    if stretch.has_only_wrong_numbers(expected, found) {
+      all.push(stretch)
+    } else {
+      divide(stretch, expected, found, edit all)
+    }
   }
 
   proof same_uncovered(expected, found, sheet_twins, copy_twins, all, expected.size, found.size)
@@ -331,6 +336,16 @@ fn pair_gaps(
   }
 
   paired
+}
+
+// Such a stretch is one finding. But its pieces' sums could cancel out by chance, and then it has
+// to be divided for them to be listed first.
+fn Difference.has_only_wrong_numbers(self, expected: [Sums], found: [Sums]) -> Bool {
+  proved require @fits(expected.size, found.size)
+
+  left = expected[@in_sheet.start..@in_sheet.end]
+  right = found[@in_copy.start..@in_copy.end]
+  wrong_numbers.fit(left, right) and sums.numbers_differ(left, right)
 }
 
 // Divides a stretch wherever both sides have a cut after equally many words and numbers, counting

@@ -1,4 +1,5 @@
 import random
+import ./plain_fit { plainly_fit }
 import ./report
 import ./runs { Runs }
 
@@ -97,16 +98,48 @@ test "wrong numbers come first in their own places, even if they're right elsewh
 }
 
 // The passages are much alike, so by its sums alone, one could be another with the wrong number.
-test "two paragraphs that trade places have only moved, whatever their numbers" (seed: u32) {
+test "two paragraphs that trade places have only moved, unless the sums fit wrong numbers" (
+  seed: u32,
+) {
   var rng = random.new(seed)
   entries = List.filled_by(30, at => sums_of(u32(at), rng.between(10, 12), ["{at}"]))
   first_end = rng.between(2, 6)
   second_start = entries.size - rng.between(2, 6)
   traded = entries[second_start..] + entries[first_end..second_start] + entries[..first_end]
   printed = check(entries, traded)
+  if plainly_fit(entries, traded) is some(spans) {
+    expect printed.size == spans.size + 2 and printed[0] == "Numbers differ:"
+    for at, span in spans {
+      expect printed[at + 1].ends_with(": altered, passages {span.start + 1}-{span.end}")
+    }
+
+    return
+  }
+
   expect printed.size == 4 and printed[0] == "Wording or order differs:"
   expect printed[1].ends_with(": moved, passages {second_start + 1}-30")
   expect printed[2].ends_with(": moved, passages 1-{first_end}")
+}
+
+test "a move only fits wrong numbers if the cuts meet within three passages" {
+  fine = sums_of(5, 7, ["9"])
+  expect check([fine, b, a], [b, a, fine])[..2]
+    == ["Numbers differ:", "  lines 10-32: altered, passages 1-3"]
+  expect check([fine, b, a, c], [b, a, c, fine])[..2]
+    == ["Wording or order differs:", "  lines 40-42: moved, passage 1"]
+}
+
+test "neighboring wrong numbers are listed first, even if their sums cancel out" {
+  // The totals are 0 times the multiplier plus the multiplier, and 1 times it plus 0.
+  entries = [with_number_sum(0, 20), with_number_sum(0x9e37_79b5, 10)]
+  found = [with_number_sum(1, 10), a, with_number_sum(0, 10)]
+  expect sums.join_numbers(entries) == sums.join_numbers(found)
+  expect check(entries, found)[..3]
+    == ["Numbers differ:", "  lines 10-22: altered, passage 1", "  lines 30-32: altered, passage 2"]
+}
+
+fn with_number_sum(sum: u32, word_count: Size) -> Sums {
+  Sums { wording: sum, word_count, numbers: NumberSum { sum, count: 1 } }
 }
 
 test "both parts share the headings, by first line, with the body's first on a tie" {

@@ -3,9 +3,31 @@
 import diff
 import ./passages
 import ./sums { Sums }
+import ./wrong_numbers
 
 // An index on the sheet and one in the copy.
 pub data Pair { in_sheet: Size, in_copy: Size }
+
+// The passages between two pairs on each side, and the indexes at which they start.
+data Stretch { start: Pair, expected: [Sums], found: [Sums] }
+
+// Where there's no pair, the stretch runs to that end of the ruling.
+fn between(expected: [Sums], found: [Sums], before: Pair?, after: Pair?) -> Stretch {
+  claim result.start.in_sheet + result.expected.size <= expected.size
+  claim result.start.in_copy + result.found.size <= found.size
+
+  (in_sheet, in_copy) = ((before?.in_sheet else -1) + 1, (before?.in_copy else -1) + 1)
+  end = after else Pair { in_sheet: expected.size, in_copy: found.size }
+  if not (in_sheet <= end.in_sheet <= expected.size and in_copy <= end.in_copy <= found.size) {
+    panic("the pairs are in the ruling, and in order")
+  }
+
+  Stretch {
+    start: Pair { in_sheet, in_copy },
+    expected: expected[in_sheet..end.in_sheet],
+    found: found[in_copy..end.in_copy],
+  }
+}
 
 // Pairs passages that have the same sums, in order. A diff finds as many pairs as it can, but it
 // doesn't know how long a passage is, so of two equally good pairings it may choose the unlikely
@@ -36,7 +58,7 @@ pub fn in_place(expected: [Sums], found: [Sums]) -> List<Pair> {
     settled.append(pair_again([pair], expected, found, settled.last(), pairs.get(at + 1)))
   }
 
-  settled
+  pair_word_for_word(settled, expected, found, placed: [])
 }
 
 // Pairs the other passages that have the same sums. A stock sentence with the wrong number can
@@ -48,31 +70,122 @@ pub fn moved(expected: [Sums], found: [Sums], placed: [Pair]) -> List<Pair> {
 
   pairs = pair_the_rest(expected, found, placed)
   paired = Set.of(pairs.map(pair => (Int(pair.in_sheet), Int(pair.in_copy))))
-  pairs.filter(pair => {
+  likely = pairs.filter(pair => {
     Pair { in_sheet, in_copy } = pair
     has_neighbor =
       paired.has((in_sheet - 1, in_copy - 1)) or paired.has((in_sheet + 1, in_copy + 1))
     has_neighbor or not (doubtful_on_sheet.has(in_sheet) or doubtful_in_copy.has(in_copy))
   })
+
+  pair_word_for_word(likely, expected, found, placed)
 }
 
+// Returns pairs in the copy's order. Nothing has moved to or from a stretch that fits wrong
+// numbers.
 fn pair_the_rest(expected: [Sums], found: [Sums], placed: [Pair]) -> List<Pair> {
-  placed_on_sheet = Set.of(placed.map(pair => pair.in_sheet))
-  placed_in_copy = Set.of(placed.map(pair => pair.in_copy))
+  var rest = List<Stretch>()
+  for at in 0..=placed.size {
+    stretch = between(expected, found, placed.get(at - 1), placed.get(at))
+    if not wrong_numbers.fit(stretch.expected, stretch.found) { rest.push(stretch) }
+  }
 
   var unpaired = Map<Sums, List<Size>>()
-  for in_sheet, sums in reverse expected {
-    if not placed_on_sheet.has(in_sheet) { unpaired.get_or_insert(sums, []).push(in_sheet) }
+  for stretch in reverse rest {
+    for at, sums in reverse stretch.expected {
+      unpaired.get_or_insert(sums, []).push(stretch.start.in_sheet + at)
+    }
   }
 
   var pairs = List<Pair>()
-  for in_copy, sums in found {
-    if placed_in_copy.has(in_copy) { continue }
-    edit candidates = unpaired.get(sums) else continue
-    if candidates.pop() is some(in_sheet) { pairs.push(Pair { in_sheet, in_copy }) }
+  for stretch in rest {
+    for at, sums in stretch.found {
+      edit candidates = unpaired.get(sums) else continue
+      in_sheet = candidates.pop() else continue
+      pairs.push(Pair { in_sheet, in_copy: stretch.start.in_copy + at })
+    }
   }
 
   pairs
+}
+
+// Fines that trade places can look like text that was added and then lost, with false pairs in
+// between. So if the sums from one pair to a later one fit wrong numbers, this pairs the intact
+// passages there instead. It only looks from pair to pair, so that a slip elsewhere has no effect.
+fn pair_word_for_word(
+  pairs: [Pair],
+  expected: [Sums],
+  found: [Sums],
+  placed: [Pair],
+) -> List<Pair> {
+  next_in_step = find_next_in_step(pairs, expected, found, placed)
+  var mended = List<Pair>(), at = -1
+  while at < pairs.size {
+    if pairs.get(at) is some(pair) { mended.push(pair) }
+    var next = at + 1
+    if next_in_step.get(at) is some(later) {
+      stretch = between(expected, found, pairs.get(at), pairs.get(later))
+      if wrong_numbers.find_intact(stretch.expected, stretch.found) is some(intact) {
+        Pair { in_sheet, in_copy } = stretch.start
+        for (left, right) in intact {
+          mended.push(Pair { in_sheet: in_sheet + left, in_copy: in_copy + right })
+        }
+
+        next = later
+      }
+    }
+
+    at = next
+  }
+
+  mended
+}
+
+// Two pairs are in step if both sides have as many words between them, and nothing that's `placed`.
+// This maps each pair's index to that of the next one that's in step with it. The ruling's ends
+// count as pairs, whose indexes are -1 and `pairs.size`.
+fn find_next_in_step(
+  pairs: [Pair],
+  expected: [Sums],
+  found: [Sums],
+  placed: [Pair],
+) -> Map<Int, Int> {
+  (sheet_words, copy_words) = (words_before_each(expected), words_before_each(found))
+  start = Pair { in_sheet: 0, in_copy: 0 }
+  end = Pair { in_sheet: expected.size, in_copy: found.size }
+  var latest = Map<(Int, Places), Int>(), next_in_step = Map<Int, Int>()
+  for at in -1..=pairs.size {
+    pair = pairs.get(at) else if at < 0 { start } else { end }
+    on_sheet = sheet_words.get(pair.in_sheet) else panic("the pair is on the sheet")
+    copied = copy_words.get(pair.in_copy) else panic("the pair is in the copy")
+    step = (copied - on_sheet, places_of(pair, placed))
+    if latest.get(step) is some(earlier) { next_in_step[earlier] = at }
+    latest[step] = at
+  }
+
+  next_in_step
+}
+
+// The last item is for the end of the ruling.
+fn words_before_each(all: [Sums]) -> List<Size> {
+  var counts: List<Size> = [0], count: Size = 0
+  for at, sums in all {
+    invariant count <= passages.max_words * at
+
+    count += sums.word_count
+    counts.push(count)
+  }
+
+  counts
+}
+
+// A place is the stretch between two placed pairs. They're numbered from 0, in order.
+data Places { in_sheet: Size, in_copy: Size }
+
+fn places_of(pair: Pair, placed: [Pair]) -> Places {
+  Places {
+    in_sheet: placed.partition_point(each => each.in_sheet < pair.in_sheet),
+    in_copy: placed.partition_point(each => each.in_copy < pair.in_copy),
+  }
 }
 
 // Pairs passages that lie in the same place, and may differ only in what their numbers say.
@@ -112,11 +225,11 @@ fn pair_in_step(
   after: Pair?,
   are_alike: fn(Sums, Sums) -> Bool,
 ) -> List<Pair> {
-  end = after else Pair { in_sheet: expected.size, in_copy: found.size }
-  if end.in_sheet > expected.size or end.in_copy > found.size { panic("the pair is in the ruling") }
-  var in_sheet = (before?.in_sheet else -1) + 1, in_copy = (before?.in_copy else -1) + 1
+  stretch = between(expected, found, before, after)
+  var in_sheet = stretch.start.in_sheet, in_copy = stretch.start.in_copy
+  (sheet_end, copy_end) = (in_sheet + stretch.expected.size, in_copy + stretch.found.size)
   var pairs = List<Pair>(), extra_words = 0
-  while in_sheet < end.in_sheet and in_copy < end.in_copy {
+  while in_sheet < sheet_end and in_copy < copy_end {
     if extra_words.abs() < passages.min_words and are_alike(expected[in_sheet], found[in_copy]) {
       pairs.push(Pair { in_sheet, in_copy })
       (in_sheet, in_copy, extra_words) = (in_sheet + 1, in_copy + 1, 0)
