@@ -22,11 +22,20 @@ expect_differences() {
   [ "$code" = 1 ]
 }
 
-# One number is miscopied, after an accent has been lost on every tenth line.
-awk 'NR % 10 == 0 { sub(/é/, "e") } NR == 399995 { $NF = 399959 } { print }' original > copy
+listed_first() { sed -n '/^Numbers differ:/,/^Wording or order differs:/p' out | grep '^  '; }
+
+# An accent is lost on every tenth line. That's only listed first where it moves a cut past a number.
+awk 'NR % 10 == 0 { sub(/é/, "e") } { print }' original > copy
 expect_differences copy
-[ "$(sed -n '1p;3p' out)" = "$(printf 'Numbers differ:\nWording or order differs:')" ]
-sed -n 2p out | awk -F '[ :-]+' '{ exit !($3 <= 399995 && 399995 <= ($2 == "line" ? $3 : $4)) }'
+listed_first > shifted
+[ "$(grep -cv ': altered, passages [0-9-]*$' shifted)" = 0 ]
+[ "$(wc -l < shifted)" -lt "$(($(wc -l < out) / 50))" ]
+
+# Then one number is miscopied as well.
+awk 'NR == 399995 { $NF = 399959 } { print }' copy | expect_differences -
+listed_first | grep -vxFf shifted > wrong
+[ "$(wc -l < wrong)" = 1 ]
+awk -F '[ :-]+' '{ exit !($3 <= 399995 && 399995 <= ($2 == "line" ? $3 : $4)) }' wrong
 
 # Every block of 40 lines is out of order, which is the most work for the alignment.
 awk '{ block[int((NR - 1) / 40)] = block[int((NR - 1) / 40)] $0 "\n" }
