@@ -706,3 +706,23 @@ test "fines that trade places are changed numbers, even if the cuts move with th
     expect_differences(three_fines(500, 700, 900), wrong, listed, "9de0-73ac-d4eb-7abf", code)
   })
 }
+
+test "two omissions aren't taken for a move of a sentence that the ruling has twice"
+    with scenarios {
+  adams = "The respondent shall pay Adams the sum of $300.\n"
+  baker = "The respondent shall pay Baker the sum of $700.\n"
+  leave = "Leave to appeal is refused in that matter.\n"
+  payable = "The sum is payable within thirty days of this order.\n"
+  right = adams + leave + payable + baker + leave + payable
+  wrong = leave + payable + baker + payable
+  listed = """
+    Numbers differ:
+      line 1: missing, passage 1 (9 words fewer, 1 number fewer)
+    Wording or order differs:
+      lines 3-4: missing, passage 4 (8 words fewer)
+    2 differences.
+    """
+  with_tool(() => {
+    expect_differences(right, wrong, listed, "a379-18db-168c-b729", "7fcf-e8dc-f895-77ab")
+  })
+}
