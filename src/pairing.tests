@@ -107,3 +107,77 @@ test "so are those inside text that has moved" (seed: u32) {
   listed = check(ruling, rest + before + wrong + after).filter(finding => not finding.is_moved)
   expect_wrong_fines(listed, spans, right, wrong, rest.size + before.size)
 }
+
+const stock_sentences: List<Text> = [
+  "Leave to appeal is refused in that matter.",
+  "The sum is payable within thirty days of this order.",
+  "The respondent shall bear the costs.",
+]
+
+// No passage ends at "$300.", so the stock sentence after it is then only part of one.
+fn draw_orders(edit rng: random.Rng) -> List<Text> {
+  var lines = List<Text>()
+  for party in ["Adams", "Baker", "Clark", "Davis", "Evans"].first_items(rng.between(2, 5)) {
+    lines.push(
+      "The respondent shall pay {party} the sum of ${if rng.chance(0.8) { 300 } else { 700 }}."
+    )
+    lines.append(stock_sentences.filter(_ => rng.chance(0.6)))
+  }
+
+  lines
+}
+
+fn is_in_any(spans: [Span], at: Int) -> Bool { spans.any(span => span.start <= at < span.end) }
+
+// A passage's place is told by how many before it are in no finding.
+fn place_of(at: Int, reported: [Span]) -> Int {
+  List.filled_by(at, earlier => earlier).count(earlier => not is_in_any(reported, earlier))
+}
+
+// Counts one side's words at a place, apart from those in the `ignored` spans.
+fn words_at(place: Int, all: [Sums], reported: [Span], ignored: [Span]) -> Int {
+  var count = 0
+  for at, sums in all {
+    if place_of(at, reported) == place and is_in_any(reported, at) and not is_in_any(ignored, at) {
+      count += sums.word_count
+    }
+  }
+
+  count
+}
+
+test "no lone passage is said to have moved to a place that would lack as many words" (seed: u32) {
+  var rng = random.new(seed)
+  for _ in 0..10 { expect_no_false_move(edit rng) }
+}
+
+// The copy loses some lines, and up to two others move.
+fn expect_no_false_move(edit rng: random.Rng) {
+  right = draw_orders(edit rng)
+  var wrong = right.filter(_ => rng.chance(0.75))
+  for _ in 0..rng.below(min(wrong.size + 1, 3)) {
+    line = wrong.remove(rng.below(wrong.size))
+    wrong.insert(rng.below(wrong.size + 1), line)
+  }
+
+  listed = check(right, wrong)
+  (on_sheet, in_copy) = (listed.map(each => each.in_sheet), listed.map(each => each.in_copy))
+  moves = listed.filter(each => each.is_moved)
+  moved_away = moves.map(each => each.in_sheet)
+  moved_in = moves.map(each => each.in_copy).filter(span => span.size() > 1)
+  for lone in moves.filter(each => each.in_copy.size() == 1) {
+    place = place_of(lone.in_copy.start, in_copy)
+    lacking = words_at(place, sums_of(right), on_sheet, moved_away)
+      - words_at(place, sums_of(wrong), in_copy, moved_in + [lone.in_copy])
+    expect lacking < lone.found.word_count
+  }
+}
+
+test "passages that were only shuffled have only moved" (seed: u32) {
+  var rng = random.new(seed)
+  var checked = scan(reasons(edit rng, 12))
+  entries = checked.map(passage => passage.sums)
+  rng.shuffle(edit checked)
+  listed = findings.compare(Parts { body: entries }, Parts { body: checked })
+  expect listed.all(finding => finding.is_moved)
+}
