@@ -83,6 +83,9 @@
   cancel out by chance, they're separate findings, so that they're still listed first.
 - A single passage hasn't moved if its old or new place is that of one with as many words and
   numbers, but other numbers, even if the passages around it don't fit wrong numbers.
+- A lone passage's new place is all that lies between the nearest passages that are intact and in
+  place. A run of passages that moved there makes up for no lacking words, but another lone one does.
+  If a lone passage hasn't moved, its words are lacking at its place on the sheet.
 - Text that only repeats a word or two may be cut every 80 words. A word that's added to it or lost
   then shows all the rest of that text as altered.
 - A ruling that isn't UTF-8 is refused. One with no words gets no sheet, and as a copy it has

@@ -120,6 +120,10 @@ divided into pieces wherever the sheet's cuts between passages meet the copy's. 
 piece has more than three passages on either side, and each piece that differs has as many numbers,
 with another sum. Neighboring pieces are one finding.
 
+What's left after an omission can also have the sums of a passage that was lost elsewhere. So a lone
+passage hasn't moved if, without it, the copy would lack at least that many words at its new place.
+Words that themselves moved away aren't lacking.
+
 ### Limits
 - Wording that matches a declared pattern, in that pattern's place, is skipped. With `--bottom '#'`,
   that goes for a last line "1984" on a page that has no footer.
@@ -148,6 +152,11 @@ with another sum. Neighboring pieces are one finding.
   or added, and a wrong one's line may be in no finding. So mend what's reported, and check again.
 - A real move can fit wrong numbers, as when two neighboring sentences with different numbers trade
   places. It's then "altered", under "Numbers differ". Text that's called moved isn't listed first.
+- A lone passage that really moved to the place of an omission is reported as missing from its old
+  place, and its new place as missing or altered.
+- Omissions can still look like a move if what's left has the sums of two or more passages in a row,
+  or if two repeated sentences are left in the other order. So look at a moved passage's old place
+  too.
 - An amount that shifts within one passage isn't listed first. Nor is one that shifts to the next
   passage, if the finding has more passages on one side than on the other.
 - A slip in the wording can move the cut between two passages past a number. That looks just like an

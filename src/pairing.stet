@@ -69,15 +69,88 @@ pub fn moved(expected: [Sums], found: [Sums], placed: [Pair]) -> List<Pair> {
   doubtful_in_copy = Set.of(doubtful.map(pair => pair.in_copy))
 
   pairs = pair_the_rest(expected, found, placed)
-  paired = Set.of(pairs.map(pair => (Int(pair.in_sheet), Int(pair.in_copy))))
+  lone = lone_among(pairs)
   likely = pairs.filter(pair => {
-    Pair { in_sheet, in_copy } = pair
-    has_neighbor =
-      paired.has((in_sheet - 1, in_copy - 1)) or paired.has((in_sheet + 1, in_copy + 1))
-    has_neighbor or not (doubtful_on_sheet.has(in_sheet) or doubtful_in_copy.has(in_copy))
+    is_doubtful = doubtful_on_sheet.has(pair.in_sheet) or doubtful_in_copy.has(pair.in_copy)
+    not (is_doubtful and lone.has(pair))
   })
 
-  pair_word_for_word(likely, expected, found, placed)
+  without_remnants(pair_word_for_word(likely, expected, found, placed), expected, found, placed)
+}
+
+// Returns the pairs that no neighbor has moved with. `pairs` is in the copy's order.
+fn lone_among(pairs: [Pair]) -> Set<Pair> {
+  var lone = Set<Pair>()
+  for at, pair in pairs {
+    has_neighbor = [-1, 1].any(step => {
+      pairs.get(at + step) is some(other)
+        and other.in_sheet - pair.in_sheet == step
+        and other.in_copy - pair.in_copy == step
+    })
+
+    if not has_neighbor { lone.add(pair) }
+  }
+
+  lone
+}
+
+// What's left of a passage after an omission can have the sums of one that was lost elsewhere. So a
+// lone passage hasn't moved if its new place would lack at least as many words without it. That's
+// the same as the place having no extra words with it.
+fn without_remnants(pairs: [Pair], expected: [Sums], found: [Sums], placed: [Pair]) -> List<Pair> {
+  var places = List.filled_by(placed.size + 1, at => {
+    stretch = between(expected, found, placed.get(at - 1), placed.get(at))
+    Place { extra_words: sums.count_words(stretch.found) - sums.count_words(stretch.expected) }
+  })
+
+  // Words that moved away aren't lacking, and a run of passages that moved in makes up for none.
+  lone = lone_among(pairs)
+  for pair in pairs {
+    (from, to) = places_of(pair, placed)
+    places[from].add_words(pair.word_count(found))
+    if lone.has(pair) {
+      places[to].lone.push(pair)
+    } else {
+      places[to].add_words(-pair.word_count(found))
+    }
+  }
+
+  // A passage that hasn't moved is lacking at its place on the sheet, so that's looked at again.
+  var remnants = Set<Pair>(), to_visit = List.filled_by(places.size, at => at)
+  while to_visit.pop() is some(at) {
+    edit place = places.get(at) else panic("it's the index of a place")
+    if place.extra_words > 0 { continue }
+    for pair in replace(edit place.lone, []) {
+      remnants.add(pair)
+      (from, _) = places_of(pair, placed)
+      places[from].add_words(-pair.word_count(found))
+      to_visit.push(from)
+    }
+  }
+
+  pairs.filter(pair => not remnants.has(pair))
+}
+
+// The stretch between two placed pairs: how many more words the copy has there than the sheet, and
+// the lone passages that may have moved there.
+type Place { extra_words: Int, lone: List<Pair> = [] }
+
+fn Place.add_words(edit self, count: Int) {
+  @extra_words = @extra_words.checked_add(count) else panic("no ruling has that many words")
+}
+
+fn Pair.word_count(self, found: [Sums]) -> Size {
+  found.get(@in_copy)?.word_count else panic("the pair is in the copy")
+}
+
+// Returns the index of the pair's place on the sheet, and of its place in the copy.
+fn places_of(pair: Pair, placed: [Pair]) -> (Size, Size) {
+  claim result.0 <= placed.size and result.1 <= placed.size
+
+  (
+    placed.partition_point(each => each.in_sheet < pair.in_sheet),
+    placed.partition_point(each => each.in_copy < pair.in_copy),
+  )
 }
 
 // Returns pairs in the copy's order. Nothing has moved to or from a stretch that fits wrong
@@ -152,7 +225,7 @@ fn find_next_in_step(
   (sheet_words, copy_words) = (words_before_each(expected), words_before_each(found))
   start = Pair { in_sheet: 0, in_copy: 0 }
   end = Pair { in_sheet: expected.size, in_copy: found.size }
-  var latest = Map<(Int, Places), Int>(), next_in_step = Map<Int, Int>()
+  var latest = Map<(Int, (Size, Size)), Int>(), next_in_step = Map<Int, Int>()
   for at in -1..=pairs.size {
     pair = pairs.get(at) else if at < 0 { start } else { end }
     on_sheet = sheet_words.get(pair.in_sheet) else panic("the pair is on the sheet")
@@ -176,16 +249,6 @@ fn words_before_each(all: [Sums]) -> List<Size> {
   }
 
   counts
-}
-
-// A place is the stretch between two placed pairs. They're numbered from 0, in order.
-data Places { in_sheet: Size, in_copy: Size }
-
-fn places_of(pair: Pair, placed: [Pair]) -> Places {
-  Places {
-    in_sheet: placed.partition_point(each => each.in_sheet < pair.in_sheet),
-    in_copy: placed.partition_point(each => each.in_copy < pair.in_copy),
-  }
 }
 
 // Pairs passages that lie in the same place, and may differ only in what their numbers say.
