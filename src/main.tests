@@ -726,3 +726,16 @@ test "two omissions aren't taken for a move of a sentence that the ruling has tw
     expect_differences(right, wrong, listed, "a379-18db-168c-b729", "7fcf-e8dc-f895-77ab")
   })
 }
+
+test "a line that has no header's place isn't set aside as the page's number" with scenarios {
+  (edge, text, trouble) = each(
+    ("--top", "ORDER\n    1 The term is\n1 year and\n2 no more.\n3\n", "2 and 3 both begin with 1"),
+    ("--bottom", "1 The fine is\n2 due in\n3 days.\n   3\nPage 1\n", "3 and 4 both begin with 3"),
+  )
+  stderr =
+    "rulingsum: -: can't make out the margin numbers of the page at line 1: lines {trouble}\n"
+  with_tool(() => {
+    expect run_command("sheet - {edge} '*' --line-numbers 3", input: text)
+      == CommandResult { exit_code: 2, stderr }
+  })
+}
