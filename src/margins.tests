@@ -109,3 +109,50 @@ test "a number that may be the margin's isn't taken for a page number" {
   expect plain("1 pay for|2 months|    2", top: ["#"]) fails UnclearPage { .. }
   expect plain("1 a|    2", bottom: ["#"]) == "a"
 }
+
+// Returns the indexes of the lines that are wording on plain paper.
+fn find_wording(lines: [Text], headers: Headers) -> List<Int> {
+  var filter = pages.Filter.new(headers), kept = List<Int>()
+  for at, text in lines { filter.add_line(text, at, (_, line, _) => kept.push(line)) }
+
+  filter.end_page((_, line, _) => kept.push(line))
+  kept
+}
+
+fn wording_of(lines: [Text], headers: Headers) -> List<Text> {
+  find_wording(lines, headers).map(at => copy lines[at].trim())
+}
+
+fn draw_patterns(edit rng: random.Rng, most: Int) -> List<Text> {
+  List.filled_by(rng.between(0, most), _ => copy ["*", "#", "# *", "ORDER"][rng.below(4)])
+}
+
+// A page has the margin numbers 1 and 2, among other lines that may begin with those too.
+fn expect_plain_wording(edit rng: random.Rng) {
+  anywhere = draw_patterns(edit rng, rng.below(2))
+  (top, bottom) = (draw_patterns(edit rng, 2), draw_patterns(edit rng, 2))
+  headers = Headers { anywhere: parsed(anywhere), top: parsed(top), bottom: parsed(bottom) }
+  lines: List<Text> = List.filled_by(rng.between(2, 5), at => {
+    ["ORDER", "ORDER", "", "1", "2", "1 w{at}", "2 w{at}"][rng.below(7)]
+  })
+
+  first = rng.below(lines.size - 1)
+  margin = [first, rng.between(first + 1, lines.size - 1)]
+  indented = rng.below(lines.size)
+  var printed = copy lines
+  for index, at in margin { printed[at] = "{index + 1} {lines[at]}" }
+  printed[indented] = "    {printed[indented]}"
+  read_back = plain(printed.join("|"), anywhere, top, bottom) catch UnclearPage { .. } { return }
+  if wording_of(read_back.split('|').map(line => copy line), headers)
+      == wording_of(lines, headers) {
+    return
+  }
+
+  // README.md's one limit is an indented margin number, on a line that's skipped if it's left on.
+  expect margin.has(indented) and not find_wording(printed, headers).has(indented)
+}
+
+test "a page that isn't refused has plain paper's wording, whatever is declared" (seed: u32) {
+  var rng = random.new(seed)
+  for _ in 0..50 { expect_plain_wording(edit rng) }
+}
