@@ -1,12 +1,7 @@
 # Notes
 
 ## Open questions
-- May indentation say which of two lines has a margin number? A closely spaced line that begins
-  "28 U.S.C.", next to margin number 28, gives a page two readings. The ticket allows any
-  indentation, and a wrong guess would break rules 3 and 13, so today that page is refused. The one
-  exception is for declared page numbers (see below). Without it, no ruling could have a bare "28"
-  at the foot of page 28. It takes for granted that a page's first or last margin number doesn't
-  stand to the right of all the others, and look like a declared header too.
+None.
 
 ## Rules that must always hold
 1. Rewrapping my ruling's lines, with or without hyphenation, never changes its codes.
@@ -27,7 +22,7 @@
 12. Declaring notes hides nothing but separators. Every other line of wording is checked in exactly
     one part.
 13. A ruling on pleading paper never gets a different sheet from the same ruling on plain paper, once
-    its margin numbers are declared.
+    its margin numbers are declared. The one exception is README.md's limit on page numbers.
 14. Without `--line-numbers`, no number is taken for a margin number.
 15. If the sums fit wrong numbers, every line with a wrong number is under "Numbers differ".
 
@@ -56,10 +51,11 @@
   of a form feed is a line of its own page.
 - Margin numbers are taken off before headers and separators are looked for. A page needs exactly
   one way to pick lines that begin with 1 to N, in order. Any other number on it is wording.
-- If there are several ways, the page's first or last line that begins with a number may be set
-  aside as its page number. All of the line has to match `--header` or a pattern for that edge. It
-  also has to be indented past every other such number, with a tab as eight spaces, or else be a
-  bare number next to the same bare number, where the choice changes no wording.
+- If there are several ways, indentation never picks between two lines of wording. But the page's
+  first or last line that begins with a number may be set aside as its page number, if it's then
+  really skipped, by `--header` or a pattern for that edge. It also has to be indented past every
+  other such number, with a tab as eight spaces, or else be a bare number next to the same bare
+  number, where the choice changes no wording.
 - Any kind of space may come before or after a margin number, and invisible characters before it.
   One may follow a form feed on the same line.
 - A page that has only some margin numbers, or only a header, isn't wholly blank, so it's refused.

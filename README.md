@@ -136,9 +136,12 @@ Words that themselves moved away aren't lacking.
 - A page is refused if two of its lines could have the same margin number, as when an unnumbered
   line begins "28 U.S.C." anywhere after margin number 27. The message names both lines. Rewrap the
   wording so that its number doesn't begin a line.
-- That also goes for a page number "1" above margin number 1, or N below N, unless it's declared and
-  is indented past every other number from 1 to 99 that begins a line of its page. A declared one
-  may also be next to a line that has nothing but the same number.
+- That also goes for a page number "1" above margin number 1, or N below N, unless it's skipped as a
+  declared header or footer. It also has to be indented past every other number from 1 to 99 that
+  begins a line of its page, or be next to a line that has nothing but the same number.
+- That exception has a cost. A real first or last margin number that's indented past the others, on
+  a line that looks like a declared header or footer, can be taken for the page's. If a line of
+  wording begins with the same number, the sheet is then wrong, with no warning.
 - If a margin number is lost, and a line in its place happens to begin with that number, the loss
   can't be seen. The line's number is taken for the margin's.
 - A hyphen between letters never counts, even in "12a-b". Nor does space beside a minus sign, so
@@ -199,9 +202,8 @@ lines, or have other lines among them, are only tested.
 **Pleading paper gets plain paper's sheet** (src/margins.stet). Only one step of this is proved:
 given the lines that may have a margin number, those that are picked have 1 to N, in order, and no
 other choice would do. None is the start of a longer word, such as "1,250". Finding those lines,
-passing on the rest of each, and never refusing a clear page are only tested. A line that looks like
-a declared page number may be ruled out before that step. So a page with two readings isn't always
-refused, and can get the wrong sheet, which is a known bug.
+passing on the rest of each, and never refusing a clear page are only tested. So is setting a
+declared page number aside, which comes before that step, and has the cost given under "Limits".
 
 **Declaring notes hides nothing but separators** (src/parts.stet). Leaving headers aside, a line is
 in the notes exactly if an earlier line matches a separator's pattern, on the same page for

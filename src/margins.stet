@@ -2,8 +2,7 @@
 part proofs/margins
 
 import unicode
-import ./pages { Headers }
-import ./patterns { Pattern }
+import ./pages { Filter, Headers }
 import ./words
 
 const digits = ascii_set("0123456789")
@@ -76,12 +75,12 @@ fn Margin.make_out(edit self) -> List<Int> {
 
   find_margin(@page, @count) catch :repeated(_, _, _) {
     if @page.find_where(each => each.lead is not none) is some(first)
-        and @is_page_number(first, @headers.top) {
+        and @is_page_number(first, Headers { ..@headers, bottom: [] }) {
       @page[first].lead = none
     }
 
     if @page.find_last_where(each => each.lead is not none) is some(last)
-        and @is_page_number(last, @headers.bottom) {
+        and @is_page_number(last, Headers { ..@headers, top: [] }) {
       @page[last].lead = none
     }
 
@@ -89,14 +88,24 @@ fn Margin.make_out(edit self) -> List<Int> {
   }
 }
 
-// A match isn't enough, since the page may lack its header or footer.
-fn Margin.is_page_number(self, at: Int, edge: [Pattern]) -> Bool {
+// Being skipped isn't enough, since the page may lack its header or footer.
+fn Margin.is_page_number(self, at: Int, take edge: Headers) -> Bool {
   require 0 <= at < @page.size
 
-  text = @page[at].text
-  is_declared = edge.any(pattern => pattern.matches(text))
-    or @headers.anywhere.any(pattern => pattern.matches(text))
-  is_declared and (is_past_margin(@page, at) or has_bare_twin(@page, at))
+  (is_past_margin(@page, at) or has_bare_twin(@page, at)) and is_skipped(@page, at, edge)
+}
+
+// A line can match a pattern whose place another line has, so this asks a filter. `edge` has the
+// patterns for one edge. Only the lines from there to this one matter, and none has a margin
+// number.
+fn is_skipped(page: [PageLine], at: Int, take edge: Headers) -> Bool {
+  var filter = Filter.new(edge), kept = List<Int>()
+  for index, each in page {
+    filter.add_line(each.text, index, (_, line, _) => kept.push(line))
+  }
+
+  filter.end_page((_, line, _) => kept.push(line))
+  not kept.has(at)
 }
 
 // Whether other lines begin with numbers, and this one is indented past them all.

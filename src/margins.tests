@@ -1,4 +1,5 @@
 import random
+import ./patterns { Pattern }
 
 test "a margin number is first on its line, and is followed by space or the line's end" {
   before = each("", "   ", "\t", "\u{a0}\u{3000}", "\u{feff} ")
@@ -110,9 +111,20 @@ test "a number that may be the margin's isn't taken for a page number" {
   expect plain("1 a|    2", bottom: ["#"]) == "a"
 }
 
+test "a page number has to be skipped in its own place, among the other header lines" {
+  page = "ORDER|    1|1 a|2 b"
+  expect plain(page, top: ["ORDER", "#"]) == "ORDER|1|a|b"
+  expect plain(page, anywhere: ["ORDER"], top: ["#"]) == "ORDER|1|a|b"
+  expect plain(page, anywhere: ["#"]) == "ORDER|1|a|b"
+  expect plain(page, top: ["#"]) fails UnclearPage { .. }
+  expect plain(page, top: ["#", "ORDER"]) fails UnclearPage { .. }
+  expect plain("1 a|2|2|ORDER", bottom: ["*"]) fails UnclearPage { .. }
+  expect plain("ORDER|    1 a|2|2", top: ["*"], bottom: ["#"]) == "ORDER|a|2"
+}
+
 // Returns the indexes of the lines that are wording on plain paper.
 fn find_wording(lines: [Text], headers: Headers) -> List<Int> {
-  var filter = pages.Filter.new(headers), kept = List<Int>()
+  var filter = Filter.new(headers), kept = List<Int>()
   for at, text in lines { filter.add_line(text, at, (_, line, _) => kept.push(line)) }
 
   filter.end_page((_, line, _) => kept.push(line))
