@@ -739,3 +739,24 @@ test "a line that has no header's place isn't set aside as the page's number" wi
       == CommandResult { exit_code: 2, stderr }
   })
 }
+
+test "a Chinese calculation may be broken after a sign or a quotation mark" with scenarios {
+  broken = "误工费为3000元÷\n30天×15天=\n1500元。被告销售了标有“555”\n“999”商标的商品。\n"
+  with_tool(() => {
+    write_file("s", run_command("sheet -", input: broken.replace("\n", "")).stdout)
+    expect run_command("check s -", input: broken)
+      == CommandResult { stdout: "The copy matches the sheet. Its code is 3851-f901-ac51-a1d6.\n" }
+  })
+}
+
+test "a break after the comma in a Chinese amount is still a changed number" with scenarios {
+  (right, wrong) = ("罚款1,250元。\n", "罚款1,\n250元。\n")
+  listed = """
+    Numbers differ:
+      lines 1-2: altered, passage 1 (1 word more, 1 number more)
+    1 difference.
+    """
+  with_tool(() => {
+    expect_differences(right, wrong, listed, "4d59-06d4-8a71-634d", "d114-95a9-a782-a342")
+  })
+}

@@ -100,6 +100,20 @@ test "Chinese may be broken after an angle bracket, in its older encoding too" {
   expect reduce("附件\u{2329}甲\u{232a}\n3份") == reduce("附件\u{2329}甲\u{232a}3份")
 }
 
+test "a script without spaces may be broken after any punctuation mark or sign" {
+  broken = each(
+    "500元+\n300元",
+    "500元,\n2019年",
+    "如下:\n1.被告",
+    "为\n5000×\n(\n1+\n20%\n)\n=\n¥\n6000",
+    "标有“NIKE”\n“PUMA”",
+    "元=\u{338}\n5",
+    "ལོ་\n༢༠༢༠",
+    "พ.ศ.\n๒๕๖๙",
+  )
+  expect reduce(broken) == reduce(broken.replace("\n", ""))
+}
+
 // Western letters and figures stay on one line with the marks that follow them.
 test "Chinese and Japanese may be broken anywhere else" (seed: u32) {
   var rng = random.new(seed), whole = "罰", broken = "罰", is_western = false
