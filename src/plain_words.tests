@@ -43,8 +43,16 @@ pub data PlainWord { text: Text, first: Int, last: Int, is_number: Bool }
 data Mark { symbol: Symbol, line: Int, filler: List<Class>, is_tight: Bool }
 
 pub fn plainly_split(symbols: [Symbol]) -> List<PlainWord> {
-  var groups = List<List<Mark>>()
-  for mark in marks_of(symbols) {
+  // `unspaced` has the marks from an unspaced letter on, until there's a space that counts.
+  var groups = List<List<Mark>>(), unspaced = List<Mark>()
+  for spaced in marks_of(symbols) {
+    closed_up = Mark { ..spaced, filler: spaced.filler.filter(class => class is not :space) }
+    mark = if ends_with_sign(unspaced) { closed_up } else { spaced }
+    if groups.last() is some(group) and continues(group, mark) != continues(group, closed_up) {
+      unspaced.clear()
+    }
+
+    if mark.symbol.class is :unspaced or not unspaced.is_empty() { unspaced.push(mark) }
     if edit groups.last() is some(group) and continues(group, mark) {
       group.push(mark)
     } else {
@@ -83,6 +91,14 @@ fn marks_of(symbols: [Symbol]) -> List<Mark> {
 fn ends_in_cjk(marks: [Mark]) -> Bool {
   marks.last_where(mark => mark.symbol is not :quote | :acute | :voicing)?.symbol
     is some(:han | :kana | :long_vowel | :wide_stop | :zero)
+}
+
+// Whether the marks end with punctuation or a sign, other than a comma straight after a digit.
+fn ends_with_sign(marks: [Mark]) -> Bool {
+  var symbols = marks.map(mark => mark.symbol).filter(symbol => symbol.class is not :accent)
+  last = symbols.pop() else return false
+  if last is :comma { return symbols.last() != :digit }
+  last is :dollar or last.class is :other | :hyphen | :dash
 }
 
 // The class of the last mark that isn't an accent.

@@ -1,6 +1,6 @@
 // What the word rules promise, for any text. A line break is a space here, as it is to Splitter.
 //
-// Rewrapping is a series of the changes in the first seven, and none of them changes the words.
+// Rewrapping is a series of the changes in the first eight, and none of them changes the words.
 part of words
 
 pub spec fn words_of(text: [Char]) -> [Spelling] { nothing_read().after(text).ended().words }
@@ -133,6 +133,31 @@ pub proof fn may_break_after_cjk_mark(before: [Char], mark: Char, space: [Char],
   read_in_turn(before, [mark] + space, after)
   cjk_mark_is_tight(reading, mark)
   read_blank(reading.next(mark), space)
+}
+
+// Whether the text has a letter of a script without spaces, and no space after it.
+spec fn ends_in_unspaced(text: [Char]) -> Bool {
+  last = text.last() else return false
+  kind_of(last) is :unspaced_letter
+    or (kind_of(last) is not :space and ends_in_unspaced(text[..text.size - 1]))
+}
+
+// Whether the text ends with a digit, apart from accents and characters that can't be seen.
+spec fn ends_with_digit(text: [Char]) -> Bool {
+  last = text.last() else return false
+  if kind_of(last) is :accent | :invisible | :soft_hyphen {
+    ends_with_digit(text[..text.size - 1])
+  } else {
+    unicode.is_digit(last)
+  }
+}
+
+// After a letter of a script without spaces, a line may break after any punctuation mark or sign,
+// except within a number such as "1,250". For several breaks, make the last one first.
+pub proof fn may_break_after_sign(before: [Char], sign: Char, space: [Char], after: [Char]) {
+  require ends_in_unspaced(before) and unicode.is_punctuation_or_symbol(sign) and is_blank(space)
+  require not (ends_with_digit(before) and sign is '.' | ',' | ':')
+  claim words_of(before + ([sign] + space) + after) == words_of(before + [sign] + after)
 }
 
 // Everything but spaces, hyphens and three characters that can't be seen.

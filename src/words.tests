@@ -168,6 +168,17 @@ test "they are for any three symbols between two letters" {
   }
 }
 
+test "they are for any three symbols between a Chinese letter and a line break" {
+  for first in Symbol.all {
+    for second in Symbol.all {
+      for third in Symbol.all {
+        symbols: List<Symbol> = [:han, first, second, third, :newline, :open_round, :space, :digit]
+        expect split(symbols) == plainly_split(symbols)
+      }
+    }
+  }
+}
+
 test "they are in long lines of ordinary words too" (seed: u32) {
   var rng = random.new(seed)
   symbols = List.filled_by(300, _ => {
