@@ -36,7 +36,11 @@ None.
 - A soft hyphen that follows a word joins it to the next, across any space, except after a letter of
   a script without spaces.
 - A number can't be broken across lines except at a dash, a slash, a soft hyphen, 〇, or Chinese or
-  Japanese punctuation, or between a closing bracket and an opening one.
+  Japanese punctuation, or between a closing bracket and an opening one. After a letter of a script
+  without spaces, it can be broken after other marks and signs too, as README.md says.
+- In that rule, marks and signs are Unicode's punctuation and symbols, % and ¥ among them. A digit is
+  a decimal digit of any script. An accent counts as part of the character before it. Space that's
+  layout, as it is after such a letter or beside a dash, doesn't end the rule.
 - LF, CR LF and a lone CR each end a line. A form feed doesn't add to the line count.
 - Blank lines don't count as a page's first or last. For a header of several lines, repeat `--top`
   or `--bottom` in the order of the lines.

@@ -33,8 +33,8 @@ passage 20 should say, and where it is in the original:
 A ruling is UTF-8 text, and `-` reads it from standard input. The exit code is 0 for success or a
 match, 1 if the copy differs, and 2 for any trouble, such as a damaged sheet.
 
-A sheet begins with "rulingsum sheet 2". One that begins with "rulingsum sheet 1" was made under
-older rules, so `check` refuses it. Make it again from the copy that you trust.
+A sheet begins with "rulingsum sheet 3". One of version 1 or 2 was made under older rules, so `check`
+refuses it. Make it again from the copy that you trust.
 
 ### Declaring headers
 Headers belong to a copy, so declare each copy's own. Each option can be repeated.
@@ -109,7 +109,11 @@ Letters, case, accents, digits and punctuation all count. These are layout, and 
 - The kind and amount of space between words, and any space beside a dash or a slash.
 - Space between a closing bracket, `)` or `]`, and an opening one, `(` or `[`. So "12(b) (6)" is
   the one word "12(b)(6)". Other space beside a bracket counts: "12 (b)" differs from "12(b)".
-- In Chinese and Japanese, space after a quotation mark, an ellipsis, 〇 or a sign such as × or ○.
+- Space beside a letter of a script without spaces, such as Chinese, Japanese, Thai or Tibetan.
+- From such a letter until the next space that counts, space after any punctuation mark or sign. The
+  exception is a ".", "," or ":" straight after a digit, so "1, 250" still differs from "1,250".
+- Space after 〇, or after a quotation mark, an ellipsis, × or ○ that follows Chinese or Japanese
+  punctuation.
 - A hyphen between two letters, so "re-sign" is the same as "resign". In "2019-20" it counts.
 - Soft hyphens, ligatures such as "ﬁ", and which way Unicode encodes an accent.
 
@@ -149,6 +153,12 @@ Words that themselves moved away aren't lacking.
 - These are reported as changes, though a typesetter may have made them: a hyphenated number, a
   hyphen that's repeated on the next line, added direction marks or zero-width joiners, and a line
   break inside a Korean word, after ፡ or at a web address's dot.
+- In a script without spaces, a line break still counts after a digit and ".", "," or ":", as in
+  "1:" above "2", and between a digit or a Western letter and a sign, as in "5000" above "×20%". So
+  does one after a sign if no letter of the script has come since the last space that counts, as when
+  a ruling begins “555”“999”.
+- A Chinese name in English text makes the space after its punctuation layout, so "(张), the" is the
+  same as "(张),the".
 - The sums may not fit wrong numbers if there's another slip within a few passages, or if the cuts
   stay apart for more than three. In a run of sentences that are all the same but for their numbers,
   a slip further off can do that too. Fines that traded places may then be reported as moved, missing
@@ -184,11 +194,13 @@ known bugs.
 - breaking a line beside a dash or a slash, or between a closing bracket and an opening one
 - breaking beside a letter of a script without spaces
 - breaking after a curly quotation mark, …, ×, ○ or 〇 that comes straight after Chinese or Japanese
+- breaking after any punctuation mark or sign, if there's been no space since a letter of a script
+  without spaces, unless it's a ".", "," or ":" after a digit
 
-Other breaks can change the words: those under "Limits" above, and one between “555” and “999” in
-Chinese, which is a known bug. Which characters are letters, dashes or figures is proved only for
-the commonest, and for no script without spaces. It's only tested that other space still counts, and
-that ligatures and an accent's encoding don't.
+Other breaks can change the words, such as those under "Limits" above. Which characters are letters,
+dashes, figures or signs is proved only for the commonest, and for no letter of a script without
+spaces. It's only tested that other space still counts, as in "1, 250", and that ligatures and an
+accent's encoding don't.
 
 **Nothing but spaces, hyphens and invisible characters is discarded** from the words, and nothing is
 reordered. A run of figures and punctuation, `-` included, stays whole, in a word that counts as a
@@ -234,9 +246,9 @@ notes, it gets the other part's last line. A range never runs backward or leaves
 splitting it loses none of its own part's lines (src/runs.stet), as long as lines were recorded in
 order. That they were, and that a split range leaves out the other part, is only tested.
 
-**A sheet is only accepted if it's of version 2, and its sums add up to a code that's on it.** One
-of version 1 is refused as older, and reading a sheet never crashes. That a good sheet reads back,
-that damage changes the code, and that the rules stay the same within a version, is only tested.
+**A sheet is only accepted if it's of version 3, and its sums add up to a code that's on it.** One
+of version 1 or 2 is refused as older, and reading a sheet never crashes. That a good sheet reads
+back, that damage changes the code, and that the rules stay the same within a version, is only tested.
 
 **No index, range or arithmetic in this program's own code can crash it,** apart from counters that
 would need over 2^56 steps to overflow. That leaves out running out of memory, the libraries, and

@@ -23,7 +23,7 @@ test "another encoding is refused, since its accents would be lost" with scenari
 test "two layouts have the same sheet, and two wordings don't" with scenarios {
   with_tool(() => {
     first = run_command("sheet -", input: "The appellant shall pay $1,250.\n")
-    expect first.exit_code == 0 and first.stdout.starts_with("rulingsum sheet 2\n")
+    expect first.exit_code == 0 and first.stdout.starts_with("rulingsum sheet 3\n")
     expect run_command("sheet -", input: "  The appel-\nlant shall\npay  $1,250.") == first
     expect run_command("sheet -", input: "The appellant shall pay $1.250.\n").stdout != first.stdout
   })
@@ -189,6 +189,19 @@ test "an older sheet is refused, whether or not its sums still hold" with scenar
       "rulingsum sheet 1\n624e478f/7 d0f2839f/1\ncode e848-3695-658d-0ad9\n",
       "The motion under Rule 12(b)(6) is denied.\n",
     ),
+    (
+      """
+        rulingsum sheet 2
+        3d56ee38/7
+        06af58d1/7 7bd4e6cb/1
+        cbe98d6a/7
+        1aa5e15b/14 c4b3c54a/1
+        8bc90ac4/7 f6b2b4de/1
+        code 9de0-73ac-d4eb-7abf
+
+        """,
+      three_fines(500, 700, 900),
+    ),
   )
   with_tool(() => {
     write_file("s", older)
@@ -198,11 +211,11 @@ test "an older sheet is refused, whether or not its sums still hold" with scenar
   })
 }
 
-test "a new sheet is of version 2, in the same form" with scenarios {
+test "a new sheet is of version 3, in the same form" with scenarios {
   with_tool(() => {
     paged = "The appeal is dismissed.\nThe fine is $500.\n- 1 -\nDRAFT\n"
     expect run_command("sheet - --bottom '- # -' --header DRAFT", input: paged) == CommandResult {
-      stdout: "rulingsum sheet 2\n075a9148/8 7bd4e6cb/1\ncode 8f62-7160-30af-cec1\n",
+      stdout: "rulingsum sheet 3\n075a9148/8 7bd4e6cb/1\ncode 8f62-7160-30af-cec1\n",
       stderr: "rulingsum: skipped 2 header lines\n",
     }
   })
@@ -239,7 +252,7 @@ const endnoted = """
   """
 
 const sheet_with_notes = """
-  rulingsum sheet 2
+  rulingsum sheet 3
   6f9f5b2b/12 00d27db3/1
   97aba785/14 8b3f5a34/1
   notes
@@ -276,7 +289,7 @@ test "notes without words leave a sheet as it was, and notes alone get one" with
     expect run_command(command, input: "No jurisdiction.\nNOTES\n \n")
       == CommandResult { stdout: plain, stderr: "rulingsum: read 0 lines of notes\n" }
     all_notes = run_command(command, input: "-----\n\nNo jurisdiction.")
-    expect all_notes.stdout.starts_with("rulingsum sheet 2\nnotes\n35798ff7/2\ncode ")
+    expect all_notes.stdout.starts_with("rulingsum sheet 3\nnotes\n35798ff7/2\ncode ")
     expect all_notes.stderr == "rulingsum: read 1 line of notes\n"
   })
 }
@@ -411,7 +424,7 @@ test "no layout of the notes changes the sheet" (seed: u32, style: Style) with s
 }
 
 fn sums_on(printed: Str) -> Str {
-  printed.trim_prefix("rulingsum sheet 2\n").cut_text("code ").0
+  printed.trim_prefix("rulingsum sheet 3\n").cut_text("code ").0
 }
 
 // A line of wording that has just one word.
@@ -481,7 +494,7 @@ const plain_order = "The respondent changed the locks without an order of the co
   + "The respondent shall pay $4,500.00 within thirty days. It is so ordered.\n"
 
 const order_sheet = """
-  rulingsum sheet 2
+  rulingsum sheet 3
   fc8c611a/16
   4206bc9c/7
   b3484381/8 3b3fbb4a/1

@@ -303,7 +303,7 @@ fn scan_unpaged(lines: [Text]) -> List<Passage> {
 test "the version fixes the codes of ordinary text" {
   var rng = random.new(1)
   expect title_and_code(scan_unpaged([made_up_words(edit rng, 2000).join(" ")]))
-    == "rulingsum sheet 2: bb51-3fd0-1ad2-9b25"
+    == "rulingsum sheet 3: bb51-3fd0-1ad2-9b25"
 }
 
 test "the version fixes how each character is read" {
@@ -313,7 +313,7 @@ test "the version fixes how each character is read" {
     lines.push("a{c} b a-{c}b 罰{c} 1 (a) {c} (b)")
   }
 
-  expect title_and_code(scan_unpaged(lines)) == "rulingsum sheet 2: b93c-e293-16a8-69f9"
+  expect title_and_code(scan_unpaged(lines)) == "rulingsum sheet 3: 1ba5-60b3-bf70-c3fd"
 }
 
 test "the version fixes how any three symbols are read together" {
@@ -325,7 +325,7 @@ test "the version fixes how any three symbols are read together" {
   }
 
   expect title_and_code(scan_unpaged(text.lines().map(line => copy line)))
-    == "rulingsum sheet 2: 523a-f4aa-2621-f551"
+    == "rulingsum sheet 3: 5063-f63a-050e-ab57"
 }
 
 test "the version fixes which lines of a page are skipped" {
@@ -338,5 +338,5 @@ test "the version fixes which lines of a page are skipped" {
     bottom: parsed(["*#", "Page #"]),
   }
 
-  expect title_and_code(scan(lines, headers)) == "rulingsum sheet 2: 4ba3-9ba4-c604-c827"
+  expect title_and_code(scan(lines, headers)) == "rulingsum sheet 3: 4ba3-9ba4-c604-c827"
 }

@@ -1,6 +1,6 @@
 // A sheet is the list of a ruling's sums, as text:
 //
-//   rulingsum sheet 2
+//   rulingsum sheet 3
 //   5e1c07aa/21                 a passage's wording sum, and how many words it has
 //   b3d94f10/14 0c4471aa/2      the same, and then its number sum and how many numbers it has
 //   notes                       only if the ruling has notes, whose passages come next
@@ -14,8 +14,8 @@ import ./passages
 import ./sums { NumberSum, Sums }
 
 // Any change to the rules for words, pages or passages needs a new version.
-const title = "rulingsum sheet 2"
-const older_title = "rulingsum sheet 1"
+const title = "rulingsum sheet 3"
+const older_titles = ["rulingsum sheet 1", "rulingsum sheet 2"]
 
 const notes_line = "notes"
 
@@ -78,8 +78,9 @@ pub fn parse(sheet: [u8]) -> Parts<Sums> fails Unusable {
   }
 
   // It only takes a sheet that was made under today's rules, and says why it refuses an older one.
-  claim if succeeds { begins_with(lines_of(sheet), "rulingsum sheet 2") }
+  claim if succeeds { begins_with(lines_of(sheet), "rulingsum sheet 3") }
   claim if begins_with(lines_of(sheet), "rulingsum sheet 1") { fails :older_rules }
+  claim if begins_with(lines_of(sheet), "rulingsum sheet 2") { fails :older_rules }
 
   var entries = Parts<Sums> {}, part = Part.body, has_title = false, has_code = false
   for index, padded in lines_of(sheet) {
@@ -96,7 +97,7 @@ pub fn parse(sheet: [u8]) -> Parts<Sums> fails Unusable {
     line = padded.trim()
     if line.is_empty() { continue }
     if not has_title {
-      if line == older_title.bytes { fail :older_rules }
+      if older_titles.any(older => line == older.bytes) { fail :older_rules }
       if line != title.bytes { fail :no_title }
       has_title = true
     } else if has_code {

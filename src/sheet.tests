@@ -16,7 +16,7 @@ type WordCount = Int where 1 <= it <= 80
 
 test "the format" {
   expect write(sample)
-    == "rulingsum sheet 2\n5e1c07aa/21\n0000b3d9/14 0c4471aa/2\ncode 3e95-2083-f7ac-247d\n"
+    == "rulingsum sheet 3\n5e1c07aa/21\n0000b3d9/14 0c4471aa/2\ncode 3e95-2083-f7ac-247d\n"
 }
 
 test "a sheet reads back as it was written" (rows: List<(u32, WordCount, u32, u8)>, cut: u8) {
@@ -91,12 +91,12 @@ test "a sheet that's cut short is refused" {
 test "a refusal says what's wrong" {
   good = write(sample)
   expect parse("") fails :no_title
-  expect parse(good.replace("sheet 2", each("sheet 3", "sheet 12", "sheet"))) fails :no_title
+  expect parse(good.replace("sheet 3", each("sheet 4", "sheet 12", "sheet"))) fails :no_title
   expect parse(good.replace("/21", each("/0", "/81", "/x", "", "/21 1"))) fails :bad_line(2)
   expect parse(good.replace("aa/2\n", "aa/15\n")) fails :bad_line(3)
   expect parse(good + good) fails :bad_line(5)
   expect parse(good.replace("5e1c07aa/21\n", "")) fails :wrong_code
-  expect parse("rulingsum sheet 2\n5e1c07aa/21\n") fails :cut_short
+  expect parse("rulingsum sheet 3\n5e1c07aa/21\n") fails :cut_short
 }
 
 test "a sheet whose notes line was lost, moved, repeated or added is damaged" {
@@ -115,12 +115,12 @@ test "a sheet whose notes line was lost, moved, repeated or added is damaged" {
 }
 
 test "an older sheet is known for one, even if it was mailed or damaged" {
-  older = write(sample).replace("sheet 2", "sheet 1")
+  older = write(sample).replace("sheet 3", each("sheet 1", "sheet 2"))
   expect parse(older) fails :older_rules
   expect parse("\u{feff}\n " + older.replace("\n", " \r\n\r\n  ")) fails :older_rules
   expect parse(older.replace("/21", "/x")) fails :older_rules
 }
 
 test "any bytes are read or refused" (bytes: List<u8>) {
-  _ = parse(concat(["rulingsum sheet 2\n", bytes])) catch _ { return }
+  _ = parse(concat(["rulingsum sheet 3\n", bytes])) catch _ { return }
 }

@@ -77,6 +77,7 @@ pub proof fn may_break_between_brackets(
   read_one_more(reading, [closing] + space, opening)
   read_one_more(reading, [closing], opening)
   read_blank(reading.next(closing), space)
+  prove is_sign(closing)
   prove reading.next(closing).next(' ').next(opening) == reading.next(closing).next(opening)
 }
 
@@ -155,9 +156,17 @@ spec fn ends_with_digit(text: [Char]) -> Bool {
 // After a letter of a script without spaces, a line may break after any punctuation mark or sign,
 // except within a number such as "1,250". For several breaks, make the last one first.
 pub proof fn may_break_after_sign(before: [Char], sign: Char, space: [Char], after: [Char]) {
-  require ends_in_unspaced(before) and unicode.is_punctuation_or_symbol(sign) and is_blank(space)
+  require ends_in_unspaced(before) and is_sign(sign) and is_blank(space)
   require not (ends_with_digit(before) and sign is '.' | ',' | ':')
   claim words_of(before + ([sign] + space) + after) == words_of(before + [sign] + after)
+
+  reading = nothing_read().after(before)
+  read_unspaced_run(before)
+  read_in_turn(before, [sign] + space, after)
+  read_in_turn(before, [sign], after)
+  kind_of_sign(sign)
+  prove reading.next(sign).run is :sign
+  read_blank(reading.next(sign), space)
 }
 
 // Everything but spaces, hyphens and three characters that can't be seen.
@@ -205,4 +214,5 @@ pub proof fn common_characters(c: Char) {
   claim if c is '\u{300}'..='\u{36f}' { kind_of(c) is :accent }
   claim if c is '.' | ',' | ':' | '(' | ')' | '+' | '\'' { kind_of(c) is :other }
   claim if c is '-' | '/' | '–' | '—' { kind_of(c) is :hyphen | :dash }
+  claim if c is '.' | ',' | ':' | '+' | '=' | '×' | '÷' | '%' | '¥' | '”' | '་' { is_sign(c) }
 }

@@ -11,14 +11,22 @@ spec data Reading {
   is_number: Bool,
   ending: Ending,
   gap: Gap,
+  run: Run,
 }
 
 spec fn nothing_read() -> Reading {
-  Reading { words: [], text: [], is_number: false, ending: :other, gap: :no_space }
+  Reading { words: [], text: [], is_number: false, ending: :other, gap: :no_space, run: :outside }
 }
 
 spec fn Splitter.reading(self) -> Reading {
-  Reading { words: @passed, text: @text.bytes, is_number: @is_number, ending: @ending, gap: @gap }
+  Reading {
+    words: @passed,
+    text: @text.bytes,
+    is_number: @is_number,
+    ending: @ending,
+    gap: @gap,
+    run: @run,
+  }
 }
 
 // This holds from the start until `end_word` is called from outside.
@@ -35,21 +43,26 @@ spec fn Reading.is_sound(self) -> Bool {
 spec fn Reading.ended(self) -> Reading {
   if @text.is_empty() { return self }
   words = @words + [Spelling { text: @text, is_number: @is_number }]
-  Reading { ..nothing_read(), words, gap: @gap }
+  Reading { ..nothing_read(), words, gap: @gap, run: @run }
 }
 
 spec fn Reading.next(self, c: Char) -> Reading {
+  run = @run.after(@gap, c, kind_of(c))
   match kind_of(c) {
-    :space => if @gap is :held | :tight { self } else { Reading { ..self, gap: :space } }
+    :space => if @gap is :held | :tight or @run is :sign {
+      self
+    } else {
+      Reading { ..self, gap: :space }
+    }
     :invisible => self
     :soft_hyphen => if @gap is :no_space { Reading { ..self, gap: :held } } else { self }
     :hyphen => {
       ending: Ending = if @ending is :letter { :letter_and_hyphen } else { :other }
-      Reading { ..self, text: @text + ['-'], ending, gap: :held }
+      Reading { ..self, text: @text + ['-'], ending, gap: :held, run }
     }
     :dash => {
       ending: Ending = if is_cjk(c) { :cjk } else { :other }
-      Reading { ..self, text: @text + "{c}".bytes, ending, gap: :held }
+      Reading { ..self, text: @text + "{c}".bytes, ending, gap: :held, run }
     }
     kind => {
       is_new_word = starts_word(@gap, kind) and not joins_brackets(@ending, c)
@@ -70,6 +83,7 @@ spec fn Reading.continued(self, c: Char, kind: Kind, before: Ending) -> Reading 
     is_number: @is_number or kind is :figure,
     ending: if is_letter { :letter } else if is_in_cjk { :cjk } else { ending_of_sign(c) },
     gap: if is_unspaced { :implied } else if is_tight(c, before) { :tight } else { :no_space },
+    run: @run.after(@gap, c, kind),
   }
 }
 

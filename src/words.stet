@@ -1,12 +1,14 @@
 // Reduces lines of text to a stream of words that doesn't depend on where the lines were broken.
 //
 // A line break is treated exactly as a space is, so turning one into the other changes nothing.
-// Lines are also broken where there was no space, and five more rules undo that:
+// Lines are also broken where there was no space, and six more rules undo that:
 // - Space beside a dash or a slash is dropped, as is space after a soft hyphen.
 // - Space between a closing bracket and an opening one is dropped, as in "12(b) (6)".
 // - A hyphen between two letters is dropped, since a typesetter may have put it there.
 // - In a script that's written without spaces, such as Chinese or Thai, each letter is a word.
 // - In Chinese and Japanese, space after a quotation mark or a similar sign is dropped.
+// - From a letter of a script without spaces until the next space that counts, space after any
+//   punctuation mark or sign is dropped, except in a number such as "1, 250".
 part word_rules, word_laws, proofs/words, proofs/word_laws
 
 import masks
@@ -113,6 +115,37 @@ fn ending_of_sign(c: Char) -> Ending {
 // `tight` mark, the word goes on as if there were no space.
 type Gap = no_space | space | implied | held | tight
 
+// An unspaced run goes from a letter of a script without spaces to the next space that counts. This
+// is how it ends so far, apart from accents. Space after a `sign` is dropped.
+type Run = outside | unspaced_letter | digit | sign | other
+
+// `gap` is what comes before `c`, which isn't blank.
+inline fn Run.after(self, gap: Gap, c: Char, kind: Kind) -> Run {
+  if kind is :unspaced_letter {
+    :unspaced_letter
+  } else if self is :outside or (gap is :space and space_counts(self, kind)) {
+    :outside
+  } else if kind is :accent {
+    self
+  } else if is_sign(c) {
+    if self is :digit and c is '.' | ',' | ':' { :other } else { :sign }
+  } else if unicode.is_digit(c) {
+    :digit
+  } else {
+    :other
+  }
+}
+
+// Whether Unicode classes it as punctuation or as a symbol.
+fn is_sign(c: Char) -> Bool { unicode.category(c).label[0] is 'P' | 'S' }
+
+table space_counts(run: Run, next: Kind) -> Bool {
+  _                | :hyphen or :dash => false
+  _                | :accent          => true
+  :unspaced_letter | _                => false
+  _                | _                => true
+}
+
 // A word is only passed on once the next one starts, since a dash or a bracket may continue it.
 pub type Splitter {
   text: Text = "",
@@ -120,6 +153,7 @@ pub type Splitter {
   is_number: Bool = false,
   ending: Ending = :other,
   gap: Gap = :no_space,
+  run: Run = :outside,
   pub readonly input: ProofOnly<List<Char>> = proof_only([]),        // All the lines so far.
   // Each word that `emit` has been given.
   passed: ProofOnly<List<Spelling>> = proof_only([]),                // The words that have ended.
@@ -146,7 +180,10 @@ pub fn Splitter.add_line(edit self, text: Str, line: Int, emit: fn(Word)) {
     invariant @reading().after(chars_of(rest)) == (old self).reading().after(chars_of(text))
     decreases rest.size
 
-    if @gap is :space and rest[0] != ' ' { rest = rest[@add_plain_words(rest, line, emit)..] }
+    if @gap is :space and @run is :outside and rest[0] != ' ' {
+      rest = rest[@add_plain_words(rest, line, emit)..]
+    }
+
     prove @reading().after(chars_of(rest)) == (old self).reading().after(chars_of(text))
     spec before = @reading()
     (c, size) = rest.decode_char(0) else never
@@ -166,7 +203,7 @@ pub fn Splitter.add_line(edit self, text: Str, line: Int, emit: fn(Word)) {
 // without copying them, and returns how many bytes it used. It always leaves the last one, since a
 // dash may come next, and it stops at one that brackets join to another.
 inline fn Splitter.add_plain_words(edit self, text: [u8], line: Int, emit: fn(Word)) -> Int {
-  proved require @gap is :space and not text.is_empty() and text[0] != ' '
+  proved require @gap is :space and @run is :outside and not text.is_empty() and text[0] != ' '
   claim 0 <= result < text.size and every at in 0..result { text[at] < 128 }
   claim @reading().after(chars_of(text[result..])) == (old self).reading().after(chars_of(text))
 
@@ -269,13 +306,14 @@ inline fn pass_on(
 }
 
 fn Splitter.add_space(edit self) {
-  if @gap is not :held | :tight { @gap = :space }
+  if @gap is not :held | :tight and @run is not :sign { @gap = :space }
 }
 
 fn Splitter.add_char(edit self, c: Char, line: Int, emit: fn(Word)) {
   claim @reading() == (old self).reading().next(c)
 
   kind = look_up_kind(c)
+  if kind is not :space | :invisible | :soft_hyphen { @run = @run.after(@gap, c, kind) }
   match kind {
     :space => @add_space()
     :invisible => {}

@@ -114,6 +114,22 @@ test "a script without spaces may be broken after any punctuation mark or sign" 
   expect reduce(broken) == reduce(broken.replace("\n", ""))
 }
 
+test "there, space after a digit and one mark only counts after a point, a comma or a colon" {
+  for code in 0..0x20000 {
+    c = Char.of(u32(code)) else continue
+    if not unicode.is_punctuation_or_symbol(c) { continue }
+    for digit in ["1", "１", "๑"] {
+      is_layout = reduce("罚{digit}{c} 250") == reduce("罚{digit}{c}250")
+      expect is_layout == (c is not '.' | ',' | ':')
+    }
+  }
+}
+
+test "that lasts until a space that counts" {
+  expect reduce("罚 A, b - c, d e, f") == "罚 A,bc,d e, f"
+  expect reduce("罚1, 2+ 3") == "罚 [1,] [2+] [3]"
+}
+
 // Western letters and figures stay on one line with the marks that follow them.
 test "Chinese and Japanese may be broken anywhere else" (seed: u32) {
   var rng = random.new(seed), whole = "罰", broken = "罰", is_western = false

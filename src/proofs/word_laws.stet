@@ -57,7 +57,9 @@ proof fn letters_are_not_tight(c: Char) {
 proof fn read_to_letter(text: [Char]) {
   spec reading = nothing_read().after(text)
   claim if ends_with(text, :letter) { reading.ending is :letter and reading.gap is :no_space }
-  claim if ends_with(text, :unspaced_letter) { reading.gap is :implied }
+  claim if ends_with(text, :unspaced_letter) {
+    reading.gap is :implied and reading.run is :unspaced_letter
+  }
 
   decreases text.size
 
@@ -85,6 +87,24 @@ proof fn read_to_cjk(text: [Char]) {
     read_to_cjk(rest)
     cjk_mark_is_tight(nothing_read().after(rest), last)
   }
+}
+
+proof fn kind_of_sign(sign: Char) {
+  require is_sign(sign)
+  claim kind_of(sign) is :hyphen | :dash | :figure | :other
+}
+
+proof fn read_unspaced_run(text: [Char]) {
+  spec reading = nothing_read().after(text)
+  claim if ends_in_unspaced(text) { reading.run is not :outside and reading.gap is not :space }
+  claim if ends_in_unspaced(text) and reading.run is :digit { ends_with_digit(text) }
+
+  decreases text.size
+
+  last = text.last() else return
+  rest = text[..text.size - 1]
+  read_unspaced_run(rest)
+  read_one_more(nothing_read(), rest, last)
 }
 
 proof fn read_soundly(reading: Reading, text: [Char]) {

@@ -60,7 +60,7 @@ proof fn ascii_is_one_char(text: [u8], at: Int) {
 // After a space, it makes no difference whether the word so far is ended now or by the next byte.
 proof fn plain_byte_ends_word(reading: Reading, text: [u8]) {
   require reading.gap is :space and not text.is_empty() and is_plain(text[0]) and text[0] != ' '
-  require not joins_brackets(reading.ending, Char(text[0]))
+  require reading.run is :outside and not joins_brackets(reading.ending, Char(text[0]))
   claim reading.ended().after(chars_of(text)) == reading.after(chars_of(text))
 
   kind_of_plain(text[0])
@@ -75,6 +75,7 @@ proof fn plain_word_is_read_whole(
   is_number: Bool,
 ) {
   require reading.is_sound() and reading.gap is :space and reading.text.is_empty()
+  require reading.run is :outside
   require 0 <= start < end < next < text.size
   require every k in start..=next { is_plain(text[k]) and (text[k] == ' ') == (end <= k < next) }
   require not joins_brackets(ending_of_sign(Char(text[end - 1])), Char(text[next]))
@@ -101,11 +102,13 @@ spec fn reading_of_word(reading: Reading, text: [u8], start: Int, end: Int) -> R
     is_number: any k in start..end { is_plain_figure(text[k]) },
     ending: if kind_of(last) is :letter { :letter } else { ending_of_sign(last) },
     gap: :no_space,
+    run: :outside,
   }
 }
 
 proof fn word_is_read(reading: Reading, text: [u8], start: Int, end: Int) {
   require reading.is_sound() and reading.gap is :space and reading.text.is_empty()
+  require reading.run is :outside
   require 0 <= start < end <= text.size
   require every k in start..end { is_plain(text[k]) and text[k] != ' ' }
   claim reading.after(chars_of(text[start..]))
@@ -124,7 +127,8 @@ proof fn word_is_read(reading: Reading, text: [u8], start: Int, end: Int) {
 }
 
 proof fn spaces_are_read(reading: Reading, text: [u8], start: Int, end: Int) {
-  require reading.gap is not :held | :tight and 0 <= start < end <= text.size
+  require reading.gap is not :held | :tight and reading.run is :outside
+  require 0 <= start < end <= text.size
   require every k in start..end { text[k] == ' ' }
   claim reading.after(chars_of(text[start..]))
     == Reading { ..reading, gap: :space }.after(chars_of(text[end..]))
