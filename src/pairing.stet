@@ -115,17 +115,15 @@ fn without_remnants(pairs: [Pair], expected: [Sums], found: [Sums], placed: [Pai
     }
   }
 
+  var remnants = Set<Pair>(), pending = List<Pair>()
+  for edit place in places { pending.append(place.take_remnants()) }
+
   // A passage that hasn't moved is lacking at its place on the sheet, so that's looked at again.
-  var remnants = Set<Pair>(), to_visit = List.filled_by(places.size, at => at)
-  while to_visit.pop() is some(at) {
-    edit place = places.get(at) else panic("it's the index of a place")
-    if place.extra_words > 0 { continue }
-    for pair in replace(edit place.lone, []) {
-      remnants.add(pair)
-      (from, _) = places_of(pair, placed)
-      places[from].add_words(-pair.word_count(found))
-      to_visit.push(from)
-    }
+  while pending.pop() is some(pair) {
+    remnants.add(pair)
+    (from, _) = places_of(pair, placed)
+    places[from].add_words(-pair.word_count(found))
+    pending.append(places[from].take_remnants())
   }
 
   pairs.filter(pair => not remnants.has(pair))
@@ -137,6 +135,10 @@ type Place { extra_words: Int, lone: List<Pair> = [] }
 
 fn Place.add_words(edit self, count: Int) {
   @extra_words = @extra_words.checked_add(count) else panic("no ruling has that many words")
+}
+
+fn Place.take_remnants(edit self) -> List<Pair> {
+  if @extra_words <= 0 { replace(edit @lone, []) } else { [] }
 }
 
 fn Pair.word_count(self, found: [Sums]) -> Size {
@@ -191,50 +193,42 @@ fn pair_word_for_word(
   placed: [Pair],
 ) -> List<Pair> {
   next_in_step = find_next_in_step(pairs, expected, found, placed)
-  var mended = List<Pair>(), at = -1
-  while at < pairs.size {
+  var mended = List<Pair>(), done_until = -1
+  for at in -1..pairs.size {
+    if at < done_until { continue }
     if pairs.get(at) is some(pair) { mended.push(pair) }
-    var next = at + 1
-    if next_in_step.get(at) is some(later) {
-      stretch = between(expected, found, pairs.get(at), pairs.get(later))
-      if wrong_numbers.find_intact(stretch.expected, stretch.found) is some(intact) {
-        Pair { in_sheet, in_copy } = stretch.start
-        for (left, right) in intact {
-          mended.push(Pair { in_sheet: in_sheet + left, in_copy: in_copy + right })
-        }
-
-        next = later
-      }
+    some(some(later)) = next_in_step.get(at + 1) else continue
+    stretch = between(expected, found, pairs.get(at), pairs.get(later))
+    intact = wrong_numbers.find_intact(stretch.expected, stretch.found) else continue
+    Pair { in_sheet, in_copy } = stretch.start
+    for (left, right) in intact {
+      mended.push(Pair { in_sheet: in_sheet + left, in_copy: in_copy + right })
     }
 
-    at = next
+    done_until = later
   }
 
   mended
 }
 
 // Two pairs are in step if both sides have as many words between them, and nothing that's `placed`.
-// This maps each pair's index to that of the next one that's in step with it. The ruling's ends
-// count as pairs, whose indexes are -1 and `pairs.size`.
-fn find_next_in_step(
-  pairs: [Pair],
-  expected: [Sums],
-  found: [Sums],
-  placed: [Pair],
-) -> Map<Int, Int> {
+// For each pair, this lists the index of the next one that's in step with it. The ruling's ends
+// count as pairs, whose indexes are -1 and `pairs.size`, so the first item is for its start.
+fn find_next_in_step(pairs: [Pair], expected: [Sums], found: [Sums], placed: [Pair]) -> List<Int?> {
   (sheet_words, copy_words) = (words_before_each(expected), words_before_each(found))
   start = Pair { in_sheet: 0, in_copy: 0 }
   end = Pair { in_sheet: expected.size, in_copy: found.size }
-  var latest = Map<(Int, (Size, Size)), Int>(), next_in_step = Map<Int, Int>()
-  for at in -1..=pairs.size {
+  var latest = Map<(Int, (Size, Size)), Int>(), next_in_step = List<Int?>()
+  for at in reverse -1..=pairs.size {
     pair = pairs.get(at) else if at < 0 { start } else { end }
     on_sheet = sheet_words.get(pair.in_sheet) else panic("the pair is on the sheet")
     copied = copy_words.get(pair.in_copy) else panic("the pair is in the copy")
     step = (copied - on_sheet, places_of(pair, placed))
-    if latest.get(step) is some(earlier) { next_in_step[earlier] = at }
+    next_in_step.push(latest.get(step))
     latest[step] = at
   }
 
+  next_in_step.reverse()
   next_in_step
 }
 

@@ -10,8 +10,14 @@ pub fn fit(left: [Sums], right: [Sums]) -> Bool { find_intact(left, right) is no
 // each piece that differs has as many numbers, with another sum. This then returns the indexes of
 // the other passages, on each side.
 pub fn find_intact(left: [Sums], right: [Sums]) -> List<(Size, Size)>? {
+  claim if result is some(pairs) {
+    every (a, b) in pairs { a <= left.size and b <= right.size }
+  }
+
   var intact = List<(Size, Size)>(), in_left: Size = 0, in_right: Size = 0
   while in_left < left.size or in_right < right.size {
+    decreases left.size - in_left
+
     (left_count, right_count) = try first_piece(left[in_left..], right[in_right..])
     own = left[in_left..in_left + left_count]
     other = right[in_right..in_right + right_count]
@@ -30,11 +36,12 @@ pub fn find_intact(left: [Sums], right: [Sums]) -> List<(Size, Size)>? {
 
 // Returns how many passages each side has before their cuts meet, if they do so soon enough.
 fn first_piece(left: [Sums], right: [Sums]) -> (Size, Size)? {
-  claim if result is some((a, b)) { a <= left.size and b <= right.size }
+  claim if result is some((a, b)) { 0 < a <= left.size and b <= right.size }
 
   var left_count: Size = 0, right_count: Size = 0, extra_words = 0
   loop {
     invariant left_count <= left.size and right_count <= right.size
+    decreases left.size + right.size - left_count - right_count
 
     if extra_words <= 0 {
       extra_words += try left.first_items(max_piece_passages).get(left_count)?.word_count
