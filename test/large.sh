@@ -74,3 +74,21 @@ tr -d '\f' < pleading | "$PROGRAM" sheet - --line-numbers 28 --bottom '#' > out 
 [ "$code" = 2 ]
 [ ! -s out ]
 grep -q 'margin numbers of the page at line 1:' err
+
+# In 100,000 orders, each fine trades places with its neighbor. A line above them is lost as well.
+orders() {
+  awk -v swap="$1" 'BEGIN {
+    for (i = 0; i < 100000; i++) {
+      if (i % 2 == 0) print "The court now turns to case " i ", and has heard both of the accused."
+      print "The court finds " (i % 2 ? "Baker" : "Grant") " guilty of theft."
+      print "The fine for that offence is $" (i % 2 == swap ? 500 : 700) "."
+    }
+  }'
+}
+
+{ head -n 20 original; orders 0; } | "$PROGRAM" sheet - > sheet
+{ head -n 20 original | sed 2d; orders 1; } > copy
+expect_differences copy
+[ "$(grep '^  ' out | grep -cv ': altered, passages* [0-9-]*$')" = 1 ]
+listed_first | awk -F '[ :-]+' '{ for (i = $3; i <= ($2 == "line" ? $3 : $4); i++) print i }' > listed
+[ "$(grep -n '^The fine' copy | cut -d : -f 1 | grep -cxFf listed)" = 100000 ]
