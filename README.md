@@ -164,7 +164,8 @@ Words that themselves moved away aren't lacking.
   a slip further off can do that too. Fines that traded places may then be reported as moved, missing
   or added, and a wrong one's line may be in no finding. So mend what's reported, and check again.
 - A real move can fit wrong numbers, as when two neighboring sentences with different numbers trade
-  places. It's then "altered", under "Numbers differ". Text that's called moved isn't listed first.
+  places. So can a list of like sentences that loses one and gains another, from the one to the
+  other. These are "altered", under "Numbers differ". Text that's called moved isn't listed first.
 - A lone passage that really moved to the place of an omission is reported as missing from its old
   place, and its new place as missing or altered.
 - Omissions can still look like a move if what's left has the sums of two or more passages in a row,
@@ -240,6 +241,10 @@ total differs, or if it has as many passages on each side and any pair of them, 
 differs in its number sum. Under each heading, findings are in order of first line, with the body's
 first on a tie.
 
+**Where the sums fit wrong numbers, those are reported.** That's only tested, against a plain version
+of the rule, on shuffled fines with other slips further off. So is the rule for when a lone passage
+hasn't moved (src/pairing.tests).
+
 **A finding's lines are those of the passages that it names in the copy.** Text that's wholly
 missing gets the lines of the words on each side. If the copy lacks all of the body or all of the
 notes, it gets the other part's last line. A range never runs backward or leaves the copy, and
@@ -252,7 +257,8 @@ back, that damage changes the code, and that the rules stay the same within a ve
 
 **No index, range or arithmetic in this program's own code can crash it,** apart from counters that
 would need over 2^56 steps to overflow. That leaves out running out of memory, the libraries, and
-that the pairs of passages which src/pairing.stet proposes are in range. Each run checks that.
+that the pairs of passages which src/pairing.stet proposes are in range, as are its counts of their
+words. Each run checks those.
 
 The tests compare the words and their lines with a plain version of the rules, and check made-up
 rulings in random layouts, with headers of several lines, with footnotes or endnotes, on pleading

@@ -1,4 +1,6 @@
 # Reviews
+Bugs 1 to 3 of each review are fixed, within the limits that README.md gives. Each review's bug 4 is
+still open: a page that's refused for a dated footer, and ligatures outside the Latin alphabet.
 
 ## 2027-01-08, at 938be21
 Found four bugs. None is a crash, and each needs somewhat unusual input.
