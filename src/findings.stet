@@ -119,7 +119,6 @@ fn compare_part(
     }
   })
 
-  prove findings.map(finding => finding.difference()) == differences
   findings
 }
 

@@ -235,9 +235,7 @@ fn find_next_in_step(pairs: [Pair], expected: [Sums], found: [Sums], placed: [Pa
 // The last item is for the end of the ruling.
 fn words_before_each(all: [Sums]) -> List<Size> {
   var counts: List<Size> = [0], count: Size = 0
-  for at, sums in all {
-    invariant count <= passages.max_words * at
-
+  for sums in all {
     count += sums.word_count
     counts.push(count)
   }

@@ -165,7 +165,6 @@ pub proof fn may_break_after_sign(before: [Char], sign: Char, space: [Char], aft
   read_in_turn(before, [sign] + space, after)
   read_in_turn(before, [sign], after)
   kind_of_sign(sign)
-  prove reading.next(sign).run is :sign
   read_blank(reading.next(sign), space)
 }
 

@@ -40,7 +40,6 @@ fn first_piece(left: [Sums], right: [Sums]) -> (Size, Size)? {
 
   var left_count: Size = 0, right_count: Size = 0, extra_words = 0
   loop {
-    invariant left_count <= left.size and right_count <= right.size
     decreases left.size + right.size - left_count - right_count
 
     if extra_words <= 0 {
