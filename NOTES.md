@@ -21,8 +21,8 @@ None.
     they're footnotes or endnotes.
 12. Declaring notes hides nothing but separators. Every other line of wording is checked in exactly
     one part.
-13. A ruling on pleading paper never gets a different sheet from the same ruling on plain paper, once
-    its margin numbers are declared. The one exception is README.md's limit on page numbers.
+13. A ruling on pleading paper never gets a different sheet from the same ruling on plain paper,
+    once its margin numbers are declared. The one exception is README.md's limit on page numbers.
 14. Without `--line-numbers`, no number is taken for a margin number.
 15. If the sums fit wrong numbers, every line with a wrong number is under "Numbers differ".
 
@@ -38,9 +38,9 @@ None.
 - A number can't be broken across lines except at a dash, a slash, a soft hyphen, 〇, or Chinese or
   Japanese punctuation, or between a closing bracket and an opening one. After a letter of a script
   without spaces, it can be broken after other marks and signs too, as README.md says.
-- In that rule, marks and signs are Unicode's punctuation and symbols, % and ¥ among them. A digit is
-  a decimal digit of any script. An accent counts as part of the character before it. Space that's
-  layout, as it is after such a letter or beside a dash, doesn't end the rule.
+- In that rule, marks and signs are Unicode's punctuation and symbols, % and ¥ among them. A digit
+  is a decimal digit of any script. An accent counts as part of the character before it. Space
+  that's layout, as it is after such a letter or beside a dash, doesn't end the rule.
 - LF, CR LF and a lone CR each end a line. A form feed doesn't add to the line count.
 - Blank lines don't count as a page's first or last. For a header of several lines, repeat `--top`
   or `--bottom` in the order of the lines.
@@ -84,8 +84,8 @@ None.
 - A single passage hasn't moved if its old or new place is that of one with as many words and
   numbers, but other numbers, even if the passages around it don't fit wrong numbers.
 - A lone passage's new place is all that lies between the nearest passages that are intact and in
-  place. A run of passages that moved there makes up for no lacking words, but another lone one does.
-  If a lone passage hasn't moved, its words are lacking at its place on the sheet.
+  place. A run of passages that moved there makes up for no lacking words, but another lone one
+  does. If a lone passage hasn't moved, its words are lacking at its place on the sheet.
 - Text that only repeats a word or two may be cut every 80 words. A word that's added to it or lost
   then shows all the rest of that text as altered.
 - A ruling that isn't UTF-8 is refused. One with no words gets no sheet, and as a copy it has

@@ -33,8 +33,8 @@ passage 20 should say, and where it is in the original:
 A ruling is UTF-8 text, and `-` reads it from standard input. The exit code is 0 for success or a
 match, 1 if the copy differs, and 2 for any trouble, such as a damaged sheet.
 
-A sheet begins with "rulingsum sheet 3". One of version 1 or 2 was made under older rules, so `check`
-refuses it. Make it again from the copy that you trust.
+A sheet begins with "rulingsum sheet 3". One of version 1 or 2 was made under older rules, so
+`check` refuses it. Make it again from the copy that you trust.
 
 ### Declaring headers
 Headers belong to a copy, so declare each copy's own. Each option can be repeated.
@@ -155,14 +155,15 @@ Words that themselves moved away aren't lacking.
   break inside a Korean word, after ፡ or at a web address's dot.
 - In a script without spaces, a line break still counts after a digit and ".", "," or ":", as in
   "1:" above "2", and between a digit or a Western letter and a sign, as in "5000" above "×20%". So
-  does one after a sign if no letter of the script has come since the last space that counts, as when
-  a ruling begins “555”“999”.
+  does one after a sign if no letter of the script has come since the last space that counts, as
+  when a ruling begins “555”“999”.
 - A Chinese name in English text makes the space after its punctuation layout, so "(张), the" is the
   same as "(张),the".
 - The sums may not fit wrong numbers if there's another slip within a few passages, or if the cuts
   stay apart for more than three. In a run of sentences that are all the same but for their numbers,
-  a slip further off can do that too. Fines that traded places may then be reported as moved, missing
-  or added, and a wrong one's line may be in no finding. So mend what's reported, and check again.
+  a slip further off can do that too. Fines that traded places may then be reported as moved,
+  missing or added, and a wrong one's line may be in no finding. So mend what's reported, and check
+  again.
 - A real move can fit wrong numbers, as when two neighboring sentences with different numbers trade
   places. So can a list of like sentences that loses one and gains another, from the one to the
   other. These are "altered", under "Numbers differ". Text that's called moved isn't listed first.
@@ -241,9 +242,9 @@ total differs, or if it has as many passages on each side and any pair of them, 
 differs in its number sum. Under each heading, findings are in order of first line, with the body's
 first on a tie.
 
-**Where the sums fit wrong numbers, those are reported.** That's only tested, against a plain version
-of the rule, on shuffled fines with other slips further off. So is the rule for when a lone passage
-hasn't moved (src/pairing.tests).
+**Where the sums fit wrong numbers, those are reported.** That's only tested, against a plain
+version of the rule, on shuffled fines with other slips further off. So is the rule for when a lone
+passage hasn't moved (src/pairing.tests).
 
 **A finding's lines are those of the passages that it names in the copy.** Text that's wholly
 missing gets the lines of the words on each side. If the copy lacks all of the body or all of the
@@ -253,7 +254,8 @@ order. That they were, and that a split range leaves out the other part, is only
 
 **A sheet is only accepted if it's of version 3, and its sums add up to a code that's on it.** One
 of version 1 or 2 is refused as older, and reading a sheet never crashes. That a good sheet reads
-back, that damage changes the code, and that the rules stay the same within a version, is only tested.
+back, that damage changes the code, and that the rules stay the same within a version, is only
+tested.
 
 **No index, range or arithmetic in this program's own code can crash it,** apart from counters that
 would need over 2^56 steps to overflow. That leaves out running out of memory, the libraries, and
