@@ -1,7 +1,9 @@
 # Notes
 
 ## Open questions
-None.
+- Should findings whose totals differ come before those where a number only shifted? A typo that
+  moves a cut past a number is under "Numbers differ" by rule 5, as about one finding in a hundred
+  was in made-up text that's dense with numbers. Today both kinds are in order of line.
 
 ## Rules that must always hold
 1. Rewrapping my ruling's lines, with or without hyphenation, never changes its codes.
