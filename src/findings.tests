@@ -3,7 +3,7 @@ import ./plain_fit { plainly_fit }
 import ./report
 import ./runs { Runs }
 
-fn sums_of(wording: u32, word_count: Size, numbers: [Text] = []) -> Sums {
+fn sums_with(wording: u32, word_count: Size, numbers: [Text] = []) -> Sums {
   var sum = NumberSum {}
   for number in numbers { sum.add(number) }
   Sums { wording, word_count, numbers: sum }
@@ -26,30 +26,31 @@ fn Sums.on(self, first: Int, last: Int) -> Passage {
   Passage { sums: self, lines: Lines { first, last } }
 }
 
-const a = sums_of(1, 10)
-const b = sums_of(2, 20, ["5", "7"])
-const c = sums_of(3, 30)
-const d = sums_of(4, 40)
+const a = sums_with(1, 10)
+const b = sums_with(2, 20, ["5", "7"])
+const c = sums_with(3, 30)
+const d = sums_with(4, 40)
 
 test "a copy that matches" {
   expect check([a, b], [a, b]) == ["The copy matches the sheet. Its code is C."]
 }
 
 test "changed numbers come first, and then the rest by line" {
-  expect check([a, c, b, d], [sums_of(9, 11), c, sums_of(8, 20, ["7", "5"]), sums_of(7, 40)]) == [
-    "Numbers differ:",
-    "  lines 30-32: altered, passage 3",
-    "Wording or order differs:",
-    "  lines 10-12: altered, passage 1 (1 word more)",
-    "  lines 40-42: altered, passage 4",
-    "3 differences. The sheet's code is S, and the copy's is C.",
-  ]
+  expect check([a, c, b, d], [sums_with(9, 11), c, sums_with(8, 20, ["7", "5"]), sums_with(7, 40)])
+    == [
+      "Numbers differ:",
+      "  lines 30-32: altered, passage 3",
+      "Wording or order differs:",
+      "  lines 10-12: altered, passage 1 (1 word more)",
+      "  lines 40-42: altered, passage 4",
+      "3 differences. The sheet's code is S, and the copy's is C.",
+    ]
 }
 
 test "numbers that fall in other passages only differ if each side has as many passages" {
-  expect check([b, c], [sums_of(8, 15, ["5"]), sums_of(9, 35, ["7"])])[..2]
+  expect check([b, c], [sums_with(8, 15, ["5"]), sums_with(9, 35, ["7"])])[..2]
     == ["Numbers differ:", "  lines 10-22: altered, passages 1-2"]
-  expect check([b, c], [sums_of(8, 15, ["5"]), sums_of(9, 15, ["7"]), sums_of(7, 20)])[..2]
+  expect check([b, c], [sums_with(8, 15, ["5"]), sums_with(9, 15, ["7"]), sums_with(7, 20)])[..2]
     == ["Wording or order differs:", "  lines 10-32: altered, passages 1-2"]
 }
 
@@ -62,10 +63,11 @@ test "a missing passage is placed between its neighbors in the copy" {
 }
 
 test "a stretch is missing or added once it's a passage shorter or longer" {
-  expect check([c], [sums_of(9, 25)])[1] == "  lines 10-12: altered, passage 1 (5 words fewer)"
-  expect check([c], [sums_of(9, 24)])[1] == "  lines 10-12: missing, passage 1 (6 words fewer)"
-  expect check([c], [sums_of(9, 36)])[1] == "  lines 10-12: added, passage 1 (6 words more)"
-  expect check([c], [c, sums_of(9, 1)])[1] == "  lines 20-22: added, not on the sheet (1 word more)"
+  expect check([c], [sums_with(9, 25)])[1] == "  lines 10-12: altered, passage 1 (5 words fewer)"
+  expect check([c], [sums_with(9, 24)])[1] == "  lines 10-12: missing, passage 1 (6 words fewer)"
+  expect check([c], [sums_with(9, 36)])[1] == "  lines 10-12: added, passage 1 (6 words more)"
+  expect check([c], [c, sums_with(9, 1)])[1]
+    == "  lines 20-22: added, not on the sheet (1 word more)"
 }
 
 test "a moved passage is reported where it is now" {
@@ -81,9 +83,9 @@ test "wrong numbers come first in their own places, even if they're right elsewh
   for count in 0..rng.below(12) {
     right = rng.below(fine_count)
     copied = if rng.chance(0.5) { right } else { rng.below(fine_count) }
-    own = sums_of(u32(100 + count), rng.between(6, 20))
-    entries.extend([own, sums_of(u32(right), 10, ["{right}"])])
-    for sums in [own, sums_of(u32(copied), 10, ["{copied}"])] {
+    own = sums_with(u32(100 + count), rng.between(6, 20))
+    entries.extend([own, sums_with(u32(right), 10, ["{right}"])])
+    for sums in [own, sums_with(u32(copied), 10, ["{copied}"])] {
       line = checked.size + 1
       checked.push(Passage { sums, lines: Lines { first: line, last: line } })
     }
@@ -102,7 +104,7 @@ test "two paragraphs that trade places have only moved, unless the sums fit wron
   seed: u32,
 ) {
   var rng = random.new(seed)
-  entries = List.filled_by(30, at => sums_of(u32(at), rng.between(10, 12), ["{at}"]))
+  entries = List.filled_by(30, at => sums_with(u32(at), rng.between(10, 12), ["{at}"]))
   first_end = rng.between(2, 6)
   second_start = entries.size - rng.between(2, 6)
   traded = entries[second_start..] + entries[first_end..second_start] + entries[..first_end]
@@ -122,7 +124,7 @@ test "two paragraphs that trade places have only moved, unless the sums fit wron
 }
 
 test "a move only fits wrong numbers if the cuts meet within three passages" {
-  fine = sums_of(5, 7, ["9"])
+  fine = sums_with(5, 7, ["9"])
   expect check([fine, b, a], [b, a, fine])[..2]
     == ["Numbers differ:", "  lines 10-32: altered, passages 1-3"]
   expect check([fine, b, a, c], [b, a, c, fine])[..2]
@@ -144,13 +146,13 @@ fn with_number_sum(sum: u32, word_count: Size) -> Sums {
 
 test "both parts share the headings, by first line, with the body's first on a tie" {
   checked = Parts {
-    body: [sums_of(9, 10).on(5, 6)],
+    body: [sums_with(9, 10).on(5, 6)],
     notes: [
-      sums_of(8, 10).on(2, 3),
+      sums_with(8, 10).on(2, 3),
       c.on(3, 4),
-      sums_of(7, 40).on(5, 5),
+      sums_with(7, 40).on(5, 5),
       c.on(8, 9),
-      sums_of(6, 20, ["7", "5"]).on(9, 10),
+      sums_with(6, 20, ["7", "5"]).on(9, 10),
     ],
   }
 

@@ -1,5 +1,5 @@
 import random
-import ./patterns { Pattern }
+import ./helpers { declared, kept_lines, sketched_lines }
 
 test "a margin number is first on its line, and is followed by space or the line's end" {
   before = each("", "   ", "\t", "\u{a0}\u{3000}", "\u{feff} ")
@@ -15,9 +15,8 @@ test "nothing else can be a margin number" {
   expect find_lead("9".repeat(30)) is none
 }
 
-// In `text`, | is a line break.
-fn page_of(text: Str) -> List<PageLine> {
-  lines = text.split('|').list()
+fn page_of(sketch: Str) -> List<PageLine> {
+  lines = sketched_lines(sketch)
   List.filled_by(lines.size, at => PageLine {
     text: lines[at],
     line: at + 1,
@@ -64,22 +63,16 @@ test "a margin is found exactly if there's one way to pick it" (seed: u32) {
   }
 }
 
-fn parsed(texts: [Text]) -> List<Pattern> {
-  texts.map(text => Pattern.parse(text) else panic("the pattern is valid"))
-}
-
-// Returns the lines that aren't blank once the margin numbers are off. In `text`, | is a line
-// break and ^ a form feed.
+// Returns the lines that aren't blank once the margin numbers are off.
 fn plain(
-  text: Str,
+  sketch: Str,
   anywhere: [Text] = [],
   top: [Text] = [],
   bottom: [Text] = [],
   count: MarginNumber = 2,
 ) -> Text {
-  headers = Headers { anywhere: parsed(anywhere), top: parsed(top), bottom: parsed(bottom) }
-  var margin = Margin.new(count, headers), kept = List<Text>()
-  for index, line in text.replace("^", "\u{c}").split('|').list() {
+  var margin = Margin.new(count, declared(anywhere, top, bottom)), kept = List<Text>()
+  for index, line in sketched_lines(sketch) {
     margin.add_line(line, index + 1, (rest, _) => kept.push(rest.replace("\u{c}", "^").trim()))
   }
 
@@ -122,17 +115,8 @@ test "a page number has to be skipped in its own place, among the other header l
   expect plain("ORDER|    1 a|2|2", top: ["*"], bottom: ["#"]) == "ORDER|a|2"
 }
 
-// Returns the indexes of the lines that are wording on plain paper.
-fn find_wording(lines: [Text], headers: Headers) -> List<Int> {
-  var filter = Filter.new(headers), kept = List<Int>()
-  for at, text in lines { filter.add_line(text, at, (_, line, _) => kept.push(line)) }
-
-  filter.end_page((_, line, _) => kept.push(line))
-  kept
-}
-
 fn wording_of(lines: [Text], headers: Headers) -> List<Text> {
-  find_wording(lines, headers).map(at => copy lines[at].trim())
+  kept_lines(lines, headers).map(kept => copy kept.text.trim())
 }
 
 fn draw_patterns(edit rng: random.Rng, most: Int) -> List<Text> {
@@ -143,7 +127,7 @@ fn draw_patterns(edit rng: random.Rng, most: Int) -> List<Text> {
 fn expect_plain_wording(edit rng: random.Rng) {
   anywhere = draw_patterns(edit rng, rng.below(2))
   (top, bottom) = (draw_patterns(edit rng, 2), draw_patterns(edit rng, 2))
-  headers = Headers { anywhere: parsed(anywhere), top: parsed(top), bottom: parsed(bottom) }
+  headers = declared(anywhere, top, bottom)
   lines: List<Text> = List.filled_by(rng.between(2, 5), at => {
     ["ORDER", "ORDER", "", "1", "2", "1 w{at}", "2 w{at}"][rng.below(7)]
   })
@@ -161,7 +145,8 @@ fn expect_plain_wording(edit rng: random.Rng) {
   }
 
   // README.md's one limit is an indented margin number, on a line that's skipped if it's left on.
-  expect margin.has(indented) and not find_wording(printed, headers).has(indented)
+  expect margin.has(indented)
+    and kept_lines(printed, headers).all(kept => kept.line != indented + 1)
 }
 
 test "a page that isn't refused has plain paper's wording, whatever is declared" (seed: u32) {

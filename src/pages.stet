@@ -7,7 +7,11 @@ import ./words { is_blank_line }
 // `top` and `bottom` are in the order of their lines, and each takes at most one line from a page.
 // So as long as a page has its header, wording that looks just like one is kept. A line uses up
 // its place there even if it also matches `anywhere`. One that only matches `anywhere` uses none.
-pub data Headers { anywhere: List<Pattern>, top: List<Pattern>, bottom: List<Pattern> }
+pub data Headers {
+  anywhere: List<Pattern> = [],
+  top: List<Pattern> = [],
+  bottom: List<Pattern> = [],
+}
 
 pub fn Headers.is_empty(self) -> Bool {
   @anywhere.is_empty() and @top.is_empty() and @bottom.is_empty()

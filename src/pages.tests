@@ -1,29 +1,10 @@
 import random
+import ./helpers { declared, kept_lines, sketched_lines }
 
-fn parsed(texts: [Text]) -> List<Pattern> {
-  texts.map(text => Pattern.parse(text) else panic("the pattern is valid"))
-}
-
-fn kept_lines(lines: [Text], anywhere: [Text], top: [Text], bottom: [Text]) -> List<(Text, Int)> {
-  headers = Headers { anywhere: parsed(anywhere), top: parsed(top), bottom: parsed(bottom) }
-  var filter = Filter.new(headers), kept = List<(Text, Int)>()
-  for index, line in lines {
-    filter.add_line(line, index + 1, (part, number, _) => kept.push((part, number)))
-  }
-
-  filter.end_page((part, number, _) => kept.push((part, number)))
-
-  // The clerk is told how many lines were skipped, so each counts once.
-  printed = lines.sum(line => line.split('\u{c}').filter(part => not part.is_blank()).size)
-  expect filter.skipped == printed - kept.size
-  kept
-}
-
-// Returns the lines of wording, each after its number. In `text`, | is a line break and ^ a form
-// feed.
-fn wording(text: Str, anywhere: [Text] = [], top: [Text] = [], bottom: [Text] = []) -> Text {
-  lines = text.split('|').map(line => line.replace("^", "\u{c}"))
-  kept_lines(lines, anywhere, top, bottom).map(((part, number)) => "{number}:{part}").join(" ")
+// Returns the lines of wording, each after its number.
+fn wording(sketch: Str, anywhere: [Text] = [], top: [Text] = [], bottom: [Text] = []) -> Text {
+  kept = kept_lines(sketched_lines(sketch), declared(anywhere, top, bottom))
+  kept.map(each => "{each.line}:{each.text}").join(" ")
 }
 
 test "nothing is left out unless it's declared" {
@@ -76,7 +57,7 @@ fn body_of(
   top: [Text] = [],
   bottom: [Text] = [],
 ) -> List<Text> {
-  kept_lines(page, anywhere, top, bottom).map(each => each.0)
+  kept_lines(page, declared(anywhere, top, bottom)).map(each => each.text)
 }
 
 test "the foot of a page works as its top does" (seed: u32) {

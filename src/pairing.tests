@@ -2,28 +2,11 @@
 import random
 import ./alignment { Span }
 import ./findings { Finding }
-import ./pages { Headers }
-import ./parts { Parts }
-import ./passages { Passage }
+import ./helpers { compare_bodies, is_on, scan, sums_of }
 import ./plain_fit { plainly_fit }
-import ./ruling { Scanner }
-
-fn scan(lines: [Text]) -> List<Passage> {
-  var scanner = Scanner.new(Headers { anywhere: [], top: [], bottom: [] }), found = List<Passage>()
-  for line in lines { scanner.add_lines(line, next => found.push(next.passage)) }
-
-  _ = scanner.finish(next => found.push(next.passage))
-  found
-}
-
-fn sums_of(lines: [Text]) -> List<Sums> { scan(lines).map(passage => passage.sums) }
 
 fn check(right: [Text], wrong: [Text]) -> List<Finding> {
-  findings.compare(Parts { body: sums_of(right) }, Parts { body: scan(wrong) })
-}
-
-fn touches(finding: Finding, first: Int, last: Int) -> Bool {
-  finding.lines is some(lines) and lines.first <= last and first <= lines.last
+  compare_bodies(sums_of(right), scan(wrong))
 }
 
 // No two of these sentences are the same, and they have no numbers.
@@ -74,12 +57,12 @@ fn expect_wrong_fines(
   wrong: [Text],
   skipped: Int,
 ) {
-  own = listed.filter(finding => touches(finding, skipped + 1, skipped + wrong.size))
+  own = listed.filter(finding => is_on(finding, skipped + 1, count: wrong.size))
   expect own.map(finding => finding.in_sheet) == spans
   expect own.all(finding => finding.numbers_differ and finding.kind() is :altered)
   for at, text in wrong {
     line = skipped + at + 1
-    if text != right[at] { expect own.any(finding => touches(finding, line, line)) }
+    if text != right[at] { expect own.any(finding => is_on(finding, line)) }
   }
 }
 
@@ -178,6 +161,6 @@ test "passages that were only shuffled have only moved" (seed: u32) {
   var checked = scan(reasons(edit rng, 12))
   entries = checked.map(passage => passage.sums)
   rng.shuffle(edit checked)
-  listed = findings.compare(Parts { body: entries }, Parts { body: checked })
+  listed = compare_bodies(entries, checked)
   expect listed.all(finding => finding.is_moved)
 }

@@ -1,27 +1,15 @@
-import ./pages { Filter, Headers }
+import ./helpers { declared, kept_lines, parsed, sketched_lines }
 
-fn parsed(texts: [Text]) -> List<Pattern> {
-  texts.map(text => Pattern.parse(text) else panic("the pattern is valid"))
-}
-
-// Returns the body and the notes. In `text`, | is a line break and ^ a form feed.
-fn divide(text: Str, style: Style, top: [Text] = [], bottom: [Text] = []) -> (Text, Text) {
-  headers = Headers { anywhere: parsed(["* DRAFT"]), top: parsed(top), bottom: parsed(bottom) }
-  var filter = Filter.new(headers), kept = List<(Text, Int)>()
-  for line in text.replace("^", "\u{c}").split('|') {
-    filter.add_line(line, 1, (wording, _, page) => kept.push((wording, page)))
-  }
-
-  filter.end_page((wording, _, page) => kept.push((wording, page)))
-
+// Returns the body and the notes.
+fn divide(sketch: Str, style: Style, top: [Text] = [], bottom: [Text] = []) -> (Text, Text) {
   var divider = Divider.new(Separators { patterns: parsed(["__*", "NOTES"]), style })
-  var body = List<Text>(), notes = List<Text>()
-  for (wording, page) in kept {
-    part = divider.place(wording, page) else continue
-    if part is :body { body.push(wording) } else { notes.push(wording) }
+  var divided = Parts<Text> {}
+  for kept in kept_lines(sketched_lines(sketch), declared(["* DRAFT"], top, bottom)) {
+    part = divider.place(kept.text, kept.page) else continue
+    divided.of(part).push(kept.text)
   }
 
-  (body.join(" "), notes.join(" "))
+  (divided.body.join(" "), divided.notes.join(" "))
 }
 
 test "footnotes end with their page, and endnotes with the copy" {

@@ -1,6 +1,6 @@
-fn matches(pattern: Str, line: Str) -> Bool {
-  (Pattern.parse(pattern) else panic("the pattern is valid")).matches(line)
-}
+import ./helpers { parsed }
+
+fn matches(pattern: Str, line: Str) -> Bool { parsed([pattern])[0].matches(line) }
 
 test matches {
   "Page # of #", "   Page  3\tof 12 " => true

@@ -1,44 +1,20 @@
 import random
 import unicode
 import ./findings { Finding }
+import ./helpers { compare_bodies, declared, is_on, scan, sums_of }
 import ./parts { Parts }
-import ./patterns { Pattern }
 import ./plain_words { Symbol }
 import ./printer { Printing, lay_out, made_up_words, mixed_words }
 import ./sheet
 import ./sums { Sums }
 
-fn scan(lines: [Text], headers: Headers) -> List<Passage> {
-  var scanner = Scanner.new(headers), found = List<Passage>()
-  for line in lines { scanner.add_lines(line, next => found.push(next.passage)) }
-
-  _ = scanner.finish(next => found.push(next.passage))
-  found
-}
-
-fn sums_of(spellings: [Text]) -> List<Sums> {
-  scan([spellings.join(" ")], Headers { anywhere: [], top: [], bottom: [] }).map(each => each.sums)
-}
-
-fn parsed(texts: [Text]) -> List<Pattern> {
-  texts.map(text => Pattern.parse(text) else panic("the pattern is valid"))
-}
-
 fn scan_pages(printing: Printing) -> List<Passage> {
   Printing { lines, top, bottom, anywhere } = printing
-  scan(lines, Headers { anywhere: parsed(anywhere), top: parsed(top), bottom: parsed(bottom) })
-}
-
-fn compare_bodies(entries: [Sums], checked: [Passage]) -> List<Finding> {
-  findings.compare(Parts { body: entries }, Parts { body: checked })
+  scan(lines, declared(anywhere, top, bottom))
 }
 
 fn line_with(mark: Str, printing: Printing) -> Int {
   1 + (printing.lines.find_where(text => text.contains(mark)) else panic("it's in the copy"))
-}
-
-fn is_on(finding: Finding, line: Int) -> Bool {
-  finding.lines is some(lines) and lines.first <= line <= lines.last
 }
 
 test "no layout changes the sums" (seed: u32, count: u8) {
@@ -70,9 +46,8 @@ test "a character that's only layout in the wording is only layout in a header" 
 }
 
 fn is_all_header(lines: [Text], pattern: Str) -> Bool {
-  declared = parsed([pattern])
-  scan(lines, Headers { anywhere: [], top: declared, bottom: [] }).is_empty()
-    and scan(lines, Headers { anywhere: [], top: [], bottom: declared }).is_empty()
+  scan(lines, declared(top: [pattern])).is_empty()
+    and scan(lines, declared(bottom: [pattern])).is_empty()
 }
 
 test "passages are in order, and each begins and ends on its own words' lines" (seed: u32) {
@@ -180,7 +155,7 @@ test "slips in and beside a repeated sentence are only altered wording" {
   var wrong = copy right
   wrong[1] = right[1].replace("imposes", "impose")
   wrong[2] = right[2].replace("cheque", "check")
-  checked = scan(wrong, Headers { anywhere: [], top: [], bottom: [] })
+  checked = scan(wrong)
   listed = compare_bodies(sums_of(right), checked)
   expect listed.map(finding => finding.kind()) == [:altered, :altered]
   expect is_on(listed[0], 2) and is_on(listed[1], 3)
@@ -197,7 +172,7 @@ test "two fines that trade places are changed numbers, and not moved text" {
   ]
   var wrong = copy right
   wrong.swap(1, 3)
-  checked = scan(wrong, Headers { anywhere: [], top: [], bottom: [] })
+  checked = scan(wrong)
   listed = compare_bodies(sums_of(right), checked)
   expect listed.map(finding => finding.kind()) == [:altered, :altered]
   expect is_on(listed[0], 2) and is_on(listed[1], 4)
@@ -262,7 +237,7 @@ test "slips in and beside moved text are all found, numbers first" (seed: u32, s
 
 // Returns the index on the sheet of the passage that has the mark.
 fn passage_with(mark: Str, spellings: [Text]) -> Int {
-  var scanner = Scanner.new(Headers { anywhere: [], top: [], bottom: [] }), is_marked = List<Bool>()
+  var scanner = Scanner.new(Headers {}), is_marked = List<Bool>()
   scanner.add_lines(spellings.join(" "), next => is_marked.push(next.text.contains(mark)))
   _ = scanner.finish(next => is_marked.push(next.text.contains(mark)))
   is_marked.find(true) else panic("the mark is in the ruling")
@@ -294,15 +269,11 @@ fn title_and_code(found: [Passage]) -> Text {
   "{sheet.write(entries).cut('\n').0}: {sheet.code_of(entries)}"
 }
 
-fn scan_unpaged(lines: [Text]) -> List<Passage> {
-  scan(lines, Headers { anywhere: [], top: [], bottom: [] })
-}
-
 // Sheets are kept for years. If a code in the next four tests changes, sheets that were already
 // printed no longer match. So never change one without giving sheets a new version.
 test "the version fixes the codes of ordinary text" {
   var rng = random.new(1)
-  expect title_and_code(scan_unpaged([made_up_words(edit rng, 2000).join(" ")]))
+  expect title_and_code(scan([made_up_words(edit rng, 2000).join(" ")]))
     == "rulingsum sheet 3: bb51-3fd0-1ad2-9b25"
 }
 
@@ -313,7 +284,7 @@ test "the version fixes how each character is read" {
     lines.push("a{c} b a-{c}b 罰{c} 1 (a) {c} (b)")
   }
 
-  expect title_and_code(scan_unpaged(lines)) == "rulingsum sheet 3: 1ba5-60b3-bf70-c3fd"
+  expect title_and_code(scan(lines)) == "rulingsum sheet 3: 1ba5-60b3-bf70-c3fd"
 }
 
 test "the version fixes how any three symbols are read together" {
@@ -324,7 +295,7 @@ test "the version fixes how any three symbols are read together" {
     }
   }
 
-  expect title_and_code(scan_unpaged(text.lines().map(line => copy line)))
+  expect title_and_code(scan(text.lines().map(line => copy line)))
     == "rulingsum sheet 3: 5063-f63a-050e-ab57"
 }
 
@@ -332,11 +303,6 @@ test "the version fixes which lines of a page are skipped" {
   var rng = random.new(1)
   lines: List<Text> =
     List.filled_by(2000, _ => ["a", "7", "Page 7", "DRAFT", "", "\u{c}"][rng.below(6)])
-  headers = Headers {
-    anywhere: parsed(["DRAFT", "Page #"]),
-    top: parsed(["Page #", "*#"]),
-    bottom: parsed(["*#", "Page #"]),
-  }
-
+  headers = declared(anywhere: ["DRAFT", "Page #"], top: ["Page #", "*#"], bottom: ["*#", "Page #"])
   expect title_and_code(scan(lines, headers)) == "rulingsum sheet 3: 4ba3-9ba4-c604-c827"
 }
