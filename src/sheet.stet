@@ -13,7 +13,8 @@ import ./parts { Part, Parts }
 import ./passages
 import ./sums { NumberSum, Sums }
 
-// Any change to the rules for words, pages or passages needs a new version.
+// Any change to the rules for words, pages or passages needs a new version. sheet_version.tests
+// pins this one's codes.
 const title = "rulingsum sheet 3"
 const older_titles = ["rulingsum sheet 1", "rulingsum sheet 2"]
 
