@@ -31,7 +31,7 @@ const b = sums_with(2, 20, ["5", "7"])
 const c = sums_with(3, 30)
 const d = sums_with(4, 40)
 
-test "a copy that matches" {
+test "a copy that matches is reported in one line, with its code" {
   expect check([a, b], [a, b]) == ["The copy matches the sheet. Its code is C."]
 }
 
@@ -144,7 +144,7 @@ fn with_number_sum(sum: u32, word_count: Size) -> Sums {
   Sums { wording: sum, word_count, numbers: NumberSum { sum, count: 1 } }
 }
 
-test "both parts share the headings, by first line, with the body's first on a tie" {
+test "both parts' findings are in order of first line, with the body's first on a tie" {
   checked = Parts {
     body: [sums_with(9, 10).on(5, 6)],
     notes: [

@@ -9,7 +9,7 @@ test "a margin number is first on its line, and is followed by space or the line
   expect find_lead(text) is some(lead) and lead.number == number and text[lead.end..] == after
 }
 
-test "nothing else can be a margin number" {
+test "only a whole word from 1 to 99, in plain digits, can be a margin number" {
   expect find_lead(each("", " ", "a 1", "- 1 -", "+1", "-1", "0", "01", "100", "１", "٣")) is none
   expect find_lead(each("1.", "1a", "1,250", "1-", "1\u{ad}", "1\u{301}", "1²")) is none
   expect find_lead("9".repeat(30)) is none
@@ -24,15 +24,15 @@ fn page_of(sketch: Str) -> List<PageLine> {
   })
 }
 
-test "other lines may come anywhere, and begin with a number that's out of turn" {
+test "unnumbered lines may come anywhere, and begin with a number that's out of turn" {
   expect find_margin(page_of("2|1 a|b|3 days|2 2 c|1 See|3|4 d|2"), 3) == [1, 4, 6]
 }
 
-test "a number that's missing or out of order is named" {
+test "a margin number that's missing or out of order is named" {
   expect find_margin(page_of(each("1 a|b|3 c", "2 b|1 a|3 c", "1")), 3) fails :missing(2)
 }
 
-test "a number that either of two lines could have is never guessed" {
+test "a margin number that either of two lines could have is never guessed" {
   expect find_margin(page_of("1 pay|   2 months|2 rent|3"), 3) fails :repeated(2, 2, 3)
   expect find_margin(page_of("1 a|2 b|1 c|2 d"), 2) fails :repeated(2, 2, 4)
 }
@@ -49,7 +49,7 @@ fn all_margins(numbers: [Int], count: Int) -> List<List<Int>> {
   found
 }
 
-test "a margin is found exactly if there's one way to pick it" (seed: u32) {
+test "the numbered lines are found exactly if there's one way to pick them" (seed: u32) {
   var rng = random.new(seed)
   count = rng.between(1, 5)
   var numbers = List.filled_by(count, at => at + 1).filter(_ => rng.chance(0.9))
@@ -80,7 +80,7 @@ fn plain(
   kept.filter(line => not line.is_empty()).join("|")
 }
 
-test "a form feed anywhere starts the numbers again, and a blank page needs none" {
+test "a form feed anywhere starts the margin numbers again, and a blank page needs none" {
   expect plain("^1 a|2^1|2 b^ |\u{a0}^^|1 c|2") == "^|a|^|b|^|^|^|c"
 }
 
@@ -90,7 +90,7 @@ test "a declared page number that's past the margin isn't a margin number" {
   expect plain("1 a|2 b|    2 of 9", anywhere: ["# of #"]) == "a|b|2 of 9"
 }
 
-test "nor is one beside a blank line that has the same margin number" {
+test "a declared page number may be beside a blank line that has the same margin number" {
   expect plain("1|1|2||2", top: ["#"], bottom: ["#"]) == "1|2"
   expect plain(each("1|1", "    1|1", "1|    1"), anywhere: ["#"], count: 1) == "1"
   expect plain("1|2|a|2", bottom: ["#"]) fails UnclearPage { .. }

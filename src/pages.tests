@@ -7,7 +7,7 @@ fn wording(sketch: Str, anywhere: [Text] = [], top: [Text] = [], bottom: [Text] 
   kept.map(each => "{each.line}:{each.text}").join(" ")
 }
 
-test "nothing is left out unless it's declared" {
+test "no line is skipped unless it's declared as a header" {
   expect wording("Page 1|a||2^Page 2|b") == "1:Page 1 2:a 4:2 4:Page 2 5:b"
 }
 
@@ -31,7 +31,7 @@ test "a line that's only declared for any place isn't a page's first or last" {
   expect wording("a|- 1 -|DRAFT", anywhere: ["DRAFT"], bottom: ["- # -"]) == "1:a"
 }
 
-test "nor is one whose place has been used up" {
+test "a header for any place that's repeated at an edge uses up only one place there" {
   expect wording("B|B|A|a", anywhere: ["B"], top: ["B", "A"]) == "4:a"
   expect wording("a|A|B|B", anywhere: ["B"], bottom: ["A", "B"]) == "1:a"
 }

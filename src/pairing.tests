@@ -81,7 +81,7 @@ test "sums that fit wrong numbers are reported as those, whatever slips are furt
   expect_wrong_fines(listed, spans, right, wrong, opening.size)
 }
 
-test "so are those inside text that has moved" (seed: u32) {
+test "sums that fit wrong numbers are reported as those inside text that has moved" (seed: u32) {
   var rng = random.new(seed)
   (right, wrong) = draw_fines(edit rng)
   (before, after, rest) = (reasons(edit rng, 10), reasons(edit rng, 10), reasons(edit rng, 80))

@@ -50,7 +50,7 @@ fn plainly_matches(pattern: [u8], line: [u8]) -> Bool {
   run > 0 and plainly_matches(pattern[repeats..], line[run..])
 }
 
-test "matching agrees with a plain search" (pattern: [Symbol; 4], line: List<Symbol>) {
+test "matching a pattern agrees with a plain search" (pattern: [Symbol; 4], line: List<Symbol>) {
   spelled = pattern.map(symbol => symbol.text).join("")
   if spelled.is_blank() { return }
   for size in 0..=min(line.size, 10) {

@@ -14,7 +14,7 @@ fn divided(entries: [Sums], seed: u8) -> Parts<Sums> {
 
 type WordCount = Int where 1 <= it <= 80
 
-test "the format" {
+test "a sheet has a title, a line for each passage, and a code" {
   expect write(sample)
     == "rulingsum sheet 3\n5e1c07aa/21\n0000b3d9/14 0c4471aa/2\ncode 3e95-2083-f7ac-247d\n"
 }
@@ -88,7 +88,7 @@ test "a sheet that's cut short is refused" {
   for size in 0..good.size - 1 { expect parse(good.bytes[..size]) fails _ }
 }
 
-test "a refusal says what's wrong" {
+test "the refusal of a sheet says what's wrong with it" {
   good = write(sample)
   expect parse("") fails :no_title
   expect parse(good.replace("sheet 3", each("sheet 4", "sheet 12", "sheet"))) fails :no_title
@@ -121,6 +121,6 @@ test "an older sheet is known for one, even if it was mailed or damaged" {
   expect parse(older.replace("/21", "/x")) fails :older_rules
 }
 
-test "any bytes are read or refused" (bytes: List<u8>) {
+test "any bytes after a sheet's title are read or refused" (bytes: List<u8>) {
   _ = parse(concat(["rulingsum sheet 3\n", bytes])) catch _ { return }
 }

@@ -84,7 +84,7 @@ test "a script without spaces may be broken between any two letters" {
   expect reduce("ที่ดิน") == "ที่ ดิ น" and reduce("ที่\nดิน") == "ที่ ดิ น"
 }
 
-test "that holds for the letters that Unicode shares among Japanese scripts too" {
+test "a line may break beside a letter that Unicode shares among Japanese scripts" {
   letter = each("ー", "ｰ", "ﾞ", "ﾟ", "〆", "〼", "〱")
   expect reduce("A{letter}1名") == "A {letter} [1] 名"
   expect reduce("A\n{letter}\n1\n名") == "A {letter} [1] 名"
@@ -114,7 +114,7 @@ test "a script without spaces may be broken after any punctuation mark or sign" 
   expect reduce(broken) == reduce(broken.replace("\n", ""))
 }
 
-test "there, space after a digit and one mark only counts after a point, a comma or a colon" {
+test "in Chinese, space after a digit and a mark only counts for a point, a comma or a colon" {
   for code in 0..0x20000 {
     c = Char.of(u32(code)) else continue
     if not unicode.is_punctuation_or_symbol(c) { continue }
@@ -125,13 +125,15 @@ test "there, space after a digit and one mark only counts after a point, a comma
   }
 }
 
-test "that lasts until a space that counts" {
+test "space after a sign is only dropped from a Chinese letter to the next space that counts" {
   expect reduce("罚 A, b - c, d e, f") == "罚 A,bc,d e, f"
   expect reduce("罚1, 2+ 3") == "罚 [1,] [2+] [3]"
 }
 
 // Western letters and figures stay on one line with the marks that follow them.
-test "Chinese and Japanese may be broken anywhere else" (seed: u32) {
+test "Chinese and Japanese may be broken anywhere but after Western letters and figures" (
+  seed: u32,
+) {
   var rng = random.new(seed), whole = "罰", broken = "罰", is_western = false
   own = "罰 か か\u{3099} ー 。 、 （ ） 「 」 ：".words().list()
   marks = "“ ” ‘ ’ … ‥ × ※ ○ □ △ ☆".words().list()
@@ -173,7 +175,7 @@ test "the words and their lines are those of a plain version" (symbols: List<Sym
   expect split(symbols) == plainly_split(symbols)
 }
 
-test "they are for any three symbols between two letters" {
+test "the words are the plain version's for any three symbols between two letters" {
   for first in Symbol.all {
     for second in Symbol.all {
       for third in Symbol.all {
@@ -184,7 +186,7 @@ test "they are for any three symbols between two letters" {
   }
 }
 
-test "they are for any three symbols between a Chinese letter and a line break" {
+test "the words are the plain version's for any three symbols between Chinese and a line break" {
   for first in Symbol.all {
     for second in Symbol.all {
       for third in Symbol.all {
@@ -195,7 +197,7 @@ test "they are for any three symbols between a Chinese letter and a line break" 
   }
 }
 
-test "they are in long lines of ordinary words too" (seed: u32) {
+test "the words are the plain version's in long lines of ordinary words" (seed: u32) {
   var rng = random.new(seed)
   symbols = List.filled_by(300, _ => {
     if rng.chance(0.1) {
@@ -212,7 +214,7 @@ test "they are in long lines of ordinary words too" (seed: u32) {
   expect split(symbols) == plainly_split(symbols)
 }
 
-test "they are for any two symbols between two brackets" {
+test "the words are the plain version's for any two symbols between two brackets" {
   for first in Symbol.all {
     for second in Symbol.all {
       symbols: List<Symbol> = [:digit, :close_round, first, second, :open_square, :letter]
@@ -221,7 +223,7 @@ test "they are for any two symbols between two brackets" {
   }
 }
 
-test "they are in long lines of citations too" (seed: u32) {
+test "the words are the plain version's in long lines of citations" (seed: u32) {
   var rng = random.new(seed), symbols = List<Symbol>()
   marks: List<Symbol> = [:open_round, :close_round, :open_square, :close_square, :letter, :digit]
   for _ in 0..60 {

@@ -118,7 +118,7 @@ test "a page may have from 1 to 99 margin numbers" with scenarios {
   })
 }
 
-test "any other count of margin numbers is refused" with scenarios {
+test "a count of margin numbers that isn't from 1 to 99 is refused" with scenarios {
   count = each("0", "100", "-1", "1.0", "one", "''", "", "99999999999999999999")
   with_tool(() => {
     refused = run_command("sheet - --line-numbers {count}", input: "1 {plain_order}")

@@ -3,7 +3,7 @@ import server/scenarios { CommandResult, run_command, write_file }
 import ../main { with_tool }
 import ./differences { three_fines }
 
-test "a new sheet is of version 3, in the same form" with scenarios {
+test "a sheet is printed as version 3, with its sums and its code" with scenarios {
   with_tool(() => {
     paged = "The appeal is dismissed.\nThe fine is $500.\n- 1 -\nDRAFT\n"
     expect run_command("sheet - --bottom '- # -' --header DRAFT", input: paged) == CommandResult {
