@@ -18,6 +18,26 @@ test "a copy whose numbers are all right exits with 1 for any other difference" 
   })
 }
 
+test "a moved sentence and an added one beside it are separate findings" with scenarios {
+  first = "Count one concerns the cheque that was drawn on Monday.\n"
+  rest = """
+    Count two concerns the cheque that was drawn on Tuesday.
+    Count three concerns the cheque that was drawn on Wednesday.
+    Count four concerns the cheque that was drawn on Thursday.
+
+    """
+  listed = """
+    Wording or order differs:
+      line 4: moved, passage 1
+      line 5: added, not on the sheet (4 words more)
+    2 differences.
+    """
+  with_tool(() => {
+    expect run_check(sheet_of(first + rest), rest + first + "It is so ordered.\n")
+      == report_of(listed, "b778-8e1e-6128-ae57", "2c93-a3fc-fbc7-3cfb")
+  })
+}
+
 test "two omissions aren't taken for a move of a sentence that the ruling has twice"
     with scenarios {
   adams = "The respondent shall pay Adams the sum of $300.\n"
@@ -42,6 +62,29 @@ test "two omissions aren't taken for a move of a sentence that the ruling has tw
 fn order_to_pay(tenant: Str, landlord: Str) -> Text {
   "The tenant shall pay {tenant} for the repair of the roof.\n"
     + "The landlord shall pay {landlord} for the change of the locks.\n"
+}
+
+test "a copy with no words lacks every passage, at no line" with scenarios {
+  listed = """
+    Numbers differ:
+      the whole copy: missing, passages 1-2 (22 words fewer, 2 numbers fewer)
+    1 difference.
+    """
+  with_tool(() => {
+    expect run_check(sheet_of(order_to_pay("$500", "$700")), " \n\u{c}\n")
+      == report_of(listed, "ec51-9365-3cbe-dca6", "0000-0000-0000-0000")
+  })
+}
+
+test "neighboring sentences that trade places, with other amounts, are changed numbers"
+    with scenarios {
+  right = order_to_pay("$500", "$700")
+  wrong = right.lines().reversed().join("\n") + "\n"
+  listed = "Numbers differ:\n  lines 1-2: altered, passages 1-2\n1 difference."
+  with_tool(() => {
+    expect run_check(sheet_of(right), wrong)
+      == report_of(listed, "ec51-9365-3cbe-dca6", "6ae0-42e7-aae7-e989")
+  })
 }
 
 test "an amount that goes to the wrong party is a changed number" with scenarios {

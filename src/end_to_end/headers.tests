@@ -32,6 +32,28 @@ test "a header is found despite a ligature or a character that can't be seen" wi
   })
 }
 
+test "wording that looks like a header is kept, once the header's places are used up"
+    with scenarios {
+  text = "[*1]\nThe court follows\n\u{c}ORTEGA v. MILL CO.\n[*2]\n"
+    + "ORTEGA v. HALE, decided in\n1984.\n"
+  with_tool(() => {
+    expect run_command(`passages - --top 'ORTEGA v. *' --top '[\*#]'`, input: text)
+      == CommandResult {
+        stdout: "passage 1, lines 2-6: 59660637/9 d71f5b08/1\n"
+          + "  The court follows ORTEGA v. HALE, decided in 1984.\n",
+        stderr: "rulingsum: skipped 3 header lines\n",
+      }
+  })
+}
+
+test "a ruling that has only headers gets no sheet" with scenarios {
+  stderr = "rulingsum: skipped 2 header lines\nrulingsum: -: there's no wording in it\n"
+  with_tool(() => {
+    expect run_command("sheet - --header 'Page #'", input: "Page 1\n\u{c}Page 2\n")
+      == CommandResult { exit_code: 2, stderr }
+  })
+}
+
 test "a wrong fine is found above a footer that's declared twice" with scenarios {
   with_tool(() => {
     options = "--bottom '*' --header 'Page #'"

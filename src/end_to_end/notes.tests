@@ -101,6 +101,29 @@ test "no layout of the notes changes the sheet" (seed: u32, style: Style) with s
   })
 }
 
+test "an exact separator leaves a blank citation in the body" with scenarios {
+  text = """
+    The appeal fails.[1] See Roe,
+    ___ U.S. ___ (2026). The fine is $500.
+    ________
+    [1] No order was sought.
+
+    """
+  stdout = """
+    passage 1, lines 1-2: 3c1184a1/7 0306fecc/1
+      The appeal fails.[1] See Roe, ___ U.S.
+    passage 2, line 2: 1435781e/6 3c4c7bac/2
+      ___ (2026). The fine is $500.
+    note passage 1, line 4: 4c8f35b1/5 b83dbc6b/1
+      [1] No order was sought.
+
+    """
+  with_tool(() => {
+    expect run_command("passages - --footnotes ________", input: text)
+      == CommandResult { stdout, stderr: "rulingsum: read 1 line of notes\n" }
+  })
+}
+
 test "both kinds of notes can't be declared at once" with scenarios {
   command = each("sheet -", "passages -", "check s -")
   with_tool(() => {

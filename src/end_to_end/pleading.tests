@@ -161,6 +161,16 @@ test "pages 1 and 28 may have bare page numbers, like any others" with scenarios
   })
 }
 
+test "a declared page number may stand straight above margin number 1" with scenarios {
+  text = "          1\n1  The appeal is\n2  dismissed.\n\u{c}          2\n1  The fine is $500.\n2\n"
+  with_tool(() => {
+    expect run_command("sheet - --line-numbers 2 --top '#'", input: text) == CommandResult {
+      stdout: "rulingsum sheet 3\n075a9148/8 7bd4e6cb/1\ncode 8f62-7160-30af-cec1\n",
+      stderr: "rulingsum: skipped 2 header lines\n",
+    }
+  })
+}
+
 test "a line that has no header's place isn't set aside as the page's number" with scenarios {
   (edge, text, trouble) = each(
     ("--top", "ORDER\n    1 The term is\n1 year and\n2 no more.\n3\n", "2 and 3 both begin with 1"),

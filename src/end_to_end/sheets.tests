@@ -13,6 +13,19 @@ test "a sheet is printed as version 3, with its sums and its code" with scenario
   })
 }
 
+test "a mailed sheet matches a copy in a file, however that's encoded and broken" with scenarios {
+  mailed = "\r\n  rulingsum sheet 3\r\n\r\n  88da3df0/11 837923fc/1\r\n\r\n"
+    + "  code 2700-6fda-2a37-8d1d\r\n\r\n  "
+  text = "The oﬃce of Judge Pen\u{303}a has juris\u{ad}\rdiction for 2019\u{2011}\r20 "
+    + "and/\ror\u{a0}later."
+  with_tool(() => {
+    write_file("s", mailed)
+    write_file("copy.txt", text)
+    expect run_command("check s copy.txt")
+      == CommandResult { stdout: "The copy matches the sheet. Its code is 2700-6fda-2a37-8d1d.\n" }
+  })
+}
+
 test "an older sheet is refused, whether or not its sums still hold" with scenarios {
   (older, faithful) = each(
     (
