@@ -2,6 +2,7 @@
 part proofs/alignment
 
 import ./pairing
+import ./stretches { Pair }
 import ./sums { Sums }
 import ./wrong_numbers
 
@@ -127,7 +128,7 @@ fn find_twins(expected: [Sums], found: [Sums]) -> (List<Twin?>, List<Twin?>) {
     invariant point_below(sheet_twins, next_in_copy) and point_below(copy_twins, next_in_sheet)
 
     // Nothing is proved about the proposed pairs, so each is checked.
-    pairing.Pair { in_sheet, in_copy } = pair
+    Pair { in_sheet, in_copy } = pair
     if next_in_sheet <= in_sheet < expected.size
         and next_in_copy <= in_copy < found.size
         and expected[in_sheet] == found[in_copy] {
@@ -138,7 +139,7 @@ fn find_twins(expected: [Sums], found: [Sums]) -> (List<Twin?>, List<Twin?>) {
   }
 
   for pair in pairing.moved(expected, found, in_place) {
-    pairing.Pair { in_sheet, in_copy } = pair
+    Pair { in_sheet, in_copy } = pair
     if sheet_twins.get(in_sheet) is some(none)
         and copy_twins.get(in_copy) is some(none)
         and expected[in_sheet] == found[in_copy] {
@@ -410,36 +411,14 @@ fn Difference.cut_pieces(
   loop {
     decreases @in_sheet.size()
 
-    left = expected[@in_sheet.start..@in_sheet.end]
-    right = found[@in_copy.start..@in_copy.end]
-    (left_count, right_count) = even_cut(left, right, from_end) else return pieces
-    in_sheet = @in_sheet.cut_off(left_count, from_end)
-    pieces.push(Difference { in_sheet, in_copy: @in_copy.cut_off(right_count, from_end) })
-  }
-}
-
-// Returns the fewest passages from one end of each list that have equally many words and numbers.
-fn even_cut(left: [Sums], right: [Sums], from_end: Bool) -> (Size, Size)? {
-  claim if result is some((a, b)) { 0 < a <= left.size and b <= right.size }
-
-  var left_count: Size = 0, right_count: Size = 0, extra_words = 0, extra_numbers = 0
-  loop {
-    invariant left_count <= left.size and right_count <= right.size
-    decreases left.size + right.size - left_count - right_count
-
-    if extra_words <= 0 {
-      sums = try left.get(if from_end { left.size - 1 - left_count } else { left_count })
-      left_count += 1
-      extra_words += sums.word_count
-      extra_numbers += sums.numbers.count
-    } else {
-      sums = try right.get(if from_end { right.size - 1 - right_count } else { right_count })
-      right_count += 1
-      extra_words -= sums.word_count
-      extra_numbers -= sums.numbers.count
-    }
-
-    if extra_words == 0 and extra_numbers == 0 { return (left_count, right_count) }
+    counts = stretches.first_meeting(
+      expected[@in_sheet.start..@in_sheet.end],
+      found[@in_copy.start..@in_copy.end],
+      :words_and_numbers,
+      from_end,
+    ) else return pieces
+    in_sheet = @in_sheet.cut_off(counts.in_sheet, from_end)
+    pieces.push(Difference { in_sheet, in_copy: @in_copy.cut_off(counts.in_copy, from_end) })
   }
 }
 

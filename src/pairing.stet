@@ -2,11 +2,9 @@
 // checks each pair, so a mistake here can make a report less clear but can't hide a change.
 import diff
 import ./passages
+import ./stretches { Pair }
 import ./sums { Sums }
 import ./wrong_numbers
-
-// An index on the sheet and one in the copy.
-pub data Pair { in_sheet: Size, in_copy: Size }
 
 // The passages between two pairs on each side, and the indexes at which they start.
 data Stretch { start: Pair, expected: [Sums], found: [Sums] }
@@ -107,11 +105,11 @@ fn without_remnants(pairs: [Pair], expected: [Sums], found: [Sums], placed: [Pai
   lone = lone_among(pairs)
   for pair in pairs {
     (from, to) = places_of(pair, placed)
-    places[from].add_words(pair.word_count(found))
+    places[from].add_words(word_count(pair, found))
     if lone.has(pair) {
       places[to].lone.push(pair)
     } else {
-      places[to].add_words(-pair.word_count(found))
+      places[to].add_words(-word_count(pair, found))
     }
   }
 
@@ -122,7 +120,7 @@ fn without_remnants(pairs: [Pair], expected: [Sums], found: [Sums], placed: [Pai
   while pending.pop() is some(pair) {
     remnants.add(pair)
     (from, _) = places_of(pair, placed)
-    places[from].add_words(-pair.word_count(found))
+    places[from].add_words(-word_count(pair, found))
     pending.append(places[from].take_remnants())
   }
 
@@ -141,8 +139,8 @@ fn Place.take_remnants(edit self) -> List<Pair> {
   if @extra_words <= 0 { replace(edit @lone, []) } else { [] }
 }
 
-fn Pair.word_count(self, found: [Sums]) -> Size {
-  found.get(@in_copy)?.word_count else panic("the pair is in the copy")
+fn word_count(pair: Pair, found: [Sums]) -> Size {
+  found.get(pair.in_copy)?.word_count else panic("the pair is in the copy")
 }
 
 // Returns the index of the pair's place on the sheet, and of its place in the copy.
@@ -201,8 +199,8 @@ fn pair_word_for_word(
     stretch = between(expected, found, pairs.get(at), pairs.get(later))
     intact = wrong_numbers.find_intact(stretch.expected, stretch.found) else continue
     Pair { in_sheet, in_copy } = stretch.start
-    for (left, right) in intact {
-      mended.push(Pair { in_sheet: in_sheet + left, in_copy: in_copy + right })
+    for pair in intact {
+      mended.push(Pair { in_sheet: in_sheet + pair.in_sheet, in_copy: in_copy + pair.in_copy })
     }
 
     done_until = later
@@ -253,10 +251,8 @@ fn renumbered(expected: [Sums], found: [Sums], placed: [Pair]) -> List<Pair> {
   pairs
 }
 
-fn is_renumbered(left: Sums, right: Sums) -> Bool {
-  left.word_count == right.word_count
-    and left.numbers.count == right.numbers.count
-    and left.numbers.sum != right.numbers.sum
+fn is_renumbered(expected: Sums, found: Sums) -> Bool {
+  wrong_numbers.could_explain([expected], [found])
 }
 
 // Walking in step loses its way where text is missing or added, so it mustn't cost any pairs.
