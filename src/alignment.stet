@@ -2,7 +2,7 @@
 part proofs/alignment
 
 import ./pairing
-import ./stretches { Pair }
+import ./stretches { Pair, Sides }
 import ./sums { Sums }
 import ./wrong_numbers
 
@@ -121,7 +121,8 @@ fn find_twins(expected: [Sums], found: [Sums]) -> (List<Twin?>, List<Twin?>) {
   var sheet_twins = List<Twin?>.filled(expected.size, none)
   var copy_twins = List<Twin?>.filled(found.size, none)
   var next_in_sheet: Size = 0, next_in_copy: Size = 0
-  in_place = pairing.in_place(expected, found)
+  sides = Sides { expected, found }
+  in_place = pairing.in_place(sides)
   for pair in in_place {
     // Each pair is recorded on both sides, and comes after all the earlier ones.
     invariant are_mutual(sheet_twins, copy_twins) and are_mutual(copy_twins, sheet_twins)
@@ -138,7 +139,7 @@ fn find_twins(expected: [Sums], found: [Sums]) -> (List<Twin?>, List<Twin?>) {
     }
   }
 
-  for pair in pairing.moved(expected, found, in_place) {
+  for pair in pairing.moved(sides, in_place) {
     Pair { in_sheet, in_copy } = pair
     if sheet_twins.get(in_sheet) is some(none)
         and copy_twins.get(in_copy) is some(none)
