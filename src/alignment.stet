@@ -1,4 +1,5 @@
 // Works out which of a copy's passages correspond to which of the sheet's, from their sums alone.
+// stretches.stet has the terms.
 part proofs/alignment
 
 import ./pairing
@@ -168,28 +169,28 @@ fn moves(copy_twins: [Twin?], sheet_twins: ProofOnly<List<Twin?>>) -> List<Diffe
     covering(result, :in_sheet, at) == one_if(has_moved(sheet_twins, at))
   }
 
-  var found = List<Difference>()
+  var moved = List<Difference>()
   for at, maybe in copy_twins {
     invariant every i: Int {
-      covering(found, :in_copy, i) == one_if(i < at and has_moved(copy_twins, i))
+      covering(moved, :in_copy, i) == one_if(i < at and has_moved(copy_twins, i))
     }
 
     invariant every i: Int {
-      covering(found, :in_sheet, i)
+      covering(moved, :in_sheet, i)
         == one_if(sheet_twins.get(i) is some(some(twin)) and twin.is_moved and twin.index < at)
     }
 
     some(Twin { index, is_moved: true }) = maybe else continue
-    if edit found.last() is some(last) and last.in_copy.end == at and last.in_sheet.end == index {
+    if edit moved.last() is some(last) and last.in_copy.end == at and last.in_sheet.end == index {
       last.in_copy.end += 1
       last.in_sheet.end += 1
     } else {
       in_sheet = Span { start: index, end: index + 1 }
-      found.push(Difference { in_sheet, in_copy: Span { start: at, end: at + 1 }, is_moved: true })
+      moved.push(Difference { in_sheet, in_copy: Span { start: at, end: at + 1 }, is_moved: true })
     }
   }
 
-  found
+  moved
 }
 
 // A run of passages that have no twins. `after` and `before` are the places on the other side that
@@ -204,11 +205,11 @@ fn gaps(passages: [Sums], twins: [Twin?], other_size: Size) -> List<Gap> {
     result.count(gap => gap.span.has(at)) == one_if(is_alone(twins, at))
   }
 
-  var found = List<Gap>(), start: Size = 0, after = Twin { index: 0, is_moved: false }
+  var all = List<Gap>(), start: Size = 0, after = Twin { index: 0, is_moved: false }
   for end in 0..=twins.size {
     invariant start <= end and every at in start..end { is_alone(twins, at) }
     invariant every at: Int {
-      found.count(gap => gap.span.has(at)) == one_if(at < start and is_alone(twins, at))
+      all.count(gap => gap.span.has(at)) == one_if(at < start and is_alone(twins, at))
     }
 
     before = if end < twins.size {
@@ -219,7 +220,7 @@ fn gaps(passages: [Sums], twins: [Twin?], other_size: Size) -> List<Gap> {
 
     if start < end {
       word_count = sums.count_words(passages[start..end])
-      found.push(Gap { span: Span { start, end }, word_count, after, before })
+      all.push(Gap { span: Span { start, end }, word_count, after, before })
     }
 
     if end == twins.size { break }
@@ -227,7 +228,7 @@ fn gaps(passages: [Sums], twins: [Twin?], other_size: Size) -> List<Gap> {
     after = Twin { ..before, index: before.index + 1 }
   }
 
-  found
+  all
 }
 
 // Where a gap belongs on the other side, if nothing there corresponds to it.
@@ -345,9 +346,10 @@ fn pair_gaps(
 fn Difference.has_only_wrong_numbers(self, expected: [Sums], found: [Sums]) -> Bool {
   proved require @fits(expected.size, found.size)
 
-  left = expected[@in_sheet.start..@in_sheet.end]
-  right = found[@in_copy.start..@in_copy.end]
-  wrong_numbers.fit(left, right) and sums.numbers_differ(left, right)
+  expected_stretch = expected[@in_sheet.start..@in_sheet.end]
+  found_stretch = found[@in_copy.start..@in_copy.end]
+  wrong_numbers.fit(expected_stretch, found_stretch)
+    and sums.numbers_differ(expected_stretch, found_stretch)
 }
 
 // Divides a stretch wherever both sides have a cut after equally many words and numbers, counting

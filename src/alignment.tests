@@ -9,11 +9,11 @@ fn passages_of(letters: Str) -> List<Sums> {
 }
 
 // Shows each difference as the sheet's letters, the copy's letters and where those are in the copy.
-fn compare(original: Str, other: Str) -> Text {
-  found = differences(passages_of(original), passages_of(other))
-  shown = found.sorted_by(each => (each.in_copy.start, each.in_copy.end)).map(each => {
+fn compare(original: Str, copied: Str) -> Text {
+  listed = differences(passages_of(original), passages_of(copied))
+  shown = listed.sorted_by(each => (each.in_copy.start, each.in_copy.end)).map(each => {
     before = original[each.in_sheet.start..each.in_sheet.end]
-    after = other[each.in_copy.start..each.in_copy.end]
+    after = copied[each.in_copy.start..each.in_copy.end]
     "{before}{if each.is_moved { "=" } else { ">" }}{after}@{each.in_copy.start}"
   })
 
@@ -42,9 +42,9 @@ test compare {
 
 type Letter = u8 where 'a' <= it <= 'f'
 
-test "the differences account for every passage" (original: List<Letter>, other: List<Letter>) {
+test "the differences account for every passage" (original: List<Letter>, copied: List<Letter>) {
   expected = passages_of(original.map(letter => u8(letter)).utf8_lossy())
-  found = passages_of(other.map(letter => u8(letter)).utf8_lossy())
+  found = passages_of(copied.map(letter => u8(letter)).utf8_lossy())
   var sheet_uses = List.filled(expected.size, 0), copy_uses = List.filled(found.size, 0)
   for each in differences(expected, found) {
     before = expected[each.in_sheet.start..each.in_sheet.end]

@@ -10,16 +10,16 @@ fn sums_with(wording: u32, word_count: Size, numbers: [Text] = []) -> Sums {
 }
 
 // The copy's passages are on lines 10-12, 20-22 and so on.
-fn check(entries: [Sums], found: [Sums]) -> List<Text> {
-  checked = List.filled_by(found.size, at => {
+fn check(expected: [Sums], found: [Sums]) -> List<Text> {
+  placed = List.filled_by(found.size, at => {
     Passage { sums: found[at], lines: Lines { first: 10 * at + 10, last: 10 * at + 12 } }
   })
 
-  check_parts(Parts { body: entries }, Parts { body: checked })
+  check_parts(Parts { body: expected }, Parts { body: placed })
 }
 
-fn check_parts(entries: Parts<Sums>, checked: Parts<Passage>) -> List<Text> {
-  report.write(compare(entries, checked), Runs.new(), "S", "C").lines().map(line => copy line)
+fn check_parts(expected: Parts<Sums>, found: Parts<Passage>) -> List<Text> {
+  report.write(compare(expected, found), Runs.new(), "S", "C").lines().map(line => copy line)
 }
 
 fn Sums.on(self, first: Int, last: Int) -> Passage {
@@ -78,22 +78,22 @@ test "a moved passage is reported where it is now" {
 // Each count has a passage of its own, and then a stock one that has only its fine to tell it
 // apart.
 test "wrong numbers come first in their own places, even if they're right elsewhere" (seed: u32) {
-  var rng = random.new(seed), entries = List<Sums>(), checked = List<Passage>(), wrong = List<Int>()
+  var rng = random.new(seed), expected = List<Sums>(), found = List<Passage>(), wrong = List<Int>()
   fine_count = rng.between(2, 9)
   for count in 0..rng.below(12) {
     right = rng.below(fine_count)
     copied = if rng.chance(0.5) { right } else { rng.below(fine_count) }
     own = sums_with(u32(100 + count), rng.between(6, 20))
-    entries.extend([own, sums_with(u32(right), 10, ["{right}"])])
+    expected.extend([own, sums_with(u32(right), 10, ["{right}"])])
     for sums in [own, sums_with(u32(copied), 10, ["{copied}"])] {
-      line = checked.size + 1
-      checked.push(Passage { sums, lines: Lines { first: line, last: line } })
+      line = found.size + 1
+      found.push(Passage { sums, lines: Lines { first: line, last: line } })
     }
 
-    if copied != right { wrong.push(checked.size) }
+    if copied != right { wrong.push(found.size) }
   }
 
-  listed = compare(Parts { body: entries }, Parts { body: checked })
+  listed = compare(Parts { body: expected }, Parts { body: found })
   expect listed.map(finding => finding.lines)
     == wrong.map(at => some(Lines { first: at, last: at }))
   expect listed.all(finding => finding.numbers_differ and finding.in_sheet == finding.in_copy)
@@ -104,12 +104,12 @@ test "two paragraphs that trade places have only moved, unless the sums fit wron
   seed: u32,
 ) {
   var rng = random.new(seed)
-  entries = List.filled_by(30, at => sums_with(u32(at), rng.between(10, 12), ["{at}"]))
+  expected = List.filled_by(30, at => sums_with(u32(at), rng.between(10, 12), ["{at}"]))
   first_end = rng.between(2, 6)
-  second_start = entries.size - rng.between(2, 6)
-  traded = entries[second_start..] + entries[first_end..second_start] + entries[..first_end]
-  printed = check(entries, traded)
-  if plainly_fit(entries, traded) is some(spans) {
+  second_start = expected.size - rng.between(2, 6)
+  traded = expected[second_start..] + expected[first_end..second_start] + expected[..first_end]
+  printed = check(expected, traded)
+  if plainly_fit(expected, traded) is some(spans) {
     expect printed.size == spans.size + 2 and printed[0] == "Numbers differ:"
     for at, span in spans {
       expect printed[at + 1].ends_with(": altered, passages {span.start + 1}-{span.end}")
@@ -133,10 +133,10 @@ test "a move only fits wrong numbers if the cuts meet within three passages" {
 
 test "neighboring wrong numbers are listed first, even if their sums cancel out" {
   // The totals are 0 times the multiplier plus the multiplier, and 1 times it plus 0.
-  entries = [with_number_sum(0, 20), with_number_sum(0x9e37_79b5, 10)]
+  expected = [with_number_sum(0, 20), with_number_sum(0x9e37_79b5, 10)]
   found = [with_number_sum(1, 10), a, with_number_sum(0, 10)]
-  expect sums.join_numbers(entries) == sums.join_numbers(found)
-  expect check(entries, found)[..3]
+  expect sums.join_numbers(expected) == sums.join_numbers(found)
+  expect check(expected, found)[..3]
     == ["Numbers differ:", "  lines 10-22: altered, passage 1", "  lines 30-32: altered, passage 2"]
 }
 
@@ -145,7 +145,7 @@ fn with_number_sum(sum: u32, word_count: Size) -> Sums {
 }
 
 test "both parts' findings are in order of first line, with the body's first on a tie" {
-  checked = Parts {
+  found = Parts {
     body: [sums_with(9, 10).on(5, 6)],
     notes: [
       sums_with(8, 10).on(2, 3),
@@ -156,7 +156,7 @@ test "both parts' findings are in order of first line, with the body's first on 
     ],
   }
 
-  expect check_parts(Parts { body: [a], notes: [a, c, d, c, b] }, checked) == [
+  expect check_parts(Parts { body: [a], notes: [a, c, d, c, b] }, found) == [
     "Numbers differ:",
     "  lines 9-10: altered, note passage 5",
     "Wording or order differs:",
@@ -179,12 +179,12 @@ test "text that went to the other part is lost and added, and never moved" {
 }
 
 test "a part that the copy lacks is placed where the other one ends" {
-  entries = Parts { body: [a], notes: [c, d] }
-  expect check_parts(entries, Parts { body: [a.on(1, 2)] })[1]
+  expected = Parts { body: [a], notes: [c, d] }
+  expect check_parts(expected, Parts { body: [a.on(1, 2)] })[1]
     == "  line 2: missing, note passages 1-2 (70 words fewer)"
-  expect check_parts(entries, Parts { notes: [c.on(2, 3), d.on(3, 6)] })[1]
+  expect check_parts(expected, Parts { notes: [c.on(2, 3), d.on(3, 6)] })[1]
     == "  line 6: missing, passage 1 (10 words fewer)"
-  expect check_parts(entries, Parts {})[1..3] == [
+  expect check_parts(expected, Parts {})[1..3] == [
     "  the whole copy: missing, passage 1 (10 words fewer)",
     "  the whole copy: missing, note passages 1-2 (70 words fewer)",
   ]

@@ -111,21 +111,21 @@ fn print_sheet(file: cli.FileOrDash, layout: Layout) {
 
 // Returns whether the copy matches. It's read once, and only its passages' sums and lines are kept.
 fn check_copy(sheet_file: cli.File, file: cli.FileOrDash, layout: Layout) -> Bool {
-  entries = sheet.parse(io.reader(sheet_file.path()).read_all()) catch sheet.Unusable(reason) {
+  expected = sheet.parse(io.reader(sheet_file.path()).read_all()) catch sheet.Unusable(reason) {
     fail Refused { message: "{sheet_file.text()} can't be used as a sheet: {reason}" }
   }
 
-  if not entries.notes.is_empty() and layout.separators.patterns.is_empty() {
+  if not expected.notes.is_empty() and layout.separators.patterns.is_empty() {
     fail Refused {
       message: "{sheet_file.text()} has notes, so declare the copy's with --footnotes or --endnotes",
     }
   }
 
-  var checked = Parts<Passage> {}
-  copy_runs = each_passage(file, layout, next => checked.of(next.part).push(next.passage))
-  listed = findings.compare(entries, checked)
-  copy_code = sheet.code_of(checked.map(passage => passage.sums))
-  io.write_stdout(report.write(listed, copy_runs, sheet.code_of(entries), copy_code))
+  var found = Parts<Passage> {}
+  copy_runs = each_passage(file, layout, next => found.of(next.part).push(next.passage))
+  listed = findings.compare(expected, found)
+  copy_code = sheet.code_of(found.map(passage => passage.sums))
+  io.write_stdout(report.write(listed, copy_runs, sheet.code_of(expected), copy_code))
   listed.is_empty()
 }
 

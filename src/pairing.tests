@@ -144,13 +144,13 @@ fn expect_no_false_move(edit rng: random.Rng) {
   }
 
   listed = check(right, wrong)
-  (on_sheet, in_copy) = (listed.map(each => each.in_sheet), listed.map(each => each.in_copy))
+  (in_sheet, in_copy) = (listed.map(each => each.in_sheet), listed.map(each => each.in_copy))
   moves = listed.filter(each => each.is_moved)
   moved_away = moves.map(each => each.in_sheet)
   moved_in = moves.map(each => each.in_copy).filter(span => span.size() > 1)
   for lone in moves.filter(each => each.in_copy.size() == 1) {
     place = place_of(lone.in_copy.start, in_copy)
-    lacking = words_at(place, sums_of(right), on_sheet, moved_away)
+    lacking = words_at(place, sums_of(right), in_sheet, moved_away)
       - words_at(place, sums_of(wrong), in_copy, moved_in + [lone.in_copy])
     expect lacking < lone.found.word_count
   }
@@ -158,9 +158,9 @@ fn expect_no_false_move(edit rng: random.Rng) {
 
 test "passages that were only shuffled have only moved" (seed: u32) {
   var rng = random.new(seed)
-  var checked = scan(reasons(edit rng, 12))
-  entries = checked.map(passage => passage.sums)
-  rng.shuffle(edit checked)
-  listed = compare_bodies(entries, checked)
+  var found = scan(reasons(edit rng, 12))
+  expected = found.map(passage => passage.sums)
+  rng.shuffle(edit found)
+  listed = compare_bodies(expected, found)
   expect listed.all(finding => finding.is_moved)
 }

@@ -15,11 +15,11 @@ pub fn plainly_fit(expected: [Sums], found: [Sums]) -> List<Span>? {
   var spans = List<Span>()
   for at in 1..meetings.size {
     (start, end) = (meetings[at - 1], meetings[at])
-    (left, right) = (expected[start.0..end.0], found[start.1..end.1])
-    if left == right { continue }
-    (own, other) = (sums.join_numbers(left), sums.join_numbers(right))
-    if left.size > 3 or right.size > 3 { return none }
-    if own.count != other.count or own.sum == other.sum { return none }
+    (expected_piece, found_piece) = (expected[start.0..end.0], found[start.1..end.1])
+    if expected_piece == found_piece { continue }
+    (expected_sum, found_sum) = (sums.join_numbers(expected_piece), sums.join_numbers(found_piece))
+    if expected_piece.size > 3 or found_piece.size > 3 { return none }
+    if expected_sum.count != found_sum.count or expected_sum.sum == found_sum.sum { return none }
     if edit spans.last() is some(last) and last.end == start.0 {
       last.end = end.0
     } else {

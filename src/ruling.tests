@@ -93,10 +93,12 @@ test "an extra word that evens out two cuts by chance is still one finding" {
 fn has_other_total(finding: Finding) -> Bool { finding.expected.numbers != finding.found.numbers }
 
 // A slip in the wording can move a cut past a number, which then looks like an amount that shifted.
-fn has_shifted_number(finding: Finding, entries: [Sums], checked: [Passage]) -> Bool {
-  left = entries[finding.in_sheet.start..finding.in_sheet.end].map(sums => sums.numbers.count)
-  right = checked[finding.in_copy.start..finding.in_copy.end].map(each => each.sums.numbers.count)
-  left.size == right.size and left != right
+fn has_shifted_number(finding: Finding, expected: [Sums], found: [Passage]) -> Bool {
+  expected_counts =
+    expected[finding.in_sheet.start..finding.in_sheet.end].map(sums => sums.numbers.count)
+  found_counts =
+    found[finding.in_copy.start..finding.in_copy.end].map(each => each.sums.numbers.count)
+  expected_counts.size == found_counts.size and expected_counts != found_counts
 }
 
 fn expect_found(seed: u32, slip: Slip) {
@@ -104,13 +106,13 @@ fn expect_found(seed: u32, slip: Slip) {
   before = made_up_words(edit rng, rng.below(100)) + ["to"]
   after = ["to"] + made_up_words(edit rng, rng.below(100))
   printing = lay_out(edit rng, before + [slip.wrong] + after)
-  (entries, checked) = (sums_of(before + [slip.right] + after), scan_pages(printing))
-  listed = compare_bodies(entries, checked)
+  (expected, found) = (sums_of(before + [slip.right] + after), scan_pages(printing))
+  listed = compare_bodies(expected, found)
   expect listed.size == 1
   expect any index, text in printing.lines { text.has('@') and is_on(listed[0], index + 1) }
   expect has_other_total(listed[0]) == slip.is_number
   expect listed[0].numbers_differ
-    == (slip.is_number or has_shifted_number(listed[0], entries, checked))
+    == (slip.is_number or has_shifted_number(listed[0], expected, found))
   expect listed[0].kind() == :altered
 }
 
@@ -152,8 +154,8 @@ test "slips in and beside a repeated sentence are only altered wording" {
   var wrong = copy right
   wrong[1] = right[1].replace("imposes", "impose")
   wrong[2] = right[2].replace("cheque", "check")
-  checked = scan(wrong)
-  listed = compare_bodies(sums_of(right), checked)
+  found = scan(wrong)
+  listed = compare_bodies(sums_of(right), found)
   expect listed.map(finding => finding.kind()) == [:altered, :altered]
   expect is_on(listed[0], 2) and is_on(listed[1], 3)
   expect listed.all(finding => not finding.numbers_differ)
@@ -169,8 +171,8 @@ test "two fines that trade places are changed numbers, and not moved text" {
   ]
   var wrong = copy right
   wrong.swap(1, 3)
-  checked = scan(wrong)
-  listed = compare_bodies(sums_of(right), checked)
+  found = scan(wrong)
+  listed = compare_bodies(sums_of(right), found)
   expect listed.map(finding => finding.kind()) == [:altered, :altered]
   expect is_on(listed[0], 2) and is_on(listed[1], 4)
   expect listed.all(finding => finding.numbers_differ)
@@ -195,7 +197,7 @@ test "slips in and beside moved text are all found, numbers first" (seed: u32, s
   var right = List.filled_by(3, _ => made_up_words(edit rng, rng.between(1, 150)))
   var wrong = copy right, marks = List<Text>()
   for index, (place, is_number) in slips {
-    part = match place {
+    stretch = match place {
       :before_hole => 0
       :start_of_moved | :inside_moved | :end_of_moved => 1
       :after_hole | :before_moved => 2
@@ -204,19 +206,19 @@ test "slips in and beside moved text are all found, numbers first" (seed: u32, s
 
     at = match place {
       :after_hole | :start_of_moved => 0
-      :before_hole | :end_of_moved | :before_moved => right[part].size
-      :inside_moved | :anywhere => rng.below(right[part].size)
+      :before_hole | :end_of_moved | :before_moved => right[stretch].size
+      :inside_moved | :anywhere => rng.below(right[stretch].size)
     }
 
     mark = "@{"!".repeat(index)}&"
-    right[part].insert(at, mark + if is_number { "1,250" } else { "é" })
-    wrong[part].insert(at, mark + if is_number { "1.250" } else { "e" })
+    right[stretch].insert(at, mark + if is_number { "1,250" } else { "é" })
+    wrong[stretch].insert(at, mark + if is_number { "1.250" } else { "e" })
     marks.push(mark)
   }
 
-  entries = sums_of(right[0] + right[1] + right[2])
+  expected = sums_of(right[0] + right[1] + right[2])
   printing = lay_out(edit rng, wrong[0] + wrong[2] + wrong[1])
-  listed = compare_bodies(entries, scan_pages(printing))
+  listed = compare_bodies(expected, scan_pages(printing))
   with_numbers = listed[..listed.count(finding => finding.numbers_differ)]
   expect with_numbers.all(finding => finding.numbers_differ)
   expect listed.all(finding => {
@@ -253,10 +255,10 @@ test "a changed number is listed before any amount of changed wording" (seed: u3
   }
 
   printing = lay_out(edit rng, wrong)
-  (entries, checked) = (sums_of(right), scan_pages(printing))
-  listed = compare_bodies(entries, checked)
+  (expected, found) = (sums_of(right), scan_pages(printing))
+  listed = compare_bodies(expected, found)
   expect listed.filter(has_other_total) is [only] and is_on(only, line_with("@", printing))
 
-  first = listed.filter(each => has_other_total(each) or has_shifted_number(each, entries, checked))
+  first = listed.filter(each => has_other_total(each) or has_shifted_number(each, expected, found))
   expect listed[..first.size] == first and listed.filter(each => each.numbers_differ) == first
 }

@@ -65,9 +65,10 @@ pub fn join_numbers(stretch: [Sums]) -> NumberSum {
 
 // An amount that shifts to the next passage leaves the total as it was. So if each side has as many
 // passages, they're compared in pairs.
-pub fn numbers_differ(left: [Sums], right: [Sums]) -> Bool {
-  join_numbers(left) != join_numbers(right)
-    or (left.size == right.size and any at, sums in left { sums.numbers != right[at].numbers })
+pub fn numbers_differ(expected: [Sums], found: [Sums]) -> Bool {
+  join_numbers(expected) != join_numbers(found)
+    or (expected.size == found.size
+      and any at, sums in expected { sums.numbers != found[at].numbers })
 }
 
 pub fn Sums.text(self) -> Text {

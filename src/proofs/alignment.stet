@@ -1,4 +1,5 @@
-// The terms and lemmas that the alignment's proofs use.
+// The terms and lemmas that the alignment's proofs use. Those that speak of `own` and `other` are
+// used both ways round.
 part of alignment
 
 spec fn stays(twins: [Twin?], at: Int) -> Bool {
