@@ -161,7 +161,7 @@ pub proof fn may_break_after_sign(before: [Char], sign: Char, space: [Char], aft
   claim words_of(before + ([sign] + space) + after) == words_of(before + [sign] + after)
 
   reading = nothing_read().after(before)
-  read_unspaced_run(before)
+  read_phrase(before)
   read_in_turn(before, [sign] + space, after)
   read_in_turn(before, [sign], after)
   kind_of_sign(sign)

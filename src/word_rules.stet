@@ -11,11 +11,22 @@ spec data Reading {
   is_number: Bool,
   ending: Ending,
   gap: Gap,
-  run: Run,
+  phrase: Phrase,
+  is_after_bracket: Bool,
+  is_after_cjk: Bool,
 }
 
 spec fn nothing_read() -> Reading {
-  Reading { words: [], text: [], is_number: false, ending: :other, gap: :no_space, run: :outside }
+  Reading {
+    words: [],
+    text: [],
+    is_number: false,
+    ending: :other,
+    gap: :no_space,
+    phrase: :outside,
+    is_after_bracket: false,
+    is_after_cjk: false,
+  }
 }
 
 spec fn Splitter.reading(self) -> Reading {
@@ -24,8 +35,10 @@ spec fn Splitter.reading(self) -> Reading {
     text: @text.bytes,
     is_number: @is_number,
     ending: @ending,
-    gap: @gap,
-    run: @run,
+    gap: @spacing.gap,
+    phrase: @spacing.phrase,
+    is_after_bracket: @spacing.is_after_bracket,
+    is_after_cjk: @spacing.is_after_cjk,
   }
 }
 
@@ -43,13 +56,13 @@ spec fn Reading.is_sound(self) -> Bool {
 spec fn Reading.ended(self) -> Reading {
   if @text.is_empty() { return self }
   words = @words + [Spelling { text: @text, is_number: @is_number }]
-  Reading { ..nothing_read(), words, gap: @gap, run: @run }
+  Reading { ..self, words, text: [], is_number: false, ending: :other }
 }
 
 spec fn Reading.next(self, c: Char) -> Reading {
-  run = @run.after(@gap, c, kind_of(c))
+  phrase = @phrase.after(@gap, c, kind_of(c))
   match kind_of(c) {
-    :space => if @gap is :held | :tight or @run is :sign {
+    :space => if @gap is :held | :tight or @phrase is :sign {
       self
     } else {
       Reading { ..self, gap: :space }
@@ -58,32 +71,49 @@ spec fn Reading.next(self, c: Char) -> Reading {
     :soft_hyphen => if @gap is :no_space { Reading { ..self, gap: :held } } else { self }
     :hyphen => {
       ending: Ending = if @ending is :letter { :letter_and_hyphen } else { :other }
-      Reading { ..self, text: @text + ['-'], ending, gap: :held, run }
+      Reading {
+        ..self,
+        text: @text + ['-'],
+        ending,
+        gap: :held,
+        phrase,
+        is_after_bracket: false,
+        is_after_cjk: false,
+      }
     }
     :dash => {
-      ending: Ending = if is_cjk(c) { :cjk } else { :other }
-      Reading { ..self, text: @text + "{c}".bytes, ending, gap: :held, run }
+      Reading {
+        ..self,
+        text: @text + "{c}".bytes,
+        ending: :other,
+        gap: :held,
+        phrase,
+        is_after_bracket: false,
+        is_after_cjk: is_cjk(c),
+      }
     }
     kind => {
-      is_new_word = starts_word(@gap, kind) and not joins_brackets(@ending, c)
-      (if is_new_word { @ended() } else { self }).continued(c, kind, @ending)
+      is_new_word = divides_words(@gap, kind) and not (@is_after_bracket and is_opening_bracket(c))
+      (if is_new_word { @ended() } else { self }).continued(c, kind)
     }
   }
 }
 
-// `before` is the ending of the text, even if its last word has just ended.
-spec fn Reading.continued(self, c: Char, kind: Kind, before: Ending) -> Reading {
+spec fn Reading.continued(self, c: Char, kind: Kind) -> Reading {
   drops_hyphen = kind is :letter and @ending is :letter_and_hyphen and not @text.is_empty()
   is_letter = kind is :letter or (kind is :accent and @ending is :letter)
   is_unspaced = kind is :unspaced_letter or (kind is :accent and @gap is :implied)
-  is_in_cjk = if kind is :accent { before is :cjk } else { is_cjk(c) or is_tight(c, before) }
+  is_tight_mark = is_tight(c, @is_after_cjk)
+  is_in_cjk = kind is not :letter and (is_cjk(c) or is_tight_mark)
   Reading {
     words: @words,
     text: (if drops_hyphen { @text[..@text.size - 1] } else { @text }) + "{c}".bytes,
     is_number: @is_number or kind is :figure,
-    ending: if is_letter { :letter } else if is_in_cjk { :cjk } else { ending_of_sign(c) },
-    gap: if is_unspaced { :implied } else if is_tight(c, before) { :tight } else { :no_space },
-    run: @run.after(@gap, c, kind),
+    ending: if is_letter { :letter } else { :other },
+    gap: if is_unspaced { :implied } else if is_tight_mark { :tight } else { :no_space },
+    phrase: @phrase.after(@gap, c, kind),
+    is_after_bracket: is_closing_bracket(c),
+    is_after_cjk: if kind is :accent { @is_after_cjk } else { is_in_cjk },
   }
 }
 

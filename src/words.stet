@@ -9,7 +9,9 @@
 // - In Chinese and Japanese, space after a quotation mark or a similar sign is dropped.
 // - From a letter of a script without spaces until the next space that counts, space after any
 //   punctuation mark or sign is dropped, except in a number such as "1, 250".
-part word_rules, word_laws, proofs/words, proofs/word_laws
+//
+// spacing.stet has the rules for space, and this file puts the words together.
+part spacing, word_rules, word_laws, proofs/words, proofs/word_laws
 
 import masks
 import unicode
@@ -84,66 +86,14 @@ fn kind_of_category(category: unicode.Category) -> Kind {
   }
 }
 
-// Whether it's in one of the blocks of Chinese and Japanese letters and punctuation.
-fn is_cjk(c: Char) -> Bool {
-  c is '\u{3001}'..='\u{9fff}' | '\u{f900}'..='\u{faff}' | '\u{ff01}'..='\u{ff9f}'
-    | '\u{20000}'..='\u{3ffff}' | '\u{2329}' | '\u{232a}'
-}
+// How the word so far ends, which shows whether a hyphen is between two letters.
+type Ending = letter | letter_and_hyphen | other
 
-// Chinese and Japanese share these marks with English, but put no space after them. The shapes
-// stand for names that are withheld. Their zero is like them, since it's a figure and not a letter.
-fn is_tight(c: Char, ending: Ending) -> Bool {
-  c == '〇'
-    or (ending is :cjk
-      and c is '‘' | '’' | '“' | '”' | '‥' | '…' | '※' | '×' | '■'..='◿' | '★' | '☆')
-}
-
-fn joins_brackets(ending: Ending, next: Char) -> Bool {
-  ending is :closing_bracket and next is '(' | '['
-}
-
-// How the text so far ends, which decides whether a hyphen or a space after it is dropped.
-type Ending = letter | letter_and_hyphen | cjk | closing_bracket | other
-
-// How the text ends after `c`, unless that's a letter or is in Chinese or Japanese.
-fn ending_of_sign(c: Char) -> Ending {
-  if c is ')' | ']' { :closing_bracket } else { :other }
-}
-
-// What the next character does to the word so far. A word is `held` open across any space.
-// After an unspaced letter, there's an `implied` space before anything but an accent. After a
-// `tight` mark, the word goes on as if there were no space.
-type Gap = no_space | space | implied | held | tight
-
-// An unspaced run goes from a letter of a script without spaces to the next space that counts. This
-// is how it ends so far, apart from accents. Space after a `sign` is dropped.
-type Run = outside | unspaced_letter | digit | sign | other
-
-// `gap` is what comes before `c`, which isn't blank.
-inline fn Run.after(self, gap: Gap, c: Char, kind: Kind) -> Run {
-  if kind is :unspaced_letter {
-    :unspaced_letter
-  } else if self is :outside or (gap is :space and space_counts(self, kind)) {
-    :outside
-  } else if kind is :accent {
-    self
-  } else if is_sign(c) {
-    if self is :digit and c is '.' | ',' | ':' { :other } else { :sign }
-  } else if unicode.is_digit(c) {
-    :digit
-  } else {
-    :other
-  }
-}
-
-// Whether Unicode classes it as punctuation or as a symbol.
-fn is_sign(c: Char) -> Bool { unicode.category(c).label[0] is 'P' | 'S' }
-
-table space_counts(run: Run, next: Kind) -> Bool {
-  _                | :hyphen or :dash => false
-  _                | :accent          => true
-  :unspaced_letter | _                => false
-  _                | _                => true
+table ending_after(ending: Ending, next: Kind) -> Ending {
+  _       | :letter => :letter
+  :letter | :accent => :letter
+  :letter | :hyphen => :letter_and_hyphen
+  _       | _       => :other
 }
 
 // A word is only passed on once the next one starts, since a dash or a bracket may continue it.
@@ -152,10 +102,8 @@ pub type Splitter {
   lines: Lines = Lines { first: 0, last: 0 },
   is_number: Bool = false,
   ending: Ending = :other,
-  gap: Gap = :no_space,
-  run: Run = :outside,
+  spacing: Spacing = Spacing {},
   pub readonly input: ProofOnly<List<Char>> = proof_only([]),        // All the lines so far.
-  // Each word that `emit` has been given.
   passed: ProofOnly<List<Spelling>> = proof_only([]),                // The words that have ended.
   pub readonly emitted: ProofOnly<List<Spelling>> = proof_only([]),  // What `emit` got for them.
 }
@@ -180,7 +128,7 @@ pub fn Splitter.add_line(edit self, text: Str, line: Int, emit: fn(Word)) {
     invariant @reading().after(chars_of(rest)) == (old self).reading().after(chars_of(text))
     decreases rest.size
 
-    if @gap is :space and @run is :outside and rest[0] != ' ' {
+    if @spacing.gap is :space and @spacing.phrase is :outside and rest[0] != ' ' {
       rest = rest[@add_plain_words(rest, line, emit)..]
     }
 
@@ -194,7 +142,7 @@ pub fn Splitter.add_line(edit self, text: Str, line: Int, emit: fn(Word)) {
     rest = rest[size..]
   }
 
-  @add_space()
+  @spacing.add_space()
   proof read_line(@input, chars_of(text))
   @input = proof_only(@input + (chars_of(text) + ['\n']))
 }
@@ -203,14 +151,18 @@ pub fn Splitter.add_line(edit self, text: Str, line: Int, emit: fn(Word)) {
 // without copying them, and returns how many bytes it used. It always leaves the last one, since a
 // dash may come next, and it stops at one that brackets join to another.
 inline fn Splitter.add_plain_words(edit self, text: [u8], line: Int, emit: fn(Word)) -> Int {
-  proved require @gap is :space and @run is :outside and not text.is_empty() and text[0] != ' '
+  proved require @spacing.gap is :space
+    and @spacing.phrase is :outside
+    and not text.is_empty()
+    and text[0] != ' '
   claim 0 <= result < text.size and every at in 0..result { text[at] < 128 }
   claim @reading().after(chars_of(text[result..])) == (old self).reading().after(chars_of(text))
 
   var (starts, ends, figures) = find_plain_words(text)
-  if starts == 0 or joins_brackets(@ending, Char(text[0])) { return 0 }
+  if starts == 0 or (@spacing.is_after_bracket and is_opening_bracket(Char(text[0]))) { return 0 }
   proof plain_byte_ends_word(@reading(), text)
   @end_word(emit)
+  @spacing = Spacing { gap: :space }
   spec var from = 0
   loop {
     invariant starts_plain_word(text, from)
@@ -219,7 +171,8 @@ inline fn Splitter.add_plain_words(edit self, text: [u8], line: Int, emit: fn(Wo
     }
 
     invariant every k in 0..64 { has_bit(ends, k) == (k > from and ends_plain_word(text, k)) }
-    invariant @gap is :space and @text.is_empty() and @emitted == normalized(@passed)
+    invariant @spacing == Spacing { gap: :space } and @text.is_empty()
+    invariant @emitted == normalized(@passed)
     invariant @reading().after(chars_of(text[from..])) == (old self).reading().after(chars_of(text))
 
     start = masks.first_set_bit(starts)
@@ -229,7 +182,10 @@ inline fn Splitter.add_plain_words(edit self, text: [u8], line: Int, emit: fn(Wo
     end = masks.first_set_bit(ends)
     next = masks.first_set_bit(starts)
     proof one_plain_word(text, start, end, next)
-    if joins_brackets(ending_of_sign(Char(text[end - 1])), Char(text[next])) { return start }
+    if is_closing_bracket(Char(text[end - 1])) and is_opening_bracket(Char(text[next])) {
+      return start
+    }
+
     ends = masks.clear_first_set_bit(ends)
     is_number = has_bit_between(figures, start, end)
     proof plain_word_is_read_whole(@reading(), text, start, end, next, is_number)
@@ -305,57 +261,22 @@ inline fn pass_on(
   passed = proof_only(passed + [Spelling { text: spelled, is_number: word.is_number }])
 }
 
-fn Splitter.add_space(edit self) {
-  if @gap is not :held | :tight and @run is not :sign { @gap = :space }
-}
-
 fn Splitter.add_char(edit self, c: Char, line: Int, emit: fn(Word)) {
   claim @reading() == (old self).reading().next(c)
 
-  kind = look_up_kind(c)
-  if kind is not :space | :invisible | :soft_hyphen { @run = @run.after(@gap, c, kind) }
-  match kind {
-    :space => @add_space()
+  match look_up_kind(c) {
+    :space => @spacing.add_space()
+    :soft_hyphen => @spacing.add_soft_hyphen()
     :invisible => {}
-    :soft_hyphen => if @gap is :no_space { @gap = :held }
-    :hyphen => {
-      append('-', line, edit @text, edit @lines)
-      @ending = if @ending is :letter { :letter_and_hyphen } else { :other }
-      @gap = :held
-    }
-    :dash => {
-      append(c, line, edit @text, edit @lines)
-      @ending = if is_cjk(c) { :cjk } else { :other }
-      @gap = :held
-    }
-    :letter | :unspaced_letter | :accent | :figure | :other => {
-      before = @ending
-      if starts_word(@gap, kind) and not joins_brackets(before, c) { @end_word(emit) }
+    kind => {
+      if @spacing.starts_word(c, kind) { @end_word(emit) }
       if kind is :letter and @ending is :letter_and_hyphen { @text.truncate(@text.size - 1) }
-      append(c, line, edit @text, edit @lines)
+      append(if kind is :hyphen { '-' } else { c }, line, edit @text, edit @lines)
       if kind is :figure { @is_number = true }
-      is_letter = kind is :letter or (kind is :accent and @ending is :letter)
-      is_in_cjk = if kind is :accent { before is :cjk } else { is_cjk(c) or is_tight(c, before) }
-      @ending = if is_letter { :letter } else if is_in_cjk { :cjk } else { ending_of_sign(c) }
-      has_implied_space = kind is :unspaced_letter or (kind is :accent and @gap is :implied)
-      @gap = if has_implied_space {
-        :implied
-      } else if is_tight(c, before) {
-        :tight
-      } else {
-        :no_space
-      }
+      @ending = ending_after(@ending, kind)
+      @spacing.add_visible(c, kind)
     }
   }
-}
-
-table starts_word(gap: Gap, next: Kind) -> Bool {
-  :held               | _                => false
-  :space              | _                => true
-  :implied            | :accent          => false
-  :implied            | _                => true
-  :no_space or :tight | :unspaced_letter => true
-  :no_space or :tight | _                => false
 }
 
 fn append(c: Char, line: Int, edit text: Text, edit lines: Lines) {

@@ -51,14 +51,14 @@ proof fn first_gap_is_ignored(gap: Gap, other: Gap, text: [Char]) {
 }
 
 proof fn letters_are_not_tight(c: Char) {
-  claim if is_tight(c, :cjk) { kind_of(c) is :other | :figure }
+  claim if is_tight(c, is_after_cjk: true) { kind_of(c) is :other | :figure }
 }
 
 proof fn read_to_letter(text: [Char]) {
   spec reading = nothing_read().after(text)
   claim if ends_with(text, :letter) { reading.ending is :letter and reading.gap is :no_space }
   claim if ends_with(text, :unspaced_letter) {
-    reading.gap is :implied and reading.run is :unspaced_letter
+    reading.gap is :implied and reading.phrase is :unspaced_letter
   }
 
   decreases text.size
@@ -71,13 +71,13 @@ proof fn read_to_letter(text: [Char]) {
 }
 
 proof fn cjk_mark_is_tight(reading: Reading, mark: Char) {
-  require reading.ending is :cjk and is_cjk_mark(mark)
-  claim reading.next(mark).gap is :tight and reading.next(mark).ending is :cjk
+  require reading.is_after_cjk and is_cjk_mark(mark)
+  claim reading.next(mark).gap is :tight and reading.next(mark).is_after_cjk
 }
 
 proof fn read_to_cjk(text: [Char]) {
   require ends_in_cjk(text)
-  claim nothing_read().after(text).ending is :cjk
+  claim nothing_read().after(text).is_after_cjk
   decreases text.size
 
   last = text[text.size - 1]
@@ -94,16 +94,16 @@ proof fn kind_of_sign(sign: Char) {
   claim kind_of(sign) is :hyphen | :dash | :figure | :other
 }
 
-proof fn read_unspaced_run(text: [Char]) {
+proof fn read_phrase(text: [Char]) {
   spec reading = nothing_read().after(text)
-  claim if ends_in_unspaced(text) { reading.run is not :outside and reading.gap is not :space }
-  claim if ends_in_unspaced(text) and reading.run is :digit { ends_with_digit(text) }
+  claim if ends_in_unspaced(text) { reading.phrase is not :outside and reading.gap is not :space }
+  claim if ends_in_unspaced(text) and reading.phrase is :digit { ends_with_digit(text) }
 
   decreases text.size
 
   last = text.last() else return
   rest = text[..text.size - 1]
-  read_unspaced_run(rest)
+  read_phrase(rest)
   read_one_more(nothing_read(), rest, last)
 }
 
@@ -144,14 +144,12 @@ proof fn next_keeps_wording(reading: Reading, c: Char) {
   prove is_wording(c) == (kind_of(c) is not :space | :invisible | :soft_hyphen | :hyphen)
 
   ending_keeps_wording(reading)
-  if is_wording(c) {
-    continuing_keeps_wording(reading, c, kind_of(c), reading.ending)
-  }
+  if is_wording(c) { continuing_keeps_wording(reading, c, kind_of(c)) }
 }
 
-proof fn continuing_keeps_wording(reading: Reading, c: Char, kind: Kind, before: Ending) {
+proof fn continuing_keeps_wording(reading: Reading, c: Char, kind: Kind) {
   require reading.is_sound() and every byte in "{c}".bytes { byte != '-' }
-  claim reading.continued(c, kind, before).wording() == reading.wording() + "{c}".bytes
+  claim reading.continued(c, kind).wording() == reading.wording() + "{c}".bytes
 }
 
 proof fn read_number(start: Reading, number: [Char]) {
@@ -163,7 +161,7 @@ proof fn read_number(start: Reading, number: [Char]) {
     and reading.text[reading.text.size - size..] == bytes_of(number)
   claim reading.gap is :no_space | :held | :tight and reading.ending is not :letter
   claim if (any c in number { kind_of(c) is :figure }) {
-    reading.is_number and reading.ending is :cjk | :closing_bracket | :other
+    reading.is_number and reading.ending is :other
   }
 
   decreases number.size

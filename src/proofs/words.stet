@@ -57,11 +57,16 @@ proof fn ascii_is_one_char(text: [u8], at: Int) {
   claim "{Char(text[at])}".bytes == [text[at]]
 }
 
+spec fn between_words(words: List<Spelling>) -> Reading {
+  Reading { ..nothing_read(), words, gap: :space }
+}
+
 // After a space, it makes no difference whether the word so far is ended now or by the next byte.
 proof fn plain_byte_ends_word(reading: Reading, text: [u8]) {
   require reading.gap is :space and not text.is_empty() and is_plain(text[0]) and text[0] != ' '
-  require reading.run is :outside and not joins_brackets(reading.ending, Char(text[0]))
-  claim reading.ended().after(chars_of(text)) == reading.after(chars_of(text))
+  require reading.phrase is :outside and reading.is_sound()
+  require not (reading.is_after_bracket and is_opening_bracket(Char(text[0])))
+  claim between_words(reading.ended().words).after(chars_of(text)) == reading.after(chars_of(text))
 
   kind_of_plain(text[0])
 }
@@ -74,11 +79,10 @@ proof fn plain_word_is_read_whole(
   next: Int,
   is_number: Bool,
 ) {
-  require reading.is_sound() and reading.gap is :space and reading.text.is_empty()
-  require reading.run is :outside
+  require reading == between_words(reading.words)
   require 0 <= start < end < next < text.size
   require every k in start..=next { is_plain(text[k]) and (text[k] == ' ') == (end <= k < next) }
-  require not joins_brackets(ending_of_sign(Char(text[end - 1])), Char(text[next]))
+  require not (is_closing_bracket(Char(text[end - 1])) and is_opening_bracket(Char(text[next])))
   require is_number == any k in start..end { is_plain_figure(text[k]) }
   claim reading.after(chars_of(text[start..]))
     == Reading {
@@ -100,15 +104,16 @@ spec fn reading_of_word(reading: Reading, text: [u8], start: Int, end: Int) -> R
     words: reading.words,
     text: text[start..end],
     is_number: any k in start..end { is_plain_figure(text[k]) },
-    ending: if kind_of(last) is :letter { :letter } else { ending_of_sign(last) },
+    ending: if kind_of(last) is :letter { :letter } else { :other },
     gap: :no_space,
-    run: :outside,
+    phrase: :outside,
+    is_after_bracket: is_closing_bracket(last),
+    is_after_cjk: false,
   }
 }
 
 proof fn word_is_read(reading: Reading, text: [u8], start: Int, end: Int) {
-  require reading.is_sound() and reading.gap is :space and reading.text.is_empty()
-  require reading.run is :outside
+  require reading == between_words(reading.words)
   require 0 <= start < end <= text.size
   require every k in start..end { is_plain(text[k]) and text[k] != ' ' }
   claim reading.after(chars_of(text[start..]))
@@ -127,7 +132,7 @@ proof fn word_is_read(reading: Reading, text: [u8], start: Int, end: Int) {
 }
 
 proof fn spaces_are_read(reading: Reading, text: [u8], start: Int, end: Int) {
-  require reading.gap is not :held | :tight and reading.run is :outside
+  require reading.gap is not :held | :tight and reading.phrase is :outside
   require 0 <= start < end <= text.size
   require every k in start..end { text[k] == ' ' }
   claim reading.after(chars_of(text[start..]))
