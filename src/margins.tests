@@ -25,25 +25,25 @@ fn page_of(sketch: Str) -> List<PageLine> {
 }
 
 test "unnumbered lines may come anywhere, and begin with a number that's out of turn" {
-  expect find_margin(page_of("2|1 a|b|3 days|2 2 c|1 See|3|4 d|2"), 3) == [1, 4, 6]
+  expect find_numbered_lines(page_of("2|1 a|b|3 days|2 2 c|1 See|3|4 d|2"), 3) == [1, 4, 6]
 }
 
 test "a margin number that's missing or out of order is named" {
-  expect find_margin(page_of(each("1 a|b|3 c", "2 b|1 a|3 c", "1")), 3) fails :missing(2)
+  expect find_numbered_lines(page_of(each("1 a|b|3 c", "2 b|1 a|3 c", "1")), 3) fails :missing(2)
 }
 
 test "a margin number that either of two lines could have is never guessed" {
-  expect find_margin(page_of("1 pay|   2 months|2 rent|3"), 3) fails :repeated(2, 2, 3)
-  expect find_margin(page_of("1 a|2 b|1 c|2 d"), 2) fails :repeated(2, 2, 4)
+  expect find_numbered_lines(page_of("1 pay|   2 months|2 rent|3"), 3) fails :repeated(2, 2, 3)
+  expect find_numbered_lines(page_of("1 a|2 b|1 c|2 d"), 2) fails :repeated(2, 2, 4)
 }
 
 // Returns every way to pick 1 to `count` in order.
-fn all_margins(numbers: [Int], count: Int) -> List<List<Int>> {
+fn all_numberings(numbers: [Int], count: Int) -> List<List<Int>> {
   if count == 0 { return [[]] }
   var found = List<List<Int>>()
   for at, number in numbers {
     if number != count { continue }
-    for start in all_margins(numbers[..at], count - 1) { found.push(start + [at]) }
+    for start in all_numberings(numbers[..at], count - 1) { found.push(start + [at]) }
   }
 
   found
@@ -56,10 +56,10 @@ test "the numbered lines are found exactly if there's one way to pick them" (see
   for _ in 0..rng.below(5) { numbers.insert(rng.below(numbers.size + 1), rng.below(7)) }
 
   page = page_of(numbers.map(number => "{number} a").join("|"))
-  if all_margins(numbers, count) is [only] {
-    expect find_margin(page, count) == only
+  if all_numberings(numbers, count) is [only] {
+    expect find_numbered_lines(page, count) == only
   } else {
-    expect find_margin(page, count) fails _
+    expect find_numbered_lines(page, count) fails _
   }
 }
 
@@ -133,10 +133,10 @@ fn expect_plain_wording(edit rng: random.Rng) {
   })
 
   first = rng.below(lines.size - 1)
-  margin = [first, rng.between(first + 1, lines.size - 1)]
+  numbered = [first, rng.between(first + 1, lines.size - 1)]
   indented = rng.below(lines.size)
   var printed = copy lines
-  for index, at in margin { printed[at] = "{index + 1} {lines[at]}" }
+  for index, at in numbered { printed[at] = "{index + 1} {lines[at]}" }
   printed[indented] = "    {printed[indented]}"
   read_back = plain(printed.join("|"), anywhere, top, bottom) catch UnclearPage { .. } { return }
   if wording_of(read_back.split('|').map(line => copy line), headers)
@@ -145,7 +145,7 @@ fn expect_plain_wording(edit rng: random.Rng) {
   }
 
   // README.md's one limit is an indented margin number, on a line that's skipped if it's left on.
-  expect margin.has(indented)
+  expect numbered.has(indented)
     and kept_lines(printed, headers).all(kept => kept.line != indented + 1)
 }
 

@@ -46,7 +46,7 @@ pub fn Filter.keeps_only_body(
       and @passed == old @passed
       and @headers == headers
 
-    @add_part(text, line, (_, _, _) => {})
+    @add_to_page(text, line, (_, _, _) => {})
   }
 
   for at, (text, line) in body {
@@ -54,7 +54,7 @@ pub fn Filter.keeps_only_body(
     invariant @passed + wording_in(@held)
       == old @passed + body[..at].filter(each => not headers.ignore(each.0))
 
-    @add_part(text, line, (_, _, _) => {})
+    @add_to_page(text, line, (_, _, _) => {})
   }
 
   spec held = @held
@@ -64,7 +64,7 @@ pub fn Filter.keeps_only_body(
     invariant @held.size == held.size + at and @held[..held.size] == held and @passed == passed
     invariant every k in 0..at { @held[held.size + k].text == footer[k].0 }
 
-    @add_part(text, line, (_, _, _) => {})
+    @add_to_page(text, line, (_, _, _) => {})
   }
 
   prove ends_with_footer(@held, @headers.bottom)
@@ -83,5 +83,5 @@ pub fn Filter.ignores_anywhere(edit self, text: Str, line: Int) {
     @held == old @held
   }
 
-  @add_part(text, line, (_, _, _) => {})
+  @add_to_page(text, line, (_, _, _) => {})
 }

@@ -41,12 +41,12 @@ pub fn Filter.new(take headers: Headers) -> Filter {
 pub fn Filter.add_line(edit self, text: Str, line: Int, emit: fn(Str, Int, Int)) {
   var rest = text
   while rest.find('\u{c}') is some(at) {
-    @add_part(rest[..at], line, emit)
+    @add_to_page(rest[..at], line, emit)
     @end_page(emit)
     rest = rest[at + 1..]
   }
 
-  @add_part(rest, line, emit)
+  @add_to_page(rest, line, emit)
 }
 
 // Call this after the last line too.
@@ -56,7 +56,7 @@ pub fn Filter.end_page(edit self, emit: fn(Str, Int, Int)) {
     @passed == old @passed + wording_in((old @held)[..old @held.size - @headers.bottom.size])
   }
 
-  // This mirrors what `add_part` does at the top, from the last line up.
+  // This mirrors what `add_to_page` does at the top, from the last line up.
   var places = @headers.bottom.size
   while places > 0 and @held.last() is some(last) {
     invariant 0 <= places <= @headers.bottom.size
@@ -80,7 +80,8 @@ pub fn Filter.end_page(edit self, emit: fn(Str, Int, Int)) {
   @page += 1
 }
 
-fn Filter.add_part(edit self, text: Str, line: Int, emit: fn(Str, Int, Int)) {
+// `text` is a line, or as much of one as is on this page.
+fn Filter.add_to_page(edit self, text: Str, line: Int, emit: fn(Str, Int, Int)) {
   if is_blank_line(text) { return }
   if @headers.top[@next_top..].find_where(pattern => pattern.matches(text)) is some(at) {
     @next_top += at + 1
@@ -126,4 +127,24 @@ inline fn pass_on(
 ) {
   emit(text, line, page)
   passed = proof_only(passed + [(text, line)])
+}
+
+pub type Edge = top | bottom
+
+// Whether one of a page's lines is skipped by a pattern for this edge, or by one for any place. A
+// line can match a pattern whose place another line has, so this runs a filter.
+pub fn is_skipped_at(edge: Edge, page: [Str], at: Int, headers: Headers) -> Bool {
+  // For the bottom, the filter starts past the header. For the top, it never comes to the footer.
+  var filter = Filter { headers, next_top: if edge is :top { 0 } else { headers.top.size } }
+  var kept = List<Int>()
+  for index, text in page {
+    filter.add_to_page(text, index, (_, line, _) => kept.push(line))
+  }
+
+  match edge {
+    :top => filter.release((_, line, _) => kept.push(line))
+    :bottom => filter.end_page((_, line, _) => kept.push(line))
+  }
+
+  not kept.has(at)
 }

@@ -94,3 +94,24 @@ test "declaring lines that are already skipped changes nothing" (seed: u32) {
   again = page.filter(line => not line.is_empty() and not body.has(line) and rng.chance(0.7))
   expect body_of(page, anywhere + again, top, bottom) == body
 }
+
+test "a line is skipped at one edge just as if the other edge had no patterns" (
+  seed: u32,
+  edge: Edge,
+) {
+  var rng = random.new(seed)
+  page = draw_page(edit rng)
+  anywhere = draw_patterns(edit rng)
+  top = draw_patterns(edit rng)
+  bottom = draw_patterns(edit rng)
+  body = if edge is :top {
+    body_of(page, anywhere, top)
+  } else {
+    body_of(page, anywhere, [], bottom)
+  }
+
+  for at, text in page {
+    expect is_skipped_at(edge, page.map(line => line[..]), at, declared(anywhere, top, bottom))
+      == not body.has(text)
+  }
+}

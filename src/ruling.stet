@@ -79,9 +79,9 @@ inline fn add_plain_line(
 }
 
 pub fn Scanner.finish(take self, emit: fn(Scanned)) -> Summary {
-  var margin = take @margin, filter = take @filter, wording = take @wording
-  if edit margin is some(numbered) {
-    numbered.end_page((text, line) => {
+  var maybe_margin = take @margin, filter = take @filter, wording = take @wording
+  if edit maybe_margin is some(margin) {
+    margin.end_page((text, line) => {
       invariant are_same_lines(filter.passed, wording.divider.placed)
 
       add_plain_line(edit filter, edit wording, text, line, emit)
