@@ -30,11 +30,9 @@ type Phrase = outside | unspaced_letter | digit | sign | other
 // - Any sign will do in a phrase, and in any script without spaces, as in 元+ and พ.ศ.
 inline fn Spacing.drops_space(self) -> Bool { @gap is :held | :tight or @phrase is :sign }
 
-// `next` isn't blank.
+// `next` isn't blank, a dash or a hyphen. Those never start a word.
 inline fn Spacing.starts_word(self, next: Char, kind: Kind) -> Bool {
-  kind is not :hyphen | :dash
-    and divides_words(@gap, kind)
-    and not (@is_after_bracket and is_opening_bracket(next))
+  divides_words(@gap, kind) and not (@is_after_bracket and is_opening_bracket(next))
 }
 
 table divides_words(gap: Gap, next: Kind) -> Bool {
@@ -54,10 +52,15 @@ inline fn Spacing.add_soft_hyphen(edit self) {
   if @gap is :no_space { @gap = :held }
 }
 
-inline fn Spacing.add_visible(edit self, c: Char, kind: Kind) {
+// A hyphen counts as a dash here.
+inline fn Spacing.add_dash(edit self, c: Char, kind: Kind) {
+  self = Spacing { gap: :held, phrase: @phrase.after(@gap, c, kind), is_after_cjk: is_cjk(c) }
+}
+
+// Takes any other character that can be seen.
+inline fn Spacing.add_other(edit self, c: Char, kind: Kind) {
   @phrase = @phrase.after(@gap, c, kind)
   @gap = match kind {
-    :hyphen | :dash => :held
     :unspaced_letter => :implied
     :accent if @gap is :implied => :implied
     else => if is_tight(c, @is_after_cjk) { :tight } else { :no_space }

@@ -264,22 +264,28 @@ inline fn pass_on(
 fn Splitter.add_char(edit self, c: Char, line: Int, emit: fn(Word)) {
   claim @reading() == (old self).reading().next(c)
 
-  match look_up_kind(c) {
+  kind = look_up_kind(c)
+  match kind {
     :space => @spacing.add_space()
     :soft_hyphen => @spacing.add_soft_hyphen()
     :invisible => {}
-    kind => {
+    :hyphen | :dash => {
+      append(if kind is :hyphen { '-' } else { c }, line, edit @text, edit @lines)
+      @ending = ending_after(@ending, kind)
+      @spacing.add_dash(c, kind)
+    }
+    :letter | :unspaced_letter | :accent | :figure | :other => {
       if @spacing.starts_word(c, kind) { @end_word(emit) }
       if kind is :letter and @ending is :letter_and_hyphen { @text.truncate(@text.size - 1) }
-      append(if kind is :hyphen { '-' } else { c }, line, edit @text, edit @lines)
+      append(c, line, edit @text, edit @lines)
       if kind is :figure { @is_number = true }
       @ending = ending_after(@ending, kind)
-      @spacing.add_visible(c, kind)
+      @spacing.add_other(c, kind)
     }
   }
 }
 
-fn append(c: Char, line: Int, edit text: Text, edit lines: Lines) {
+inline fn append(c: Char, line: Int, edit text: Text, edit lines: Lines) {
   if text.is_empty() { lines.first = line }
   lines.last = line
   text.push_char(c)
