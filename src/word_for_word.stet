@@ -64,6 +64,8 @@ fn find_next_level(anchors: [Anchor], sides: Sides, placed: [Pair]) -> List<Size
   (sheet_words, copy_words) = (words_before_each(sides.expected), words_before_each(sides.found))
   var next_level = List<Size?>.filled(anchors.size, none), latest = Map<Level, Size>()
   for at, anchor in anchors {
+    invariant every _, earlier in latest { earlier < anchors.size }
+
     Pair { in_sheet, in_copy } = anchor.indexes(sides)
     expected_words = sheet_words.get(in_sheet) else panic("the pair is on the sheet")
     found_words = copy_words.get(in_copy) else panic("the pair is in the copy")

@@ -60,6 +60,8 @@ spec fn Reading.ended(self) -> Reading {
 }
 
 spec fn Reading.next(self, c: Char) -> Reading {
+  opaque
+
   phrase = @phrase.after(@gap, c, kind_of(c))
   match kind_of(c) {
     :space => if @gap is :held | :tight or @phrase is :sign {

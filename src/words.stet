@@ -190,6 +190,7 @@ inline fn Splitter.add_plain_words(edit self, text: [u8], line: Int, emit: fn(Wo
     is_number = has_bit_between(figures, start, end)
     proof plain_word_is_read_whole(@reading(), text, start, end, next, is_number)
     word = Word { text: text[start..end], lines: Lines { first: line, last: line }, is_number }
+    proof plain_word_is_normal(@passed, word.text, is_number)
     pass_on(word, edit @passed, edit @emitted, proof_only(word.text), emit)
     spec from = next
   }
@@ -270,11 +271,13 @@ fn Splitter.add_char(edit self, c: Char, line: Int, emit: fn(Word)) {
     :soft_hyphen => @spacing.add_soft_hyphen()
     :invisible => {}
     :hyphen | :dash => {
+      prove if kind is :hyphen { not is_cjk(c) }
       append(if kind is :hyphen { '-' } else { c }, line, edit @text, edit @lines)
       @ending = ending_after(@ending, kind)
       @spacing.add_dash(c, kind)
     }
     :letter | :unspaced_letter | :accent | :figure | :other => {
+      proof letters_are_not_tight(c)
       if @spacing.starts_word(c, kind) { @end_word(emit) }
       if kind is :letter and @ending is :letter_and_hyphen { @text.truncate(@text.size - 1) }
       append(c, line, edit @text, edit @lines)

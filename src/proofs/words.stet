@@ -57,6 +57,12 @@ proof fn ascii_is_one_char(text: [u8], at: Int) {
   claim "{Char(text[at])}".bytes == [text[at]]
 }
 
+proof fn plain_word_is_normal(words: [Spelling], text: [u8], is_number: Bool) {
+  require every byte in text { byte < 128 }
+  claim normalized(words + [Spelling { text, is_number }])
+    == normalized(words) + [Spelling { text, is_number }]
+}
+
 spec fn between_words(words: List<Spelling>) -> Reading {
   Reading { ..nothing_read(), words, gap: :space }
 }
