@@ -28,7 +28,7 @@ Where one of these has exceptions, README.md lists them under "Limits".
   of that word is in the number sum, even a comma after it.
 - Words that a dash or a slash joins count as one word.
 - Straight and curly quotes differ, as do hyphens, en dashes and em dashes.
-- In a script without spaces, each letter counts as a word, and a hyphen beside such a letter counts.
+- In a script without spaces, each letter counts as a word, and a hyphen beside one counts.
 - A soft hyphen that follows a word joins it to the next, across any space, except after a letter of
   a script without spaces.
 - In README.md's rule for space after a mark or a sign, those are Unicode's punctuation and symbols,

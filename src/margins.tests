@@ -144,7 +144,7 @@ fn expect_plain_wording(edit rng: random.Rng) {
     return
   }
 
-  // README.md's one limit is an indented margin number, on a line that's skipped if it's left on.
+  // README.md allows this for an indented margin number, on a line that's skipped if it's left on.
   expect numbered.has(indented)
     and kept_lines(printed, headers).all(kept => kept.line != indented + 1)
 }

@@ -26,13 +26,13 @@ END
 "$PROGRAM" passages "$samples/original.txt" --bottom '- # -' > out
 grep -A1 '^passage 20, lines 34-35: ' out | grep -qF '$18,250.00'
 
-"$PROGRAM" sheet "$samples/footnoted.txt" --bottom '- # -' --footnotes '___*' > notes.sheet
+"$PROGRAM" sheet "$samples/footnoted.txt" --bottom '- # -' --footnotes ________ > notes.sheet
 "$PROGRAM" check notes.sheet "$samples/endnoted.txt" --top 'REPORTS #' --endnotes NOTES > out
 echo 'The copy matches the sheet. Its code is edb8-e83a-c551-fadc.' | diff - out
 
 sed 's/first day/last day/' "$samples/footnoted.txt" > slip.txt
 code=0
-"$PROGRAM" check notes.sheet slip.txt --bottom '- # -' --footnotes '___*' > out || code=$?
+"$PROGRAM" check notes.sheet slip.txt --bottom '- # -' --footnotes ________ > out || code=$?
 [ "$code" = 1 ]
 diff - out <<'END'
 Wording or order differs:
