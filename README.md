@@ -353,7 +353,7 @@ of ordinary English. A changed passage has about one chance in four billion of k
 | the commands | main.stet |
 | how a copy is read | ruling.stet, which calls margins, pages, parts, words and passages in turn |
 | the codes | sums.stet and sheet.stet |
-| how a copy is compared | stretches.stet for the terms, then pairing, alignment, findings and report |
+| how a copy is compared | stretches.stet, and then pairing, alignment, findings and report |
 
 A module's tests are beside it, in a .tests file. Those in src/end_to_end/ run the whole command,
 and the scripts in test/ run the built program. src/sheet_version.tests pins the codes that can't

@@ -7,8 +7,10 @@ part of words
 type Spacing {
   gap: Gap = :no_space,
   phrase: Phrase = :outside,
-  is_after_bracket: Bool = false,  // The last character was a closing bracket.
-  is_after_cjk: Bool = false,  // It was Chinese or Japanese, or a tight mark, apart from accents.
+  // The last character that can be seen was a closing bracket.
+  is_after_bracket: Bool = false,
+  // Apart from accents, it was Chinese or Japanese, or a mark that `is_tight`.
+  is_after_cjk: Bool = false,
 }
 
 // What lies between the last character that can be seen and the next.
@@ -23,11 +25,10 @@ type Gap =
 // it ends so far, apart from accents.
 type Phrase = outside | unspaced_letter | digit | sign | other
 
-// A mark in Chinese is often both tight and a phrase's sign, as in 甲”, but neither rule covers the
-// other:
-// - Only a few marks are tight, but they need no letter before them, as in 。”. And 〇 isn't a
-//   sign.
-// - Any sign will do in a phrase, and in any script without spaces, as in 元+ and พ.ศ.
+// `:tight` and `:sign` both drop the space after 甲”, but neither covers the other:
+// - Only a few marks are tight, but they need no phrase, so ” is tight even after a lone 。
+// - 〇 is tight, and isn't a sign.
+// - In a phrase, any sign will do, and so will any script without spaces, as in 元+ and พ.ศ.
 inline fn Spacing.drops_space(self) -> Bool { @gap is :held | :tight or @phrase is :sign }
 
 // `next` isn't blank, a dash or a hyphen. Those never start a word.
