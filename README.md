@@ -248,6 +248,8 @@ original, and check it again until it matches.
   other. These are "altered", under "Numbers differ".
 - A lone passage that really moved to the place of an omission is reported as missing from its old
   place, and its new place as missing or altered.
+- Rarely, an intact passage is listed by itself as altered. That can happen at the place of an
+  omission, or if the ruling repeats it and another occurrence has moved.
 - A slip in the wording can move the cut between two passages past a number. That looks just like an
   amount that shifted, so it can be under "Numbers differ" though every number is right.
 
@@ -309,7 +311,8 @@ of all their numbers, in order. Other changes can keep a sum by chance.
 findings exactly when the copy's body and notes each have the sheet's sums, in order. No passage is
 in two findings. Those in none have the sheet's sums in the sheet's order, and what's said to have
 moved has the sheet's sums too. It's only tested that findings are small, that intact passages stay
-out of them, and that altered, missing, added and moved text are told apart.
+out of them, and that altered, missing, added and moved text are told apart, within the limits
+above.
 
 **Passages whose number sums differ come first.** A finding is under "Numbers differ" exactly if its
 total differs, or if it has as many passages on each side and any pair of them, taken in order,

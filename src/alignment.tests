@@ -1,4 +1,5 @@
 import random
+import ./plain_places { would_be_lacking }
 import ./sums { NumberSum }
 
 // Each letter is a passage. A capital has as many words as its small letter, and no other has.
@@ -43,19 +44,52 @@ test compare {
 type Letter = u8 where 'a' <= it <= 'f'
 
 test "the differences account for every passage" (original: List<Letter>, copied: List<Letter>) {
-  expected = passages_of(original.map(letter => u8(letter)).utf8_lossy())
-  found = passages_of(copied.map(letter => u8(letter)).utf8_lossy())
+  expect_accounted_for(
+    passages_of(original.map(letter => u8(letter)).utf8_lossy()),
+    passages_of(copied.map(letter => u8(letter)).utf8_lossy()),
+  )
+}
+
+// README.md has this limit. In the second case, so much is lost that the diff misses a pair.
+test "an intact passage can be listed as altered, beside an omission or a move of its like" {
+  (original, copied, shown) = each(
+    (copy "dbcea", "cdadb", "d>d@3"),
+    ("a".repeat(502) + "e", "aee", "e>e@2"),
+    (copy "bbbbbccaabbdcccddc", "cccddcbbbbbcbdaabc", "d>d@13"),
+  )
+  expect compare(original, copied).contains(shown)
+  expect_accounted_for(passages_of(original), passages_of(copied))
+}
+
+fn expect_accounted_for(expected: [Sums], found: [Sums]) {
+  listed = differences(expected, found)
   var sheet_uses = List.filled(expected.size, 0), copy_uses = List.filled(found.size, 0)
-  for each in differences(expected, found) {
+  for each in listed {
     before = expected[each.in_sheet.start..each.in_sheet.end]
     after = found[each.in_copy.start..each.in_copy.end]
-    expect (before == after) == each.is_moved
+    if each.is_moved {
+      expect before == after
+    } else if before == after {
+      expect not after.is_empty()
+      expect after.all(sums => may_go_unpaired(sums, listed, expected, found))
+    }
+
     for at in each.in_sheet.start..each.in_sheet.end { sheet_uses[at] += 1 }
     for at in each.in_copy.start..each.in_copy.end { copy_uses[at] += 1 }
   }
 
   expect (sheet_uses + copy_uses).all(uses => uses <= 1)
   expect unreported(expected, sheet_uses) == unreported(found, copy_uses)
+}
+
+// A passage can only lose its partner to moved text with the same sums, or by the rule that a lone
+// one hasn't moved to the place of an omission.
+fn may_go_unpaired(sums: Sums, listed: [Difference], expected: [Sums], found: [Sums]) -> Bool {
+  any each in listed {
+    any at in each.in_copy.start..each.in_copy.end {
+      found[at] == sums and (each.is_moved or would_be_lacking(at, listed, expected, found))
+    }
+  }
 }
 
 fn unreported(passages: [Sums], counts: [Int]) -> List<Sums> {

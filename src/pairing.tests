@@ -1,9 +1,10 @@
 // In a ruling of stock sentences, a miscopied passage can have the sums of one from elsewhere.
 import random
-import ./alignment { Span }
+import ./alignment { Difference, Span }
 import ./findings { Finding }
 import ./helpers { compare_bodies, is_on, scan, sums_of }
 import ./plain_fit { plainly_fit }
+import ./plain_places { would_be_lacking }
 
 fn check(right: [Text], wrong: [Text]) -> List<Finding> {
   compare_bodies(sums_of(right), scan(wrong))
@@ -110,25 +111,6 @@ fn draw_orders(edit rng: random.Rng) -> List<Text> {
   lines
 }
 
-fn is_in_any(spans: [Span], at: Int) -> Bool { spans.any(span => span.start <= at < span.end) }
-
-// A passage's place is told by how many before it are in no finding.
-fn place_of(at: Int, reported: [Span]) -> Int {
-  List.filled_by(at, earlier => earlier).count(earlier => not is_in_any(reported, earlier))
-}
-
-// Counts one side's words at a place, apart from those in the `ignored` spans.
-fn words_at(place: Int, all: [Sums], reported: [Span], ignored: [Span]) -> Int {
-  var count = 0
-  for at, sums in all {
-    if place_of(at, reported) == place and is_in_any(reported, at) and not is_in_any(ignored, at) {
-      count += sums.word_count
-    }
-  }
-
-  count
-}
-
 test "no lone passage is said to have moved to a place that would lack as many words" (seed: u32) {
   var rng = random.new(seed)
   for _ in 0..10 { expect_no_false_move(edit rng) }
@@ -143,16 +125,12 @@ fn expect_no_false_move(edit rng: random.Rng) {
     wrong.insert(rng.below(wrong.size + 1), line)
   }
 
-  listed = check(right, wrong)
-  (in_sheet, in_copy) = (listed.map(each => each.in_sheet), listed.map(each => each.in_copy))
-  moves = listed.filter(each => each.is_moved)
-  moved_away = moves.map(each => each.in_sheet)
-  moved_in = moves.map(each => each.in_copy).filter(span => span.size() > 1)
-  for lone in moves.filter(each => each.in_copy.size() == 1) {
-    place = place_of(lone.in_copy.start, in_copy)
-    lacking = words_at(place, sums_of(right), in_sheet, moved_away)
-      - words_at(place, sums_of(wrong), in_copy, moved_in + [lone.in_copy])
-    expect lacking < lone.found.word_count
+  listed = check(right, wrong).map(each => {
+    Difference { in_sheet: each.in_sheet, in_copy: each.in_copy, is_moved: each.is_moved }
+  })
+
+  for lone in listed.filter(each => each.is_moved and each.in_copy.size() == 1) {
+    expect not would_be_lacking(lone.in_copy.start, listed, sums_of(right), sums_of(wrong))
   }
 }
 
